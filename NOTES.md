@@ -1,0 +1,14 @@
+# Notes
+
+## Open questions about the spec
+- **May two implied quotes count the same lots?** The spec caps each at its thinnest leg, and is silent about chains that share a leg. Counting a 5-lot spread in three chains would show 15 lots where only 5 can trade, so here they share it: on one side of one month, the best-priced chain takes its lots first, and the next gets what's left. Different months each count a quote in full.
+- **May real quotes cross each other?** Here they may. The service reports what the feeds post and matches nothing. An implied bid may also be above an implied offer, since the spec only measures them against the real book.
+- **Who may read a book?** Here, anyone who is signed in: the admin, and any machine with a key.
+
+## Rules that must always hold
+1. An implied price is exactly the sum of its legs' prices in ticks, signed by side, and trading those legs leaves me with that month and no other.
+2. An implied quote is never larger than its thinnest leg, and one side of a month never shows the same lots twice.
+3. An implied bid is always below its month's best real offer, and an implied offer is always above the best real bid.
+4. The depth that I see at a price is the real size plus the implied size there.
+5. Once a quote is withdrawn, I never see anything that was built on it.
+6. A machine posts only for the products that it's assigned, and withdraws only its own quotes.
