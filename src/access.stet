@@ -1,4 +1,5 @@
-// Who is calling. The admin logs in with a password.
+// Who is calling. The admin logs in with a password, and each machine sends its own key.
+import server/api_keys_sql
 import server/auth
 import server/http { Anyone, NoLimit, Request, SignedIn }
 import server/members
@@ -8,8 +9,13 @@ import server/verbs { Verbs }
 pub const accounts = members_sql.Accounts {}
 pub const admin_role = 1
 
+// A machine's key works only on the routes that are added under options which name its kind.
+pub const for_admin_and_machines = http.Options { caller_kinds: ["_", "device"] }
+
 pub fn sign_in(request: http.SignInRequest) -> auth.SignIn<Text> {
-  members_sql.identify_caller(request, accounts)
+  by_session = members_sql.identify_caller(request, accounts)
+  if by_session is not :unknown { return by_session }
+  api_keys_sql.by_api_key(request.bearer(), members_sql.account_of)
 }
 
 pub fn add_routes(edit router: http.Router<Text>) {

@@ -1,4 +1,5 @@
 // The tables.
+import server/api_keys_sql
 import server/db
 import server/idempotency_sql
 import server/members_sql
@@ -15,5 +16,10 @@ pub Migrations is db.Schema {
     members_sql.create_table,
     session_sql.create_table,
     db.step("create_product", "create table product (code text primary key)"),
+    api_keys_sql.create_table,
+    db.step(
+      "create_machine",
+      "create table machine (id bigserial primary key, name text not null unique)",
+    ),
   ]
 }

@@ -12,11 +12,13 @@ import server/session
 import server/session_sql
 import ./access
 import ./database
+import ./machines
 import ./products
 
 fn add_routes(edit router: http.Router<Text>) {
   access.add_routes(edit router)
   products.add_routes(edit router)
+  machines.add_routes(edit router)
   router.health("/healthz", () => true)
 }
 

@@ -1,9 +1,12 @@
 // The products that have books.
 import error
 import json { Json }
-import server/db { Tx }
-import server/http { Staff }
+import sql { Row }
+import server/db { Page, Tx }
+import server/http { SignedIn, Staff }
+import server/owned
 import server/verbs { Verbs }
+import ./access
 
 const code_letters = ascii_set("ABCDEFGHIJKLMNOPQRSTUVWXYZ0123456789")
 
@@ -12,7 +15,17 @@ pub type Code = Text
   where 1 <= it.size <= 32 and it.bytes.all(letter => code_letters.has(letter)),
     "must be 1 to 32 capital letters or digits"
 
-pub fn add_routes(edit router: http.Router<Text>) { router.change("POST /products", add) }
+pub fn add_routes(edit router: http.Router<Text>) {
+  router.with(access.for_admin_and_machines, group => group.read("GET /products", list))
+  router.change("POST /products", add)
+}
+
+data Product is Json, Row { code: Text }
+
+fn list(_: SignedIn<Text>, paging: owned.Wanted<100>) -> Page<Product> {
+  products: sql.Rows<Product> = "select code from product"
+  db.page<Product>(products, "code", paging.page())
+}
 
 data NewProduct is Json { code: Code }
 
