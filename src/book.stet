@@ -1,0 +1,80 @@
+// One product's book as a plain value, and the changes that can be made to it.
+import error
+import maps
+import ./quote { Quote, Quotes }
+
+// Every change works through the whole book, so its size is limited.
+pub const max_quotes = 1_000
+pub const max_months = 36
+
+// `feeds` has the ids of the machines that are assigned the product.
+pub data Book { feeds: Set<Int> = Set(), quotes: Quotes = Map() }
+
+pub type Change =
+  | assign(machine: Int)
+  | unassign(machine: Int)
+  | post(id: Int, new: Quote)
+  | withdraw(id: Int, machine: Int)
+
+pub fn Book.apply(edit self, change: Change) {
+  // Only a machine that's assigned the product posts for it, and no other quote changes.
+  claim if succeeds and change is :post(id, new) {
+    (old @feeds).has(new.machine)
+      and not (old @quotes).has(id)
+      and @quotes.get(id) == new
+      and every other: Int {
+        other == id or @quotes.get(other) == (old @quotes).get(other)
+      }
+  }
+
+  // A machine withdraws only its own quote, and no other quote changes.
+  claim if succeeds and change is :withdraw(id, machine) {
+    (old @quotes).get(id)?.machine == machine and not @quotes.has(id) and every other: Int {
+      other == id or @quotes.get(other) == (old @quotes).get(other)
+    }
+  }
+
+  // A machine can always withdraw its own quote.
+  claim if change is :withdraw(id, machine) and (old @quotes).get(id)?.machine == machine {
+    succeeds
+  }
+
+  claim if succeeds and (old self).has_only_assigned_feeds() { @has_only_assigned_feeds() }
+
+  match change {
+    :assign(machine) => _ = @feeds.add(machine)
+    :unassign(machine) => @unassign(machine)
+    :post(id, new) => @post(id, new)
+    :withdraw(id, machine) => @withdraw(id, machine)
+  }
+}
+
+pub fn Book.has_only_assigned_feeds(self) -> Bool {
+  @quotes.all((_, each) => @feeds.has(each.machine))
+}
+
+// The machine's quotes go too, since nobody would be keeping them up to date.
+fn Book.unassign(edit self, machine: Int) {
+  _ = @feeds.swap_remove(machine)
+  @quotes.retain((_, each) => each.machine != machine)
+}
+
+fn Book.post(edit self, id: Int, new: Quote) {
+  if not @feeds.has(new.machine) {
+    fail error.forbidden("This machine isn't assigned that product.", code: "not_assigned")
+  }
+
+  if @quotes.size >= max_quotes {
+    fail error.conflict("A product can have {max_quotes} quotes.", code: "too_many_quotes")
+  }
+
+  maps.insert(edit @quotes, id, new)
+  if quote.months_of(@quotes).size > max_months {
+    fail error.conflict("A product can be quoted in {max_months} months.", code: "too_many_months")
+  }
+}
+
+fn Book.withdraw(edit self, id: Int, machine: Int) {
+  if @quotes.get(id)?.machine != machine { fail error.not_found("This machine has no such quote.") }
+  _ = @quotes.swap_remove(id)
+}

@@ -1,0 +1,49 @@
+// What a feed posts: a bid or an offer, for one month or for a calendar spread.
+import json { Json }
+import sql { Row }
+import time { YearMonth }
+
+pub type Side = bid | offer
+pub Side is Json, Row
+
+// These ranges keep every total under 15 digits, which a screen's JSON reader won't round.
+pub type Ticks = Int where -1_000_000_000_000 <= it <= 1_000_000_000_000
+pub type Lots = Int where 1 <= it <= 1_000_000_000
+
+// An outright is written 2027-03. Whoever buys the spread 2027-03/2027-06 buys March and sells
+// June, so its price is March's less June's.
+pub data Instrument { month: YearMonth, against: YearMonth? = none } where against != month
+
+pub Instrument is Shown {
+  fn text(self) -> Text {
+    if @against is some(against) { "{@month}/{against}" } else { "{@month}" }
+  }
+}
+
+pub Instrument is FromText {
+  misfit = "must be a month such as 2027-03, or two different months such as 2027-03/2027-06"
+
+  fn read(text: Str) -> Instrument? {
+    (first, second) = text.cut('/')
+    month = try YearMonth.parse(first)
+    against = try YearMonth.parse(second else return Instrument { month })
+    if against == month { none } else { Instrument { month, against } }
+  }
+}
+
+pub data Quote { machine: Int, instrument: Instrument, side: Side, price: Ticks, size: Lots }
+pub Quote is Json, Row
+
+// A product's live quotes, by their ids.
+pub type Quotes = Map<Int, Quote>
+
+// Returns each month that a quote names, earliest first.
+pub fn months_of(quotes: Quotes) -> List<YearMonth> {
+  var months = List<YearMonth>()
+  for _, quote in quotes {
+    months.push_unique(quote.instrument.month)
+    if quote.instrument.against is some(against) { months.push_unique(against) }
+  }
+
+  months.sorted()
+}

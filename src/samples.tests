@@ -1,0 +1,16 @@
+// Short ways to write quotes in tests. Month 1 is January 2027, and month 13 is a year later.
+import time { YearMonth }
+import ./quote { Instrument, Lots, Quote, Side, Ticks }
+
+pub fn month(number: Int) -> YearMonth {
+  YearMonth { year: 2026, month: 12 }.plus_months(number) else panic("a test's months are near")
+}
+
+pub fn outright(number: Int, side: Side, price: Ticks, size: Lots) -> Quote {
+  Quote { machine: 1, instrument: Instrument { month: month(number) }, side, price, size }
+}
+
+pub fn spread(buys: Int, sells: Int, side: Side, price: Ticks, size: Lots) -> Quote {
+  instrument = Instrument { month: month(buys), against: month(sells) }
+  Quote { machine: 1, instrument, side, price, size }
+}
