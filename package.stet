@@ -5,4 +5,5 @@ limits src/main.stet
   may listen on ($HOST or 127.0.0.1):($PORT or 8080)
   may connect to $DATABASE_URL
 
-  nobody may use db.unchecked
+  // A group's key counts as unchecked SQL, since it can name any product.
+  only src/book_store may use db.unchecked

@@ -1,14 +1,18 @@
 // One product's book as a plain value, and the changes that can be made to it.
 import error
 import maps
+import sql { Row }
 import ./quote { Quote, Quotes }
 
 // Every change works through the whole book, so its size is limited.
 pub const max_quotes = 1_000
 pub const max_months = 36
 
-// `feeds` has the ids of the machines that are assigned the product.
-pub data Book { feeds: Set<Int> = Set(), quotes: Quotes = Map() }
+pub data Assignment {}
+pub Assignment is Row
+
+// The keys of `feeds` are the ids of the machines that are assigned the product.
+pub data Book { feeds: Map<Int, Assignment> = Map(), quotes: Quotes = Map() }
 
 pub type Change =
   | assign(machine: Int)
@@ -42,7 +46,7 @@ pub fn Book.apply(edit self, change: Change) {
   claim if succeeds and (old self).has_only_assigned_feeds() { @has_only_assigned_feeds() }
 
   match change {
-    :assign(machine) => _ = @feeds.add(machine)
+    :assign(machine) => @feeds[machine] = Assignment {}
     :unassign(machine) => @unassign(machine)
     :post(id, new) => @post(id, new)
     :withdraw(id, machine) => @withdraw(id, machine)

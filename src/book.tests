@@ -1,6 +1,6 @@
 import ./samples { outright, spread }
 
-fn book_with_feeds() -> Book { Book { feeds: Set.of([1, 2]) } }
+fn book_with_feeds() -> Book { Book { feeds: Map.of([1, 2], id => (id, Assignment {})) } }
 
 fn bid_by(machine: Int) -> Quote { Quote { ..outright(3, :bid, 100, 5), machine } }
 

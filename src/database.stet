@@ -1,6 +1,7 @@
 // The tables.
 import server/api_keys_sql
 import server/db
+import server/db_group
 import server/idempotency_sql
 import server/members_sql
 import server/session_sql
@@ -20,6 +21,25 @@ pub Migrations is db.Schema {
     db.step(
       "create_machine",
       "create table machine (id bigserial primary key, name text not null unique)",
+    ),
+    db_group.create_table,
+    db.step(
+      "create_quote",
+      """
+        create table assignment (
+          product text not null references product,
+          machine bigint not null references machine,
+          primary key (product, machine));
+        create table quote (
+          id bigserial primary key,
+          product text not null references product,
+          machine bigint not null references machine,
+          instrument text not null,
+          side text not null,
+          price bigint not null,
+          size bigint not null);
+        create index quote_by_product on quote (product, id)
+        """,
     ),
   ]
 }

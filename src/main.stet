@@ -12,6 +12,7 @@ import server/session
 import server/session_sql
 import ./access
 import ./database
+import ./feeds
 import ./machines
 import ./products
 
@@ -19,6 +20,7 @@ fn add_routes(edit router: http.Router<Text>) {
   access.add_routes(edit router)
   products.add_routes(edit router)
   machines.add_routes(edit router)
+  feeds.add_routes(edit router)
   router.health("/healthz", () => true)
 }
 
@@ -34,6 +36,7 @@ fn main() {
   account.reserve_hash_memory()
   session.bearer_only()
 
+  // A book has a lock of its own, so feeds wait their turn instead of conflicting and retrying.
   var opened = db.open_from_settings(db.all_read_committed())
   opened.migrate<database.Migrations>()
 

@@ -119,3 +119,114 @@ test "of two keys that are made at once, only one works" {
     expect clients.count(client => client.get("/products").status() == 200) == 1
   })
 }
+
+// ## Posting and withdrawing
+
+fn add_feed(admin: TestClient, name: Str, product: Str = "CL") -> Machine {
+  feed = add_machine(admin, name)
+  expect admin.put("/products/{product}/feeds/{feed.id}", "").status() == 204
+  feed
+}
+
+// Runs a scene with the admin, the product CL and one of its feeds.
+fn with_feed(scene: fn(TestClient, Machine)) {
+  with_server(() => {
+    admin = log_in()
+    _ = add_product(admin, "CL")
+    scene(admin, add_feed(admin, "feed"))
+  })
+}
+
+fn quote_body(instrument: Str, side: Str, price: Int, size: Int) -> Text {
+  json.object()
+    .put("instrument", instrument)
+    .put("side", side)
+    .put("price", price)
+    .put("size", size)
+    .finish()
+}
+
+fn Machine.send(self, instrument: Str, side: Str, price: Int, size: Int) -> Reply {
+  @client.post("/products/CL/quotes", quote_body(instrument, side, price, size))
+}
+
+fn Machine.post(self, instrument: Str, side: Str, price: Int, size: Int) -> Int {
+  @send(instrument, side, price, size).int_at("id")
+}
+
+fn Machine.withdraw(self, id: Int) -> Int { @client.delete("/products/CL/quotes/{id}").status() }
+
+fn saved_quote_count() -> Int { test_db.rows("select id from quote").size }
+
+test "a feed posts only for its own products" {
+  with_feed((admin, feed) => {
+    _ = add_product(admin, "NG")
+    body = quote_body("2027-03", "bid", 100, 5)
+    expect feed.client.post("/products/NG/quotes", body).status() == 403
+    expect feed.client.post("/products/ZZ/quotes", body).status() == 404
+    expect feed.client.put("/products/NG/feeds/{feed.id}", "").status() == 401
+    expect admin.post("/products/CL/quotes", body).status() == 401
+    expect anonymous().post("/products/CL/quotes", body).status() == 401
+    expect saved_quote_count() == 0
+    expect feed.client.post("/products/CL/quotes", body).status() == 201
+  })
+}
+
+test "an assignment needs a product and a machine, and can be repeated" {
+  with_feed((admin, feed) => {
+    expect admin.put("/products/ZZ/feeds/{feed.id}", "").status() == 404
+    expect admin.put("/products/CL/feeds/{feed.id + 1}", "").status() == 404
+    expect admin.delete("/products/CL/feeds/{feed.id + 1}").status() == 404
+    expect admin.put("/products/CL/feeds/{feed.id}", "").status() == 204
+  })
+}
+
+test "a quote is withdrawn only by its own feed, under its own product" {
+  with_feed((admin, feed) => {
+    _ = add_product(admin, "NG")
+    _ = admin.put("/products/NG/feeds/{feed.id}", "")
+    id = feed.post("2027-03", "bid", 100, 5)
+    expect add_feed(admin, "other").withdraw(id) == 404
+    expect feed.client.delete("/products/NG/quotes/{id}").status() == 404
+    expect feed.withdraw(id) == 204
+    expect feed.withdraw(id) == 404
+  })
+}
+
+test "a quote has to make sense" {
+  with_feed((_, feed) => {
+    expect feed.send("2027-03/2027-03", "bid", 1, 1).status() == 400
+    expect feed.send("2027-03", "buy", 1, 1).status() == 400
+    for size in [-1, 0, 1_000_000_001] {
+      expect feed.send("2027-03", "bid", 1, size).status() == 400
+    }
+
+    for sign in [-1, 1] {
+      expect feed.send("2027-03", "bid", sign * 1_000_000_000_001, 1).status() == 400
+      expect feed.send("2027-03", "bid", sign * 1_000_000_000_000, 1_000_000_000).status() == 201
+    }
+  })
+}
+
+test "a feed that's unassigned as it posts leaves no quote behind" {
+  with_feed((admin, feed) => {
+    _ = feed.post("2027-03", "bid", 100, 5)
+    statuses = tasks.map_index(4, index => {
+      if index == 2 { return admin.delete("/products/CL/feeds/{feed.id}").status() }
+      feed.send("2027-03", "bid", index, 5).status()
+    })
+
+    expect statuses[2] == 204 and statuses.count(status => status is 201 | 403) == 3
+    expect saved_quote_count() == 0
+    expect feed.send("2027-03", "bid", 100, 5).status() == 403
+  })
+}
+
+test "a retry doesn't post twice, even if a reply is lost" {
+  with_feed((_, feed) => {
+    retrying = Machine { id: feed.id, client: feed.client.with_header("idempotency-key", "k") }
+    _ = simulate(only: [:lost_reply], () => retrying.send("2027-03", "bid", 100, 5))
+    expect retrying.send("2027-03", "bid", 100, 5).status() == 201
+    expect saved_quote_count() == 1
+  })
+}
