@@ -6,6 +6,8 @@ import time { YearMonth }
 pub type Side = bid | offer
 pub Side is Json, Row
 
+pub fn Side.opposite(self) -> Side { if self is :bid { :offer } else { :bid } }
+
 // These ranges keep every total under 15 digits, which a screen's JSON reader won't round.
 pub type Ticks = Int where -1_000_000_000_000 <= it <= 1_000_000_000_000
 pub type Lots = Int where 1 <= it <= 1_000_000_000
@@ -33,6 +35,10 @@ pub Instrument is FromText {
 
 pub data Quote { machine: Int, instrument: Instrument, side: Side, price: Ticks, size: Lots }
 pub Quote is Json, Row
+
+pub fn Quote.is_outright(self, month: YearMonth, side: Side) -> Bool {
+  @instrument.month == month and @instrument.against is none and @side == side
+}
 
 // A product's live quotes, by their ids.
 pub type Quotes = Map<Int, Quote>

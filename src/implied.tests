@@ -1,0 +1,182 @@
+import random
+import ./samples { month, numbered, outright, spread }
+
+// Returns one side of a month, with each implied quote written as "price x size from legs".
+fn shown(quotes: [Quote], number: Int, side: Side) -> List<Text> {
+  derived = derive(numbered(quotes))
+  entry = derived.first_where(each => each.month == month(number)) else panic("it isn't quoted")
+  implied = if side is :bid { entry.bids } else { entry.offers }
+  expect implied.is_complete
+  implied.quotes.map(each => "{each.price} x {each.size} from {each.legs}")
+}
+
+test "an empty book implies nothing, and nor do outrights or spreads alone" {
+  expect derive(Map()).is_empty()
+  expect shown([outright(3, :bid, 100, 5), outright(6, :bid, 90, 5)], 3, :bid).is_empty()
+  expect shown([spread(3, 6, :bid, 4, 5), spread(6, 9, :bid, 4, 5)], 3, :bid).is_empty()
+}
+
+test "a spread implies a bid and an offer in each of its months" {
+  quotes = [
+    outright(3, :bid, 100, 10),
+    outright(3, :offer, 110, 11),
+    outright(6, :bid, 97, 2),
+    outright(6, :offer, 105, 13),
+    spread(3, 6, :bid, 4, 5),
+    spread(3, 6, :offer, 6, 20),
+  ]
+
+  expect shown(quotes, 3, :bid) == ["101 x 2 from [3, 5]"]
+  expect shown(quotes, 3, :offer) == ["111 x 13 from [4, 6]"]
+  expect shown(quotes, 6, :bid) == ["94 x 10 from [1, 6]"]
+  expect shown(quotes, 6, :offer) == ["106 x 5 from [2, 5]"]
+}
+
+test "a chain may run back and forth through the calendar, and below zero" {
+  quotes = [
+    outright(3, :bid, 10, 9),
+    spread(3, 12, :offer, 25, 8),
+    spread(6, 12, :bid, -2, 3),
+    spread(9, 6, :bid, 1, 7),
+  ]
+
+  expect shown(quotes, 9, :bid) == ["-16 x 3 from [1, 2, 3, 4]"]
+  expect shown(quotes, 9, :offer).is_empty()
+}
+
+test "chains that share a leg share its lots, best price first" {
+  quotes = [
+    outright(6, :bid, 98, 10),
+    outright(6, :bid, 99, 3),
+    outright(6, :bid, 97, 10),
+    spread(3, 6, :bid, 4, 5),
+  ]
+
+  expect shown(quotes, 3, :bid) == ["103 x 3 from [2, 4]", "102 x 2 from [1, 4]"]
+}
+
+test "a chain that touches or crosses the real book is dropped" {
+  bids = [outright(6, :bid, 100, 5), spread(3, 6, :bid, 4, 5), outright(3, :offer, 200, 1)]
+  expect shown(bids + [outright(3, :offer, 105, 1)], 3, :bid) == ["104 x 5 from [1, 2]"]
+  expect shown(bids + [outright(3, :offer, each(103, 104), 1)], 3, :bid).is_empty()
+
+  offers = [outright(6, :offer, 100, 5), spread(3, 6, :offer, 4, 5), outright(3, :bid, 1, 1)]
+  expect shown(offers + [outright(3, :bid, 103, 1)], 3, :offer) == ["104 x 5 from [1, 2]"]
+  expect shown(offers + [outright(3, :bid, each(104, 105), 1)], 3, :offer).is_empty()
+}
+
+test "a dropped chain leaves its lots for the next" {
+  quotes = [
+    outright(6, :bid, 100, 10),
+    outright(6, :bid, 98, 10),
+    spread(3, 6, :bid, 5, 5),
+    outright(3, :offer, 105, 1),
+  ]
+
+  expect shown(quotes, 3, :bid) == ["103 x 5 from [2, 3]"]
+}
+
+test "a chain may pass through a month in which it would cross" {
+  quotes = [
+    outright(3, :bid, 100, 5),
+    spread(6, 3, :bid, 5, 5),
+    spread(9, 6, :bid, 5, 5),
+    outright(6, :offer, 101, 1),
+  ]
+
+  expect shown(quotes, 6, :bid).is_empty()
+  expect shown(quotes, 9, :bid) == ["110 x 5 from [1, 2, 3]"]
+}
+
+test "of two equal quotes, the older is used first" {
+  quotes = [outright(6, :bid, 99, 5), outright(6, :bid, 99, 5), spread(3, 6, :bid, 4, 7)]
+  expect shown(quotes, 3, :bid) == ["103 x 5 from [1, 3]", "103 x 2 from [2, 3]"]
+  expect derive(Map.of_pairs([(3, quotes[2]), (2, quotes[1]), (1, quotes[0])]))
+    == derive(numbered(quotes))
+}
+
+// ## A model
+// It lists every chain by what its legs' owners buy and sell, and uses none of the code.
+
+data ModelChain { legs: List<Int>, months: List<YearMonth>, price: Int }
+
+// An implied bid's last month is bought by the last leg's owner, and an implied offer's is sold.
+fn all_chains(quotes: Quotes, side: Side) -> List<ModelChain> {
+  var chains = List<ModelChain>()
+  for id, real in quotes {
+    if real.instrument.against is none and real.side == side {
+      chains.push(ModelChain { legs: [id], months: [real.instrument.month], price: real.price })
+    }
+  }
+
+  var next = 0
+  while next < chains.size {
+    chain = copy chains[next]
+    next += 1
+    for id, real in quotes {
+      (first, second) = (real.instrument.month, real.instrument.against else continue)
+      (bought, sold) = if real.side is :bid { (first, second) } else { (second, first) }
+      (from, to) = if side is :bid { (sold, bought) } else { (bought, sold) }
+      if chain.months.last() != from or chain.months.has(to) { continue }
+      price = if to == first { chain.price + real.price } else { chain.price - real.price }
+      chains.push(ModelChain { legs: chain.legs + [id], months: chain.months + [to], price })
+    }
+  }
+
+  chains
+}
+
+fn would_trade(quotes: Quotes, month_id: YearMonth, side: Side, price: Int) -> Bool {
+  quotes.any((_, real) => {
+    "{real.instrument}" == "{month_id}"
+      and real.side != side
+      and if side is :bid { price >= real.price } else { price <= real.price }
+  })
+}
+
+// Each implied quote has to be a best chain of those that have lots left, and none may be left
+// over.
+fn expect_as_model(quotes: Quotes, month_id: YearMonth, side: Side, implied: ImpliedSide) {
+  var lots = Map<Int, Int>()
+  for id, real in quotes { lots[id] = real.size }
+
+  var open = all_chains(quotes, side).filter(chain => {
+    chain.legs.size > 1
+      and chain.months.last() == month_id
+      and not would_trade(quotes, month_id, side, chain.price)
+  })
+
+  for each in implied.quotes {
+    open.sort_by(chain => (if side is :bid { -chain.price } else { chain.price }, chain.legs.size))
+    expect open.any(chain => chain.legs == each.legs and chain.price == each.price)
+    expect (each.price, each.legs.size) == (open[0].price, open[0].legs.size)
+    expect each.legs.map(id => lots[id]).min() == Int(each.size)
+    for id in each.legs { lots[id] -= each.size }
+    open.retain(chain => chain.legs.all(id => lots[id] > 0))
+  }
+
+  expect open.is_empty() and implied.is_complete
+}
+
+// Few months and close prices, so that chains often share legs, tie, cross and loop.
+test "every month agrees with the model" (seed: u32) {
+  var rng = random.new(seed), list = List<Quote>()
+  for _ in 0..rng.below(25) {
+    (first, second) = (rng.below(5), rng.below(5))
+    side: Side = if rng.below(2) == 0 { :bid } else { :offer }
+    (price, size) = (rng.below(9) + if side is :bid { -6 } else { -2 }, rng.below(6) + 1)
+    list.push(
+      if first == second {
+        outright(first, side, price, size)
+      } else {
+        spread(first, second, side, price, size)
+      }
+    )
+  }
+
+  quotes = numbered(list)
+  for entry in derive(quotes) {
+    expect_as_model(quotes, entry.month, :bid, entry.bids)
+    expect_as_model(quotes, entry.month, :offer, entry.offers)
+  }
+}
