@@ -1,7 +1,9 @@
 // One product's book as a plain value, and the changes that can be made to it.
 import error
+import json
 import maps
 import sql { Row }
+import ./implied { ImpliedMonth }
 import ./quote { Quote, Quotes }
 
 // Every change works through the whole book, so its size is limited.
@@ -11,8 +13,16 @@ pub const max_months = 36
 pub data Assignment {}
 pub Assignment is Row
 
+// The implied quotes are saved as one value, since a change to one quote can move most of them.
+pub data Derived { implied: json.AsText<List<ImpliedMonth>> = json.AsText([]) }
+pub Derived is Row
+
 // The keys of `feeds` are the ids of the machines that are assigned the product.
-pub data Book { feeds: Map<Int, Assignment> = Map(), quotes: Quotes = Map() }
+pub data Book {
+  feeds: Map<Int, Assignment> = Map(),
+  quotes: Quotes = Map(),
+  derived: Derived = Derived {},
+}
 
 pub type Change =
   | assign(machine: Int)
@@ -51,6 +61,9 @@ pub fn Book.apply(edit self, change: Change) {
     :post(id, new) => @post(id, new)
     :withdraw(id, machine) => @withdraw(id, machine)
   }
+
+  // Starting afresh means that nothing built on a withdrawn quote can be left behind.
+  @derived = Derived { implied: json.AsText(implied.derive(@quotes)) }
 }
 
 pub fn Book.has_only_assigned_feeds(self) -> Bool {

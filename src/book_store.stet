@@ -1,18 +1,21 @@
 // Loads and saves a product's book. Every write to a book goes through `change`.
 import error
+import sql { Row }
 import server/db { Tx }
 import server/db_group
-import ./book { Book, Change }
+import ./book { Book, Change, Derived }
+import ./implied { ImpliedMonth }
 import ./products { Code }
+import ./quote { Quote, Quotes }
 
 fn book_tables(edit stored: Book, edit tables: db_group.Tables) {
+  tables.required_row("product (code)", edit stored.derived)
   tables.rows("assignment (product, machine)", edit stored.feeds)
   tables.rows("quote (product, id)", edit stored.quotes)
 }
 
 // Changes to one product take turns, so each starts from the book that the last one left.
 pub fn change(edit tx: Tx, product: Code, wanted: Change) {
-  _ = error.found(tx.one<Text>("select code from product where code = {product}"))
   key = db_group.key([product])
   _ = db_group.update(edit tx, key, Book {}, book_tables, Book.has_only_assigned_feeds, stored => {
     stored.apply(wanted)
@@ -20,3 +23,17 @@ pub fn change(edit tx: Tx, product: Code, wanted: Change) {
 }
 
 pub fn next_quote_id(edit tx: Tx) -> Int { db_group.next_id(edit tx, "quote (id)") }
+
+data QuoteRow is Row { id: Int, quote: Quote }
+
+// Returns the real quotes, oldest first, and what they imply. `tx` has to be a snapshot, or the two
+// could be from either side of a change.
+pub fn read(edit tx: Tx, product: Code) -> (Quotes, List<ImpliedMonth>) {
+  derived = error.found(tx.one<Derived>("select implied from product where code = {product}"))
+  rows = tx.all<QuoteRow>("""
+    select id, machine, instrument, side, price, size from quote
+    where product = {product} order by id
+    """)
+
+  (Map.of(rows, row => (row.id, row.quote)), derived.implied.value)
+}

@@ -41,5 +41,6 @@ pub Migrations is db.Schema {
         create index quote_by_product on quote (product, id)
         """,
     ),
+    db.step("add_implied", "alter table product add column implied text not null default '[]'"),
   ]
 }

@@ -15,12 +15,14 @@ import ./database
 import ./feeds
 import ./machines
 import ./products
+import ./screens
 
 fn add_routes(edit router: http.Router<Text>) {
   access.add_routes(edit router)
   products.add_routes(edit router)
   machines.add_routes(edit router)
   feeds.add_routes(edit router)
+  screens.add_routes(edit router)
   router.health("/healthz", () => true)
 }
 

@@ -6,7 +6,9 @@ import time { YearMonth }
 pub type Side = bid | offer
 pub Side is Json, Row
 
-pub fn Side.opposite(self) -> Side { if self is :bid { :offer } else { :bid } }
+pub fn Side.opposite(self) -> Side {
+  if self is :bid { :offer } else { :bid }
+}
 
 // These ranges keep every total under 15 digits, which a screen's JSON reader won't round.
 pub type Ticks = Int where -1_000_000_000_000 <= it <= 1_000_000_000_000
