@@ -8,6 +8,10 @@ import ./implied { ImpliedMonth }
 import ./products { Code }
 import ./quote { Quote, Quotes }
 
+// How long a change may compute. A usual book takes milliseconds, and the worst one known takes
+// about 2 s. This is well above that, since a book that ran out of time couldn't be changed again.
+pub const time_limit = 25s
+
 fn book_tables(edit stored: Book, edit tables: db_group.Tables) {
   tables.required_row("product (code)", edit stored.derived)
   tables.rows("assignment (product, machine)", edit stored.feeds)

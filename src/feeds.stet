@@ -10,17 +10,13 @@ import ./book_store
 import ./products { Code }
 import ./quote { Instrument, Lots, Quote, Side, Ticks }
 
-// A usual book takes milliseconds, and the worst one known takes about 4 s. This is well above
-// that, since a book that ran out of time couldn't have its quotes withdrawn.
-const time_to_derive = 25s
-
 pub fn add_routes(edit router: http.Router<Text>) {
-  router.with(http.Options { cpu: time_to_derive }, group => {
+  router.with(http.Options { cpu: book_store.time_limit }, group => {
     group.change("PUT /products/:product/feeds/:machine", assign)
     group.change("DELETE /products/:product/feeds/:machine", unassign)
   })
 
-  router.with(http.Options { cpu: time_to_derive, caller_kinds: ["device"] }, group => {
+  router.with(http.Options { cpu: book_store.time_limit, caller_kinds: ["device"] }, group => {
     group.change("POST /products/:product/quotes", post)
     group.change("DELETE /products/:product/quotes/:id", withdraw)
   })

@@ -68,8 +68,7 @@ fn gain_that_touches(quotes: Quotes, month: YearMonth, side: Side) -> Int {
   ceiling
 }
 
-// Returns the quotes that can be legs on this side. They're oldest first, so that ties come out the
-// same whatever order the Map is in.
+// Returns the quotes that can be legs on this side.
 fn links_for(quotes: Quotes, months: [YearMonth], side: Side) -> List<Link> {
   var links = List<Link>()
   for quote_id, real in quotes {
@@ -86,7 +85,7 @@ fn links_for(quotes: Quotes, months: [YearMonth], side: Side) -> List<Link> {
     links.push(Link { quote_id, from, to, gain: gain_of(real), lots: real.size })
   }
 
-  links.sort_by_int(link => link.quote_id)
+  search.sort(edit links)
   links
 }
 

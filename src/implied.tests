@@ -180,3 +180,39 @@ test "every month agrees with the model" (seed: u32) {
     expect_as_model(quotes, entry.month, :offer, entry.offers)
   }
 }
+
+// Every bid is under one set of fair prices and every offer is over them, so nothing can be traded
+// at a profit.
+test "a full book with no arbitrage is always searched completely" {
+  reach = each(1, 35)
+  var rng = random.new(1), list = List<Quote>()
+  for _ in 0..1_000 {
+    first = rng.below(36)
+    second = (first + rng.below(reach + 1)) % 36
+    side: Side = if rng.below(2) == 0 { :bid } else { :offer }
+    edge = (rng.below(10) + 1) * if side is :bid { -1 } else { 1 }
+    size = rng.below(100) + 1
+    list.push(
+      if first == second {
+        outright(first, side, 7 * first + edge, size)
+      } else {
+        spread(first, second, side, 7 * (first - second) + edge, size)
+      }
+    )
+  }
+
+  derived = derive(numbered(list))
+  expect derived.size == 36
+  expect derived.all(entry => entry.bids.is_complete and entry.offers.is_complete)
+}
+
+test "a side whose search gave up says so" {
+  var list: List<Quote> = [outright(0, :bid, 100, 1), outright(20, :offer, 100, 1)]
+  for number in 0..20 {
+    for price in 1..=5 { list.push(spread(number + 1, number, :bid, price, 1)) }
+  }
+
+  derived = derive(numbered(list))
+  expect derived[19].bids.is_complete and derived[19].bids.quotes.size == 1
+  expect not derived[20].bids.is_complete and derived[20].bids.quotes.is_empty()
+}

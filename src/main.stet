@@ -11,6 +11,7 @@ import server/members
 import server/session
 import server/session_sql
 import ./access
+import ./book_store
 import ./database
 import ./feeds
 import ./machines
@@ -40,6 +41,7 @@ fn main() {
 
   // A book has a lock of its own, so feeds wait their turn instead of conflicting and retrying.
   var opened = db.open_from_settings(db.all_read_committed())
+  opened.idle_transaction_timeout = book_store.time_limit
   opened.migrate<database.Migrations>()
 
   with Db = opened, session.Sessions = session_sql.in_db() {

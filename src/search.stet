@@ -5,7 +5,7 @@
 // chain into each month could gain, and follows only the links that could beat the best so far.
 // That bound is exact, and the search never takes a wrong turn, unless a loop of links gains or the
 // best chains are over the ceiling. No fast method is known for those cases, so there it gives up
-// after a number of dead ends, and says that it did.
+// after a fixed amount of work, and says that it did.
 
 // A quote as a step between two months, which are numbered from 0. An outright comes from no month.
 pub data Link { quote_id: Int, from: Size?, to: Size, gain: Int, lots: Int }
@@ -16,11 +16,18 @@ pub data Chain { links: List<Link> = [], gain: Int = 0 }
 // No chain gains or loses this much.
 pub const unbounded = 1 << 60
 
-// The searches for one side of one month share this, so most of it goes to the best prices.
-pub data Effort { dead_ends_left: Int = 5_000, has_given_up: Bool = false }
+// How many more links may be looked at. The searches for one side of one month share this, so most
+// of it goes to the best prices.
+pub data Effort { looks_left: Int = 200_000, has_given_up: Bool = false }
 
-// Each search gets at least this many, even once the shared ones are spent.
-const min_dead_ends = 20
+// Once that's spent, a search may still look at each link this often. It needs only one look if it
+// takes no wrong turn.
+const min_looks_per_link = 3
+
+// The order that `best_chain` needs. Of two equal quotes, the older comes first.
+pub fn sort(edit links: List<Link>) {
+  links.sort_by(link => (link.to, link.from else -1, -link.gain, link.quote_id))
+}
 
 // Returns the chain into `target` that gains most and stays under `ceiling`. It has at least one
 // spread and passes no month twice. Of equals, it's one with the fewest links. If the search gives
@@ -32,21 +39,15 @@ pub fn best_chain(
   ceiling: Int,
   edit effort: Effort,
 ) -> Chain? {
-  effort.dead_ends_left = max(effort.dead_ends_left, min_dead_ends)
-  var bounds = Bounds.of_outrights(links, month_count, target)
+  effort.looks_left = max(effort.looks_left, min_looks_per_link * links.size)
+  bounds = Bounds(links, month_count, target)
   var is_passed = List.filled(month_count, false), best: Chain? = none
 
   // Short chains come first, so it's the long ones that are missed by giving up.
-  for spreads in 1..month_count {
-    has_grown = bounds.add_spread(links, target)
-    floor = best?.gain else -unbounded
-    bound = min(bounds.most(spreads, target), ceiling - 1)
-    if bound > floor {
-      goal = Goal { month: target, spreads, floor, ceiling }
+  for spreads in (bounds.length_of_best(target, ceiling) else 1)..month_count {
+    goal = Goal { month: target, spreads, floor: best?.gain else -unbounded, ceiling }
+    if can_fit(bounds.most(spreads, target), goal.floor, ceiling) {
       best = find(links, bounds, goal, edit is_passed, edit effort) else best
-      if effort.dead_ends_left < 0 { break }
-    } else if not has_grown {
-      break
     }
   }
 
@@ -56,6 +57,11 @@ pub fn best_chain(
 // A chain into `month` that has exactly this many spreads, and gains strictly between the limits.
 data Goal { month: Size, spreads: Int, floor: Int, ceiling: Int }
 
+// Whether a chain that gains no more than `bound` might be strictly between the limits.
+fn can_fit(bound: Int, floor: Int, ceiling: Int) -> Bool {
+  bound != -unbounded and min(bound, ceiling - 1) > floor
+}
+
 // Returns the best chain that meets the goal and avoids the months that have been passed.
 fn find(
   links: [Link],
@@ -64,22 +70,26 @@ fn find(
   edit is_passed: List<Bool>,
   edit effort: Effort,
 ) -> Chain? {
-  var last_links = links.filter(
-    link => link.to == goal.month and match link.from {
-      some(from) => goal.spreads > 0 and not is_passed[from]
-      none => goal.spreads == 0 and link.gain < goal.ceiling
-    }
-  )
+  decreases goal.spreads
 
-  last_links.sort_by(link => -bounds.most_by(link, goal.spreads))
+  if effort.looks_left < 0 {
+    effort.has_given_up = true
+    return none
+  }
+
+  into_month = links_into(links, goal.month)
+  effort.looks_left -= into_month.size
+  var last_links = into_month.filter(link => match link.from {
+    some(from) => goal.spreads > 0 and not is_passed[from]
+    none => goal.spreads == 0 and link.gain < goal.ceiling
+  })
+
+  last_links.sort_by_int(link => -bounds.most_by(link, goal.spreads))
   is_passed[goal.month] = true
   var best: Chain? = none
   for link in last_links {
     floor = best?.gain else goal.floor
-    bound = bounds.most_by(link, goal.spreads)
-    if bound == -unbounded or min(bound, goal.ceiling - 1) <= floor { break }
-    if effort.dead_ends_left < 0 { break }
-
+    if not can_fit(bounds.most_by(link, goal.spreads), floor, goal.ceiling) { break }
     var chain = Chain {}
     if link.from is some(from) {
       rest = Goal {
@@ -89,10 +99,8 @@ fn find(
         ceiling: goal.ceiling - link.gain,
       }
 
-      chain = find(links, bounds, rest, edit is_passed, edit effort) else {
-        effort.count_dead_end()
-        continue
-      }
+      // allow(deep-input): it goes one level down for each month, and a book has few.
+      chain = find(links, bounds, rest, edit is_passed, edit effort) else continue
     }
 
     chain.links.push(link)
@@ -104,44 +112,53 @@ fn find(
   best
 }
 
-fn Effort.count_dead_end(edit self) {
-  @dead_ends_left -= 1
-  if @dead_ends_left < 0 { @has_given_up = true }
+fn links_into(links: [Link], month: Size) -> [Link] {
+  from_month = links[links.partition_point(link => link.to < month)..]
+  from_month[..from_month.partition_point(link => link.to == month)]
 }
 
 // `rows[n][month]` is the most that links into that month can gain with up to n spreads, if they
-// may pass a month twice. It's `-unbounded` if they can't get there.
-type Bounds { rows: List<List<Int>> }
+// may pass a month twice. It's `-unbounded` if they can't get there. The bounds are settled if more
+// spreads than in the last row would gain nothing, which means that no loop gains.
+type Bounds { rows: List<List<Int>>, is_settled: Bool }
 
-fn Bounds.of_outrights(links: [Link], month_count: Size, target: Size) -> Bounds {
-  var row = List.filled(month_count, -unbounded)
-  for link in links {
-    if link.from is none and link.to != target { row[link.to] = max(row[link.to], link.gain) }
-  }
-
-  Bounds { rows: [row] }
-}
-
-// Adds the row for one more spread. Returns false if that gains nothing, and then no later row
-// would.
-fn Bounds.add_spread(edit self, links: [Link], target: Size) -> Bool {
-  last = @rows[@rows.size - 1]
-  var row = copy last
-  for link in links {
-    if link.from is some(from) and from != target and last[from] != -unbounded {
-      row[link.to] = max(row[link.to], last[from] + link.gain)
+fn Bounds.new(links: [Link], month_count: Size, target: Size) -> Bounds {
+  var row = List.filled(month_count, -unbounded), spreads = List<(Size, Size, Int)>()
+  for at, link in links {
+    // Only the first link between two months matters, since it's the best.
+    if at > 0 and links[at - 1].to == link.to and links[at - 1].from == link.from { continue }
+    match link.from {
+      some(from) => if from != target { spreads.push((from, link.to, link.gain)) }
+      none => if link.to != target { row[link.to] = link.gain }
     }
   }
 
-  has_grown = row != last
-  @rows.push(row)
-  has_grown
+  var rows: List<List<Int>> = [copy row]
+  for count in 0..month_count {
+    last = rows[count]
+    for (from, to, gain) in spreads {
+      if last[from] != -unbounded { row[to] = max(row[to], last[from] + gain) }
+    }
+
+    if row == last { return Bounds { rows, is_settled: true } }
+    rows.push(copy row)
+  }
+
+  Bounds { rows, is_settled: false }
 }
 
-fn Bounds.most(self, spreads: Int, month: Size) -> Int { @rows[spreads][month] }
+fn Bounds.most(self, spreads: Int, month: Size) -> Int {
+  @rows[min(spreads, @rows.size - 1)][month]
+}
 
 // Like `most`, for the chains that end with this link.
 fn Bounds.most_by(self, link: Link, spreads: Int) -> Int {
   before = @most(spreads - 1, link.from else return link.gain)
   if before == -unbounded { before } else { before + link.gain }
+}
+
+// Returns how many spreads the best chain has, if the bounds alone can tell.
+fn Bounds.length_of_best(self, target: Size, ceiling: Int) -> Int? {
+  best = @most(@rows.size, target)
+  if @is_settled and best < ceiling { @rows.find_where(row => row[target] == best) } else { none }
 }

@@ -1,7 +1,13 @@
 fn link(from: Size?, to: Size, gain: Int) -> Link { Link { quote_id: 0, from, to, gain, lots: 1 } }
 
-fn gains(links: [Link], month_count: Size, target: Size, ceiling: Int = unbounded) -> List<Int>? {
+fn gains(
+  take links: List<Link>,
+  month_count: Size,
+  target: Size,
+  ceiling: Int = unbounded,
+) -> List<Int>? {
   var effort = Effort {}
+  sort(edit links)
   found = best_chain(links, month_count, target, ceiling, edit effort)
   expect not effort.has_given_up
   found.map(chain => chain.links.map(each => each.gain))
@@ -36,13 +42,14 @@ fn deep_strip() -> List<Link> {
     for gain in 1..=20 { links.push(link(Size(month), Size(month + 1), gain)) }
   }
 
+  sort(edit links)
   links
 }
 
 test "a deep strip is searched without a wrong turn" {
   var effort = Effort {}
   expect best_chain(deep_strip(), 36, 35, unbounded, edit effort)?.gain == 100 + 35 * 20
-  expect effort == Effort {}
+  expect effort == Effort { looks_left: Effort {}.looks_left - deep_strip().size }
 }
 
 test "a hopeless search gives up, and says so" {

@@ -1,0 +1,171 @@
+#!/usr/bin/env python3
+# Runs two copies of the built server on one database. Feeds race through both while a screen checks
+# every book that it reads, and then the largest and slowest books go through each route.
+import collections
+import http.client
+import json
+import os
+import random
+import socket
+import subprocess
+import time
+from concurrent.futures import ThreadPoolExecutor
+
+PORTS = [int(os.environ["PORT"]), int(os.environ["PORT"]) + 1]
+PASSWORD = "a password for this test"
+MONTHS = [f"{2027 + n // 12}-{n % 12 + 1:02}" for n in range(36)]
+SIDES = ["bid", "offer"]
+servers = []
+
+
+def start(port):
+    settings = {"PORT": str(port), "ADMIN_NAME": "admin", "ADMIN_PASSWORD": PASSWORD}
+    servers.append(subprocess.Popen([os.environ["PROGRAM"]], env={**os.environ, **settings}))
+    while servers[-1].poll() is None:
+        try:
+            socket.create_connection(("127.0.0.1", port)).close()
+            return
+        except ConnectionRefusedError:
+            time.sleep(0.05)
+    raise AssertionError("the server didn't start")
+
+
+def stop_all():
+    while servers:
+        servers[-1].kill()
+        servers.pop().wait()
+
+
+def call(token, method, path, status, body=None, port=PORTS[0]):
+    headers = {"Content-Type": "application/json"}
+    if token:
+        headers["Authorization"] = f"Bearer {token}"
+    connection = http.client.HTTPConnection("127.0.0.1", port, timeout=60)
+    connection.request(method, path, None if body is None else json.dumps(body), headers)
+    response = connection.getresponse()
+    text = response.read()
+    connection.close()
+    assert response.status == status, (method, path, response.status, text)
+    return json.loads(text) if text else None
+
+
+class Feed:
+    def __init__(self, admin, name, product, port=PORTS[0]):
+        self.id = call(admin, "POST", "/machines", 201, {"name": name})["id"]
+        self.key = call(admin, "POST", f"/machines/{self.id}/key", 201, {"password": PASSWORD})["key"]
+        self.path, self.port = f"/products/{product}", port
+        call(admin, "PUT", f"{self.path}/feeds/{self.id}", 204)
+
+    def post(self, months, side, price, size, status=201):
+        instrument = "/".join(MONTHS[n] for n in months)
+        quote = {"instrument": instrument, "side": side, "price": price, "size": size}
+        return call(self.key, "POST", f"{self.path}/quotes", status, quote, self.port).get("id")
+
+    def withdraw(self, quote_id):
+        call(self.key, "DELETE", f"{self.path}/quotes/{quote_id}", 204, port=self.port)
+
+    def read(self):
+        book = call(self.key, "GET", f"{self.path}/book", 200, port=self.port)
+        quotes = {quote["id"]: quote for quote in book["quotes"]}
+        for month in book["months"]:
+            check_side(quotes, month["month"], "bid", month["bids"])
+            check_side(quotes, month["month"], "offer", month["offers"])
+        return book
+
+
+def check_side(quotes, month, side, levels):
+    """Checks the first five rules in NOTES.md, from what a screen is sent."""
+    sign = 1 if side == "bid" else -1
+    outrights = [quote for quote in quotes.values() if quote["instrument"] == month]
+    opposite = [sign * quote["price"] for quote in outrights if quote["side"] != side]
+    depth, used = collections.Counter(), collections.Counter()
+    for quote in outrights:
+        if quote["side"] == side:
+            depth[quote["price"]] += quote["size"]
+
+    for implied in (implied for level in levels for implied in level["implied"]):
+        position, cash = collections.Counter(), 0
+        for leg in (quotes[quote_id] for quote_id in implied["legs"]):
+            bought = 1 if leg["side"] == "bid" else -1
+            for name, lots in zip(leg["instrument"].split("/"), [bought, -bought]):
+                position[name] += lots
+            cash += bought * leg["price"]
+            used[leg["id"]] += implied["size"]
+        assert {name: lots for name, lots in position.items() if lots} == {month: sign}, implied
+        assert cash == sign * implied["price"] and all(cash < price for price in opposite), implied
+        depth[implied["price"]] += implied["size"]
+
+    assert all(lots <= quotes[quote_id]["size"] for quote_id, lots in used.items())
+    shown = [(level["price"], level["size"]) for level in levels]
+    assert shown == sorted(depth.items(), reverse=side == "bid"), (month, side)
+
+
+def implied_count(book):
+    levels = (level for month in book["months"] for level in month["bids"] + month["offers"])
+    return sum(len(level["implied"]) for level in levels)
+
+
+def trade(feed):
+    """Posts and withdraws at random, and returns the ids of the quotes that it leaves."""
+    rng, live = random.Random(feed.id), []
+    for _ in range(60):
+        if live and rng.random() < 0.35:
+            feed.withdraw(live.pop(rng.randrange(len(live))))
+        else:
+            side, edge = rng.choice(SIDES), rng.randint(-2, 8)
+            months = rng.sample(range(6), rng.choice([1, 2]))
+            live.append(feed.post(months, side, -edge if side == "bid" else edge, rng.randint(1, 20)))
+    return live
+
+
+def race(admin):
+    call(admin, "POST", "/products", 201, {"code": "CL"})
+    feeds = [Feed(admin, f"feed {n}", "CL", PORTS[n % 2]) for n in range(4)]
+    with ThreadPoolExecutor(len(feeds)) as pool:
+        trading = [pool.submit(trade, feed) for feed in feeds]
+        while not all(each.done() for each in trading):
+            feeds[0].read()
+
+    book = feeds[0].read()
+    live = sorted(quote_id for each in trading for quote_id in each.result())
+    assert [quote["id"] for quote in book["quotes"]] == live and implied_count(book) > 0
+
+    stop_all()
+    start(PORTS[0])
+    assert feeds[0].read() == book
+
+
+def full_book(admin, product, spreads):
+    """Fills a book. Each month's chains all start from month 0, which is joined to the rest last."""
+    call(admin, "POST", "/products", 201, {"code": product})
+    feed = Feed(admin, product, product)
+    for months, side, price in spreads:
+        feed.post(months, side, price, 10**9)
+    outrights = 998 - len(spreads)
+    for n in range(outrights):
+        feed.post([0], SIDES[n % 2], (10**12 - 100 * n) * (1 if n % 2 else -1), 1)
+    feed.post([1, 0], "bid", 0, 10**9)
+
+    began = time.monotonic()
+    last = feed.post([1, 0], "offer", 1, 10**9)
+    print(f"{product}: the last quote took {time.monotonic() - began:.1f} s")
+    assert implied_count(feed.read()) == 35 * outrights
+    feed.post([0], "bid", 1, 1, status=409)
+    feed.withdraw(last)
+    assert implied_count(feed.read()) == 35 * outrights // 2
+    call(admin, "DELETE", f"{feed.path}/feeds/{feed.id}", 204)
+    assert feed.read() == {"months": [], "quotes": []}
+
+
+try:
+    for each_port in PORTS:
+        start(each_port)
+    token = call(None, "POST", "/login", 200, {"name": "admin", "password": PASSWORD})["token"]
+    race(token)
+
+    # A strip makes the most implied quotes, and spreads that all cross make the slowest search.
+    full_book(token, "STRIP", [([n + 1, n], side, SIDES.index(side)) for n in range(1, 35) for side in SIDES])
+    draw = random.Random(1)
+    full_book(token, "LOOPS", [(draw.sample(range(1, 36), 2), "bid", draw.randint(1, 50)) for _ in range(500)])
+finally:
+    stop_all()
