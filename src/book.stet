@@ -5,6 +5,7 @@ import maps
 import sql { Row }
 import ./implied { ImpliedMonth }
 import ./quote { Quote, Quotes }
+import ./rules
 
 // Every change works through the whole book, so its size is limited.
 pub const max_quotes = 1_000
@@ -54,6 +55,11 @@ pub fn Book.apply(edit self, change: Change) {
   }
 
   claim if succeeds and (old self).has_only_assigned_feeds() { @has_only_assigned_feeds() }
+
+  // Whatever the change was, every implied quote keeps the rules against the quotes that are left.
+  claim if succeeds {
+    every each in @derived.implied.value { rules.is_sound_month(@quotes, each) }
+  }
 
   match change {
     :assign(machine) => @feeds[machine] = Assignment {}

@@ -1,8 +1,11 @@
 // Derives a product's implied quotes from its real ones.
+part proofs/implied
+
 import json { Json }
 import time { YearMonth }
 import ./quote { Lots, Quote, Quotes, Side }
-import ./search { Effort, Link }
+import ./rules
+import ./search { Chain, Effort, Link }
 
 // `legs` has the ids of an outright and of the spreads that lead from it to this month, in order.
 pub data Implied { price: Int, size: Lots, legs: List<Int> }
@@ -14,10 +17,14 @@ pub ImpliedMonth is Json
 
 // Has an entry for each month that a quote names, earliest first.
 pub fn derive(quotes: Quotes) -> List<ImpliedMonth> {
+  claim every each in result { rules.is_sound_month(quotes, each) }
+
   months = quote.months_of(quotes)
   (bid_links, offer_links) = (links_for(quotes, months, :bid), links_for(quotes, months, :offer))
   var derived = List<ImpliedMonth>()
   for target, month in months {
+    invariant every each in derived { rules.is_sound_month(quotes, each) }
+
     bids = derive_side(quotes, months, target, :bid, bid_links)
     offers = derive_side(quotes, months, target, :offer, offer_links)
     derived.push(ImpliedMonth { month, bids, offers })
@@ -35,21 +42,57 @@ fn derive_side(
   side: Side,
   take links: List<Link>,
 ) -> ImpliedSide {
+  proved require target < months.size and search.is_grouped(links)
+  proved require every link in links {
+    stands_for(link, quotes, months, side) and has_lots(link, quotes, [])
+  }
+
+  claim rules.is_sound_side(quotes, months[target], side, result.quotes)
+
   ceiling = gain_that_touches(quotes, months[target], side)
   var found = List<Implied>(), effort = Effort {}
   loop {
-    chain = search.best_chain(links, months.size, target, ceiling, edit effort) else break
-    size = chain.links.map(link => link.lots).min() else panic("a chain has links")
-    legs = chain.links.map(link => link.quote_id)
-    for edit link in links {
-      if legs.has(link.quote_id) { link.lots -= size }
-    }
+    invariant search.is_grouped(links)
+    invariant every link in links { stands_for(link, quotes, months, side) }
+    invariant every link in links { has_lots(link, quotes, found) }
+    invariant every each in found { rules.is_sound(quotes, months[target], side, each) }
+    invariant rules.counts_no_lot_twice(quotes, found)
 
-    links.retain(link => link.lots > 0)
-    found.push(Implied { price: if side is :bid { chain.gain } else { -chain.gain }, size, legs })
+    chain = search.best_chain(links, months.size, target, ceiling, edit effort) else break
+    next = implied_by(chain, side)
+    proof chain_is_sound(chain, next, links, found, quotes, months, side, target, ceiling)
+    proof uses_only_lots_left(chain, next, links, found, quotes)
+    use_up(edit links, next)
+    found.push(next)
   }
 
   ImpliedSide { quotes: found, is_complete: not effort.has_given_up }
+}
+
+fn implied_by(chain: Chain, side: Side) -> Implied {
+  claim is_made_from(result, chain, side)
+
+  Implied {
+    price: if side is :bid { chain.gain } else { -chain.gain },
+    size: chain.links.map(link => link.lots).min() else panic("a chain has links"),
+    legs: chain.links.map(link => link.quote_id),
+  }
+}
+
+fn use_up(edit links: List<Link>, taken: Implied) {
+  claim if search.is_grouped(old links) { search.is_grouped(links) }
+  claim every link in links {
+    link.lots > 0 and any before in old links {
+      link == Link { ..before, lots: link.lots }
+        and link.lots == before.lots - if taken.legs.has(link.quote_id) { taken.size } else { 0 }
+    }
+  }
+
+  for edit link in links {
+    if taken.legs.has(link.quote_id) { link.lots -= taken.size }
+  }
+
+  links.retain(link => link.lots > 0)
 }
 
 // What someone is paid for trading a lot with this quote. So the best chain on either side is the
@@ -60,6 +103,10 @@ fn gain_of(real: Quote) -> Int {
 
 // Returns the gain at which a chain would touch the other side of the month's real book.
 fn gain_that_touches(quotes: Quotes, month: YearMonth, side: Side) -> Int {
+  claim every _, real in quotes {
+    if real.is_outright(month, side.opposite()) { result <= -gain_of(real) }
+  }
+
   var ceiling = search.unbounded
   for _, real in quotes {
     if real.is_outright(month, side.opposite()) { ceiling = min(ceiling, -gain_of(real)) }
@@ -70,8 +117,17 @@ fn gain_that_touches(quotes: Quotes, month: YearMonth, side: Side) -> Int {
 
 // Returns the quotes that can be legs on this side.
 fn links_for(quotes: Quotes, months: [YearMonth], side: Side) -> List<Link> {
+  claim search.is_grouped(result)
+  claim every link in result {
+    stands_for(link, quotes, months, side) and has_lots(link, quotes, [])
+  }
+
   var links = List<Link>()
   for quote_id, real in quotes {
+    invariant every link in links {
+      stands_for(link, quotes, months, side) and has_lots(link, quotes, [])
+    }
+
     month = position(months, real.instrument.month)
     against = real.instrument.against.map(each => position(months, each))
 

@@ -13,6 +13,20 @@ pub data Link { quote_id: Int, from: Size?, to: Size, gain: Int, lots: Int }
 // An outright and then some spreads, each from the month that the link before it goes to.
 pub data Chain { links: List<Link> = [], gain: Int = 0 }
 
+pub spec fn leads_to(links: [Link], month: Int) -> Bool {
+  links.size > 0
+    and links[0].from is none
+    and links[links.size - 1].to == month
+    and every at in 1..links.size { links[at].from == links[at - 1].to }
+}
+
+pub spec fn is_chain(chain: Chain, links: [Link], month: Int, ceiling: Int) -> Bool {
+  leads_to(chain.links, month)
+    and every link in chain.links { links.has(link) }
+    and chain.gain == chain.links.sum(link => link.gain)
+    and chain.gain < ceiling
+}
+
 // No chain gains or loses this much.
 pub const unbounded = 1 << 60
 
@@ -24,8 +38,16 @@ pub data Effort { looks_left: Int = 200_000, has_given_up: Bool = false }
 // takes no wrong turn.
 const min_looks_per_link = 3
 
+pub spec fn is_grouped(links: [Link]) -> Bool {
+  every later in 0..links.size {
+    every at in 0..later { links[at].to <= links[later].to }
+  }
+}
+
 // The order that `best_chain` needs. Of two equal quotes, the older comes first.
 pub fn sort(edit links: List<Link>) {
+  claim is_grouped(links) and is_permutation(links, old links)
+
   links.sort_by(link => (link.to, link.from else -1, -link.gain, link.quote_id))
 }
 
@@ -39,12 +61,21 @@ pub fn best_chain(
   ceiling: Int,
   edit effort: Effort,
 ) -> Chain? {
+  proved require is_grouped(links)
+  claim if result is some(chain) {
+    is_chain(chain, links, target, ceiling) and chain.links.size >= 2
+  }
+
   effort.looks_left = max(effort.looks_left, min_looks_per_link * links.size)
   bounds = Bounds(links, month_count, target)
   var is_passed = List.filled(month_count, false), best: Chain? = none
 
   // Short chains come first, so it's the long ones that are missed by giving up.
-  for spreads in (bounds.length_of_best(target, ceiling) else 1)..month_count {
+  for spreads in max(bounds.length_of_best(target, ceiling) else 1, 1)..month_count {
+    invariant if best is some(chain) {
+      is_chain(chain, links, target, ceiling) and chain.links.size >= 2
+    }
+
     goal = Goal { month: target, spreads, floor: best?.gain else -unbounded, ceiling }
     if can_fit(bounds.most(spreads, target), goal.floor, ceiling) {
       best = find(links, bounds, goal, edit is_passed, edit effort) else best
@@ -56,6 +87,10 @@ pub fn best_chain(
 
 // A chain into `month` that has exactly this many spreads, and gains strictly between the limits.
 data Goal { month: Size, spreads: Int, floor: Int, ceiling: Int }
+
+spec fn Goal.is_met_by(self, chain: Chain, links: [Link]) -> Bool {
+  is_chain(chain, links, @month, @ceiling) and chain.links.size == @spreads + 1
+}
 
 // Whether a chain that gains no more than `bound` might be strictly between the limits.
 fn can_fit(bound: Int, floor: Int, ceiling: Int) -> Bool {
@@ -70,6 +105,8 @@ fn find(
   edit is_passed: List<Bool>,
   edit effort: Effort,
 ) -> Chain? {
+  proved require is_grouped(links)
+  claim if result is some(chain) { goal.is_met_by(chain, links) }
   decreases goal.spreads
 
   if effort.looks_left < 0 {
@@ -88,6 +125,8 @@ fn find(
   is_passed[goal.month] = true
   var best: Chain? = none
   for link in last_links {
+    invariant if best is some(chain) { goal.is_met_by(chain, links) }
+
     floor = best?.gain else goal.floor
     if not can_fit(bounds.most_by(link, goal.spreads), floor, goal.ceiling) { break }
     var chain = Chain {}
@@ -113,6 +152,9 @@ fn find(
 }
 
 fn links_into(links: [Link], month: Size) -> [Link] {
+  proved require is_grouped(links)
+  claim every link in result { link.to == month and links.has(link) }
+
   from_month = links[links.partition_point(link => link.to < month)..]
   from_month[..from_month.partition_point(link => link.to == month)]
 }

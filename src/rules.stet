@@ -1,0 +1,74 @@
+// What implied quotes have to satisfy, in the spec's terms. Only claims use these, and they call
+// none of the code that they judge.
+import time { YearMonth }
+import ./implied { Implied, ImpliedMonth }
+import ./quote { Quotes, Side }
+
+pub spec fn is_sound_month(quotes: Quotes, derived: ImpliedMonth) -> Bool {
+  is_sound_side(quotes, derived.month, :bid, derived.bids.quotes)
+    and is_sound_side(quotes, derived.month, :offer, derived.offers.quotes)
+}
+
+pub spec fn is_sound_side(quotes: Quotes, month: YearMonth, side: Side, all: [Implied]) -> Bool {
+  every each in all { is_sound(quotes, month, side, each) } and counts_no_lot_twice(quotes, all)
+}
+
+pub spec fn is_sound(quotes: Quotes, month: YearMonth, side: Side, each: Implied) -> Bool {
+  fits_live_legs(quotes, each)
+    and each.price == each.legs.sum(id => signed_price(quotes, id, side))
+    and leaves_only(quotes, each.legs, month, side)
+    and is_clear_of_real_book(quotes, month, side, each.price)
+}
+
+// No leg has been withdrawn, and none is thinner than the implied quote.
+pub spec fn fits_live_legs(quotes: Quotes, each: Implied) -> Bool {
+  each.legs.size >= 2
+    and every id in each.legs { quotes.get(id) is some(leg) and each.size <= leg.size }
+}
+
+// A leg's price is added if it's on the implied quote's side, and subtracted if it's on the other.
+pub spec fn signed_price(quotes: Quotes, id: Int, side: Side) -> Int {
+  leg = quotes.get(id) else return 0
+  if leg.side == side { leg.price } else { -leg.price }
+}
+
+// Someone who trades a lot with each leg has sold one lot of the month if it's an implied bid, or
+// bought one if it's an offer, and is flat in every other month.
+pub spec fn leaves_only(quotes: Quotes, legs: [Int], month: YearMonth, side: Side) -> Bool {
+  every other: YearMonth {
+    legs.sum(id => lots_sold(quotes, id, other)) == if other == month { direction(side) } else { 0 }
+  }
+}
+
+// How many lots of `month` someone sells by trading a lot with this quote.
+pub spec fn lots_sold(quotes: Quotes, id: Int, month: YearMonth) -> Int {
+  leg = quotes.get(id) else return 0
+  if leg.instrument.month == month { return direction(leg.side) }
+  if leg.instrument.against == month { -direction(leg.side) } else { 0 }
+}
+
+pub spec fn direction(side: Side) -> Int {
+  if side is :bid { 1 } else { -1 }
+}
+
+pub spec fn is_clear_of_real_book(
+  quotes: Quotes,
+  month: YearMonth,
+  side: Side,
+  price: Int,
+) -> Bool {
+  every _, real in quotes {
+    if real.instrument.month == month and real.instrument.against is none and real.side != side {
+      if side is :bid { price < real.price } else { price > real.price }
+    }
+  }
+}
+
+// All of these implied quotes could be traded together.
+pub spec fn counts_no_lot_twice(quotes: Quotes, all: [Implied]) -> Bool {
+  every id, real in quotes { lots_used(all, id) <= real.size }
+}
+
+pub spec fn lots_used(all: [Implied], id: Int) -> Int {
+  all.sum(each => if each.legs.has(id) { each.size } else { 0 })
+}
