@@ -18,6 +18,14 @@ import ./machines
 import ./products
 import ./screens
 
+// A book is saved only by `book_store.change`, which derives its implied quotes.
+claim never uses Db.write except [
+  book_store.change,
+  book_store.next_quote_id,
+  products.add_routes,
+  machines.add_routes,
+]
+
 fn add_routes(edit router: http.Router<Text>) {
   access.add_routes(edit router)
   products.add_routes(edit router)

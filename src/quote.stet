@@ -47,6 +47,8 @@ pub type Quotes = Map<Int, Quote>
 
 // Returns each month that a quote names, earliest first.
 pub fn months_of(quotes: Quotes) -> List<YearMonth> {
+  claim every _, quote in quotes { result.has(quote.instrument.month) }
+
   var months = List<YearMonth>()
   for _, quote in quotes {
     months.push_unique(quote.instrument.month)
