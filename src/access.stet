@@ -1,4 +1,6 @@
 // Who is calling. The admin logs in with a password, and each machine sends its own key.
+import json { Json }
+import server/account { Password }
 import server/api_keys_sql
 import server/auth
 import server/http { Anyone, NoLimit, Request, SignedIn }
@@ -23,9 +25,25 @@ pub fn add_routes(edit router: http.Router<Text>) {
     group.write("POST /login", (_: Anyone<NoLimit>, request: Request) => {
       members.log_in_by_name(request, accounts)
     })
+
+    group.write("POST /password", change_password)
   })
 
   router.write("POST /logout", (caller: SignedIn<Text>, request: Request) => {
     members.log_out(request, caller, accounts)
   })
+}
+
+data NewPassword is Json { old_password: Password, new_password: Password }
+
+// This ends the admin's sessions, and replies with a new one. The machines' keys go on working.
+fn change_password(caller: SignedIn<Text>, request: Request, sent: NewPassword) -> http.Response {
+  members.new_password(
+    request,
+    caller,
+    sent.old_password,
+    sent.new_password,
+    accounts,
+    (_, member) => { member.to_response() },
+  )
 }

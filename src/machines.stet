@@ -22,10 +22,15 @@ pub fn add_routes(edit router: http.Router<Text>) {
 
 type Name = Text where 1 <= it.char_count() <= 100
 
-data Machine is Json, Row { id: Int, name: Text }
+data Machine is Json, Row { id: Int, name: Text, products: List<Text> }
 
 fn list(_: Staff<Text>, paging: owned.Wanted<100>) -> Page<Machine> {
-  machines: sql.Rows<Machine> = "select id, name from machine"
+  machines: sql.Rows<Machine> = """
+    select id, name,
+      array(select product from assignment where assignment.machine = machine.id order by product) as products
+    from machine
+    """
+
   db.page<Machine>(machines, "id", paging.page())
 }
 

@@ -111,6 +111,22 @@ test "a machine can't do the admin's work" {
   })
 }
 
+test "a new password ends the admin's sessions, and not the machines' keys" {
+  with_server(() => {
+    admin = log_in()
+    feed = add_machine(admin, "feed")
+    body = json.object()
+      .put("old_password", admin_password)
+      .put("new_password", "a fresh password")
+      .finish()
+    expect feed.client.post("/password", body).status() == 401
+    expect log_in().post("/password", body).status() == 200
+    expect admin.get("/machines").status() == 401 and feed.client.get("/products").status() == 200
+    expect send_login(admin_password).status() == 401
+    expect send_login("a fresh password").status() == 200
+  })
+}
+
 test "of two keys that are made at once, only one works" {
   with_server(() => {
     admin = log_in()
@@ -178,6 +194,14 @@ test "an assignment needs a product and a machine, and can be repeated" {
     expect admin.put("/products/CL/feeds/{feed.id + 1}", "").status() == 404
     expect admin.delete("/products/CL/feeds/{feed.id + 1}").status() == 404
     expect admin.put("/products/CL/feeds/{feed.id}", "").status() == 204
+  })
+}
+
+test "the admin sees each machine's products" {
+  with_feed((admin, _) => {
+    _ = add_machine(admin, "screen")
+    expect admin.get("/machines").json_at("items")
+      == `[{"id":1,"name":"feed","products":["CL"]},{"id":2,"name":"screen","products":[]}]`
   })
 }
 
