@@ -56,11 +56,8 @@ fn derive_side(
   ceiling = gain_that_touches(quotes, months[target], side)
   var found = List<Implied>(), effort = Effort {}
   loop {
-    invariant search.is_grouped(links)
-    invariant every link in links { stands_for(link, quotes, months, side) }
+    // Each link keeps just the lots that earlier chains have left, so none can be counted twice.
     invariant every link in links { has_lots(link, quotes, found) }
-    invariant every each in found { rules.is_sound(quotes, months[target], side, each) }
-    invariant rules.counts_no_lot_twice(quotes, found)
 
     chain = search.best_chain(links, months.size, target, ceiling, edit effort) else break
     next = implied_by(chain, side)

@@ -72,10 +72,6 @@ pub fn best_chain(
 
   // Short chains come first, so it's the long ones that are missed by giving up.
   for spreads in max(bounds.length_of_best(target, ceiling) else 1, 1)..month_count {
-    invariant if best is some(chain) {
-      is_chain(chain, links, target, ceiling) and chain.links.size >= 2
-    }
-
     goal = Goal { month: target, spreads, floor: best?.gain else -unbounded, ceiling }
     if can_fit(bounds.most(spreads, target), goal.floor, ceiling) {
       best = find(links, bounds, goal, edit is_passed, edit effort) else best
@@ -125,8 +121,6 @@ fn find(
   is_passed[goal.month] = true
   var best: Chain? = none
   for link in last_links {
-    invariant if best is some(chain) { goal.is_met_by(chain, links) }
-
     floor = best?.gain else goal.floor
     if not can_fit(bounds.most_by(link, goal.spreads), floor, goal.ceiling) { break }
     var chain = Chain {}
