@@ -12,3 +12,12 @@
 4. The depth that I see at a price is the real size plus the implied size there.
 5. Once a quote is withdrawn, I never see anything that was built on it.
 6. A machine posts only for the products that it's assigned, and withdraws only its own quotes.
+
+## Other rules
+- Of two chains at one price, the one with fewer legs takes its lots first. Of two equal quotes, the older is used first.
+- Only a chain's own month decides whether it's dropped. It may pass through a month in which it would have crossed.
+- A month is listed while any quote names it, even as one half of a spread. Any month can be quoted, including a past one.
+- A quote stays until it's withdrawn, or its machine is unassigned. It never expires, can't be amended, and outlasts a replaced or revoked key. So after a key is stolen, unassign its machine too.
+- A machine has one key at a time, and the admin can't post quotes.
+- A product's limits are shared by all of its feeds.
+- A product's code is 1 to 32 capital letters or digits. A machine's name is 1 to 100 characters, and unique. Neither can be changed or deleted.

@@ -1,3 +1,75 @@
 # Implied Spread Book
 
-An HTTP service on Postgres. Feed machines post outright and calendar-spread quotes, and screens read each month's book with the prices that the spreads imply.
+An HTTP service on Postgres. Feed machines post outright and calendar-spread quotes, and screens read each month's book: the real quotes, and those that the spreads imply through chains of any length. Each implied level is marked, and traced to its quotes.
+
+## Running it
+Build it with `stet release`, and run the program that it writes to out/. It needs Postgres 14 or later, and any number of copies can share one database.
+
+| Setting | |
+|-|-|
+| `DATABASE_URL` | The database. The server creates its own tables. |
+| `ADMIN_NAME`, `ADMIN_PASSWORD` | The admin, who is added at the first start. |
+| `HOST`, `PORT`, `HOSTS` | Where it listens (127.0.0.1:8080 by default), and the names that it answers to. |
+
+With `ADMIN_NAME=admin`, and `ADMIN_PASSWORD` set in your shell too, this sets up a feed and reads an implied bid:
+
+```sh
+send() { curl -s -X "$2" "127.0.0.1:8080$3" -H "Authorization: Bearer $1" -H 'Content-Type: application/json' -d "$4"; }
+field() { python3 -c "import json, sys; print(json.load(sys.stdin)['$1'])"; }
+password="\"password\": \"$ADMIN_PASSWORD\""
+
+admin=$(curl -s 127.0.0.1:8080/login -d name=admin --data-urlencode "password=$ADMIN_PASSWORD" | field token)
+send "$admin" POST /products '{"code": "CL"}'
+feed=$(send "$admin" POST /machines '{"name": "feed one"}' | field id)
+key=$(send "$admin" POST "/machines/$feed/key" "{$password}" | field key)
+send "$admin" PUT "/products/CL/feeds/$feed"
+
+send "$key" POST /products/CL/quotes '{"instrument": "2027-06", "side": "bid", "price": 100, "size": 10}'
+send "$key" POST /products/CL/quotes '{"instrument": "2027-03/2027-06", "side": "bid", "price": 4, "size": 5}'
+send "$key" GET '/products/CL/book?month=2027-03'
+```
+```json
+{"months": [{"month": "2027-03",
+             "bids": [{"price": 104, "size": 5, "real_size": 0, "implied_size": 5, "has_implied": true,
+                       "real": [], "implied": [{"price": 104, "size": 5, "legs": [1, 2]}]}],
+             "offers": [], "is_complete": true}],
+ "quotes": [{"id": 1, "machine": 1, "instrument": "2027-06", "side": "bid", "price": 100, "size": 10},
+            {"id": 2, "machine": 1, "instrument": "2027-03/2027-06", "side": "bid", "price": 4, "size": 5}]}
+```
+
+## Routes
+| Route | Who | |
+|-|-|-|
+| `POST /login`, `/logout`, `/password` | Admin | Login takes `name` and `password`. A new password takes `old_password` and `new_password`. |
+| `POST /products`, `POST /machines` | Admin | Adds a product by its `code`, or a machine by its `name`. |
+| `GET /machines` | Admin | A page of machines, with their products. Pass a page's `next` as `?after=`. |
+| `POST`, `DELETE /machines/:id/key` | Admin | Replaces or revokes the machine's key. A new key takes the admin's `password`, and is shown once. |
+| `PUT`, `DELETE /products/:product/feeds/:machine` | Admin | Assigns the product to the machine, or takes it away and withdraws its quotes there. |
+| `POST /products/:product/quotes` | Assigned machine | Posts a quote, and replies with its `id`. Send an `Idempotency-Key` to make a retry safe. |
+| `DELETE /products/:product/quotes/:id` | The quote's machine | Withdraws it. |
+| `GET /products`, `GET /products/:product/book` | Admin or any machine | A page of products, or a book. `?month=` picks one month. A screen is a machine with no products. |
+| `GET /healthz` | Anyone | Readiness. |
+
+## Reading a book
+- The spread `A/B` buys A and sells B, so its price is A's less B's. Prices are whole ticks, and may be negative. A `side` is `bid` or `offer`.
+- Levels are best first. `real` and `legs` are ids in `quotes`. Legs start with an outright, and each spread then leads on to a new month. A leg's price is added if it's on the implied quote's side, and subtracted if not.
+- On one side of a month, chains that share a leg share its lots, best price first. A chain that would touch or cross the real book is dropped, and takes none.
+- `is_complete` is false if the search for chains gave up. What's shown is still right, but implied levels may be missing, even the best. It takes a book of many chains in which some quotes can be traded against each other at no loss.
+
+A product holds up to 1,000 quotes in 36 months, and a post beyond that gets 409. A price is within ±10¹² ticks, and a size is 1 to 10⁹. Changes to one product take turns, and each derives its whole book again. Deriving takes about 2 ms for 200 quotes, 50 ms for 1,000, and 2 s for the worst book that we could construct.
+
+## What's proved
+After any change to a book, for every implied quote:
+- Its price is exactly the signed sum of its legs' prices, and trading those legs leaves a position in its month and no other.
+- It's no larger than any of its legs, and one side of a month never uses more of a quote than that quote's size.
+- It's strictly below its month's best real offer if it's a bid, and strictly above the best real bid if it's an offer.
+- Each of its legs is still in the book, so nothing outlives a withdrawal.
+
+Also:
+- Each side of a displayed month has one level for each price that's quoted there, best first. The level's size is the real size plus the implied size at that price, and it's marked exactly when it has implied size.
+- A book takes a quote only from a machine that's assigned to it, and lets a machine withdraw only its own. Neither changes any other real quote.
+
+## What's only tested
+- That chains are found: each implied quote is the best one left and takes all the lots that it can, and none is missing while `is_complete` is true. That's compared with a model that lists every chain.
+- Keys and passwords, and so which machine is calling.
+- Locking, saving and loading a book, and the JSON that's sent. Tests lose replies, crash the server, and race two real copies while checking each book that a screen reads.
