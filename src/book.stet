@@ -56,10 +56,9 @@ pub fn Book.apply(edit self, change: Change) {
 
   claim if succeeds and (old self).has_only_assigned_feeds() { @has_only_assigned_feeds() }
 
-  // Whatever the change was, every implied quote keeps the rules against the quotes that are left.
-  claim if succeeds {
-    every each in @derived.implied.value { rules.is_sound_month(@quotes, each) }
-  }
+  // Whatever the change was, the months that are derived are those of the quotes that are left, and
+  // every implied quote keeps the rules against those quotes.
+  claim if succeeds { rules.is_sound_book(@quotes, @derived.implied.value) }
 
   match change {
     :assign(machine) => @feeds[machine] = Assignment {}

@@ -17,16 +17,13 @@ pub ImpliedMonth is Json
 
 // Has an entry for each month that a quote names, earliest first.
 pub fn derive(quotes: Quotes) -> List<ImpliedMonth> {
-  claim every each in result { rules.is_sound_month(quotes, each) }
-  claim every _, real in quotes {
-    any each in result { each.month == real.instrument.month }
-  }
+  claim rules.is_sound_book(quotes, result)
 
   months = quote.months_of(quotes)
   (bid_links, offer_links) = (links_for(quotes, months, :bid), links_for(quotes, months, :offer))
   var derived = List<ImpliedMonth>()
   for target, month in months {
-    invariant derived.size == target and every at in 0..target { derived[at].month == months[at] }
+    invariant derived.map(each => each.month) == months[..target]
     invariant every each in derived { rules.is_sound_month(quotes, each) }
 
     bids = derive_side(quotes, months, target, :bid, bid_links)

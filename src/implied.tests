@@ -16,6 +16,18 @@ test "an empty book implies nothing, and nor do outrights or spreads alone" {
   expect shown([spread(3, 6, :bid, 4, 5), spread(6, 9, :bid, 4, 5)], 3, :bid).is_empty()
 }
 
+test "each month that's quoted is listed once, earliest first, even if nothing is implied there" {
+  quotes = [
+    spread(13, 3, :bid, 4, 5),
+    outright(12, :offer, 90, 5),
+    outright(12, :bid, 80, 5),
+    spread(6, 13, :offer, 4, 5),
+  ]
+
+  expect derive(numbered(quotes)).map(each => "{each.month}")
+    == ["2027-03", "2027-06", "2027-12", "2028-01"]
+}
+
 test "a spread implies a bid and an offer in each of its months" {
   quotes = [
     outright(3, :bid, 100, 10),

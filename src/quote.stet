@@ -2,6 +2,7 @@
 import json { Json }
 import sql { Row }
 import time { YearMonth }
+import ./rules
 
 pub type Side = bid | offer
 pub Side is Json, Row
@@ -45,12 +46,19 @@ pub fn Quote.is_outright(self, month: YearMonth, side: Side) -> Bool {
 // A product's live quotes, by their ids.
 pub type Quotes = Map<Int, Quote>
 
-// Returns each month that a quote names, earliest first.
 pub fn months_of(quotes: Quotes) -> List<YearMonth> {
-  claim every _, quote in quotes { result.has(quote.instrument.month) }
+  claim rules.lists_quoted_months(quotes, result)
 
   var months = List<YearMonth>()
   for _, quote in quotes {
+    invariant months.all_distinct(month => month)
+    invariant every month in months { rules.is_quoted(quotes, month) }
+    invariant every id, done in quotes {
+      _rest.has(id) or every month: YearMonth {
+        if rules.names(done, month) { months.has(month) }
+      }
+    }
+
     months.push_unique(quote.instrument.month)
     if quote.instrument.against is some(against) { months.push_unique(against) }
   }

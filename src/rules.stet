@@ -2,7 +2,33 @@
 // none of the code that they judge.
 import time { YearMonth }
 import ./implied { Implied, ImpliedMonth }
-import ./quote { Quotes, Side }
+import ./quote { Quote, Quotes, Side }
+
+// Each month that's quoted has one entry, and each entry keeps the rules.
+pub spec fn is_sound_book(quotes: Quotes, derived: [ImpliedMonth]) -> Bool {
+  lists_quoted_months(quotes, derived.map(each => each.month))
+    and every each in derived { is_sound_month(quotes, each) }
+}
+
+pub spec fn lists_quoted_months(quotes: Quotes, months: [YearMonth]) -> Bool {
+  is_in_calendar_order(months)
+    and every month: YearMonth { months.has(month) == is_quoted(quotes, month) }
+}
+
+// No month is there twice.
+pub spec fn is_in_calendar_order(months: [YearMonth]) -> Bool {
+  every later in 0..months.size {
+    every at in 0..later { months[at] < months[later] }
+  }
+}
+
+pub spec fn is_quoted(quotes: Quotes, month: YearMonth) -> Bool {
+  any _, real in quotes { names(real, month) }
+}
+
+pub spec fn names(real: Quote, month: YearMonth) -> Bool {
+  real.instrument.month == month or real.instrument.against == month
+}
 
 pub spec fn is_sound_month(quotes: Quotes, derived: ImpliedMonth) -> Bool {
   is_sound_side(quotes, derived.month, :bid, derived.bids.quotes)
