@@ -43,7 +43,8 @@ fn derive_side(
   side: Side,
   take links: List<Link>,
 ) -> ImpliedSide {
-  proved require target < months.size and search.is_grouped(links)
+  proved require target < months.size and rules.is_in_calendar_order(months)
+  proved require search.is_grouped(links)
   proved require every link in links {
     stands_for(link, quotes, months, side) and has_lots(link, quotes, [])
   }
@@ -59,7 +60,7 @@ fn derive_side(
     chain = search.best_chain(links, months.size, target, ceiling, edit effort) else break
     next = implied_by(chain, side)
     proof chain_is_sound(chain, next, links, found, quotes, months, side, target, ceiling)
-    proof uses_only_lots_left(chain, next, links, found, quotes)
+    proof uses_only_lots_left(chain, next, links, found, quotes, side)
     use_up(edit links, next)
     found.push(next)
   }

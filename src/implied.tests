@@ -67,6 +67,18 @@ test "chains that share a leg share its lots, best price first" {
   expect shown(quotes, 3, :bid) == ["103 x 3 from [2, 4]", "102 x 2 from [1, 4]"]
 }
 
+test "a chain doesn't go round a loop of spreads, though each lap would raise its price" {
+  quotes = [
+    outright(3, :bid, 100, 5),
+    spread(6, 3, :bid, 9, 5),
+    spread(6, 3, :offer, 1, 5),
+    spread(9, 6, :bid, 2, 5),
+    spread(12, 15, :bid, 1, 1),  // More months leave room for a longer chain.
+  ]
+
+  expect shown(quotes, 9, :bid) == ["111 x 5 from [1, 2, 4]"]
+}
+
 test "a chain that touches or crosses the real book is dropped" {
   bids = [outright(6, :bid, 100, 5), spread(3, 6, :bid, 4, 5), outright(3, :offer, 200, 1)]
   expect shown(bids + [outright(3, :offer, 105, 1)], 3, :bid) == ["104 x 5 from [1, 2]"]

@@ -41,6 +41,7 @@ pub spec fn is_sound_side(quotes: Quotes, month: YearMonth, side: Side, all: [Im
 
 pub spec fn is_sound(quotes: Quotes, month: YearMonth, side: Side, each: Implied) -> Bool {
   fits_live_legs(quotes, each)
+    and is_chain(quotes, each.legs, side)
     and each.price == each.legs.sum(id => signed_price(quotes, id, side))
     and leaves_only(quotes, each.legs, month, side)
     and is_clear_of_real_book(quotes, month, side, each.price)
@@ -50,6 +51,26 @@ pub spec fn is_sound(quotes: Quotes, month: YearMonth, side: Side, each: Implied
 pub spec fn fits_live_legs(quotes: Quotes, each: Implied) -> Bool {
   each.legs.size >= 2
     and every id in each.legs { quotes.get(id) is some(leg) and each.size <= leg.size }
+}
+
+// The legs start with an outright, and each spread then leads on to a new month.
+pub spec fn is_chain(quotes: Quotes, legs: [Int], side: Side) -> Bool {
+  legs.size > 0
+    and leads_from(quotes, legs[0], side) is none
+    and every at in 1..legs.size {
+      leads_from(quotes, legs[at], side) == leads_to(quotes, legs[at - 1], side)
+    }
+    and legs.all_distinct(id => leads_to(quotes, id, side))
+}
+
+pub spec fn leads_from(quotes: Quotes, id: Int, side: Side) -> YearMonth? {
+  leg = try quotes.get(id)
+  if leg.side == side { leg.instrument.against } else { some(leg.instrument.month) }
+}
+
+pub spec fn leads_to(quotes: Quotes, id: Int, side: Side) -> YearMonth? {
+  leg = try quotes.get(id)
+  if leg.side == side { some(leg.instrument.month) } else { leg.instrument.against }
 }
 
 // A leg's price is added if it's on the implied quote's side, and subtracted if it's on the other.
@@ -95,6 +116,7 @@ pub spec fn counts_no_lot_twice(quotes: Quotes, all: [Implied]) -> Bool {
   every id, real in quotes { lots_used(all, id) <= real.size }
 }
 
+// A quote gives up lots each time that it's a leg, even within one chain.
 pub spec fn lots_used(all: [Implied], id: Int) -> Int {
-  all.sum(each => if each.legs.has(id) { each.size } else { 0 })
+  all.sum(each => each.size * each.legs.count_of(id))
 }

@@ -22,6 +22,7 @@ pub spec fn leads_to(links: [Link], month: Int) -> Bool {
 
 pub spec fn is_chain(chain: Chain, links: [Link], month: Int, ceiling: Int) -> Bool {
   leads_to(chain.links, month)
+    and chain.links.all_distinct(link => link.to)
     and every link in chain.links { links.has(link) }
     and chain.gain == chain.links.sum(link => link.gain)
     and chain.gain < ceiling
@@ -61,7 +62,7 @@ pub fn best_chain(
   ceiling: Int,
   edit effort: Effort,
 ) -> Chain? {
-  proved require is_grouped(links)
+  proved require is_grouped(links) and target < month_count
   claim if result is some(chain) {
     is_chain(chain, links, target, ceiling) and chain.links.size >= 2
   }
@@ -101,8 +102,13 @@ fn find(
   edit is_passed: List<Bool>,
   edit effort: Effort,
 ) -> Chain? {
-  proved require is_grouped(links)
+  proved require is_grouped(links) and is_passed.get(goal.month) == false
+  claim is_passed == old is_passed
   claim if result is some(chain) { goal.is_met_by(chain, links) }
+  claim if result is some(chain) {
+    every link in chain.links { is_passed.get(link.to) == false }
+  }
+
   decreases goal.spreads
 
   if effort.looks_left < 0 {
@@ -112,15 +118,21 @@ fn find(
 
   into_month = links_into(links, goal.month)
   effort.looks_left -= into_month.size
+  is_passed[goal.month] = true
   var last_links = into_month.filter(link => match link.from {
     some(from) => goal.spreads > 0 and not is_passed[from]
     none => goal.spreads == 0 and link.gain < goal.ceiling
   })
 
   last_links.sort_by_int(link => -bounds.most_by(link, goal.spreads))
-  is_passed[goal.month] = true
   var best: Chain? = none
   for link in last_links {
+    invariant is_passed == (old is_passed).with_item_at(goal.month, true)
+    invariant if best is some(chain) {
+      goal.is_met_by(chain, links)
+        and every each in chain.links { (old is_passed).get(each.to) == false }
+    }
+
     floor = best?.gain else goal.floor
     if not can_fit(bounds.most_by(link, goal.spreads), floor, goal.ceiling) { break }
     var chain = Chain {}
@@ -136,6 +148,7 @@ fn find(
       chain = find(links, bounds, rest, edit is_passed, edit effort) else continue
     }
 
+    prove every each in chain.links { each.to != link.to }
     chain.links.push(link)
     chain.gain += link.gain
     best = chain

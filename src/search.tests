@@ -27,6 +27,10 @@ test "a loop that gains isn't taken" {
   expect gains([link(none, 0, 100), link(0, 1, 9), link(1, 0, 9), link(0, 2, 1)], 5, 2) == [100, 1]
 }
 
+test "nor is a link from a month to itself" {
+  expect gains([link(none, 0, 100), link(0, 0, 9), link(0, 1, 1)], 3, 1) == [100, 1]
+}
+
 test "under a ceiling, the next best chain is found" {
   links = [link(none, 0, 100), link(none, 0, 97), link(0, 1, 5), link(0, 1, 4)]
   expect gains(links, 2, 1, ceiling: 106) == [100, 5]

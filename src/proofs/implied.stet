@@ -50,6 +50,29 @@ proof fn chain_leaves_only(
   }
 }
 
+proof fn chain_leads_on(
+  chain: [Link],
+  quotes: Quotes,
+  months: [YearMonth],
+  side: Side,
+  target: Size,
+) {
+  require rules.is_in_calendar_order(months)
+  require search.leads_to(chain, target) and chain.all_distinct(link => link.to)
+  require every link in chain { stands_for(link, quotes, months, side) }
+  claim rules.is_chain(quotes, chain.map(link => link.quote_id), side)
+}
+
+// No two legs lead to the same month, so no quote is a leg twice.
+proof fn legs_are_counted_once(legs: [Int], quotes: Quotes, side: Side) {
+  require legs.all_distinct(id => rules.leads_to(quotes, id, side))
+  claim every id: Int {
+    legs.count_of(id) == if legs.has(id) { 1 } else { 0 }
+  }
+
+  if legs.size > 0 { legs_are_counted_once(legs[..legs.size - 1], quotes, side) }
+}
+
 spec fn is_made_from(next: Implied, chain: Chain, side: Side) -> Bool {
   next.price == rules.direction(side) * chain.gain
     and next.legs == chain.links.map(link => link.quote_id)
@@ -67,7 +90,8 @@ proof fn chain_is_sound(
   target: Size,
   ceiling: Int,
 ) {
-  require target < months.size and is_made_from(next, chain, side)
+  require target < months.size and rules.is_in_calendar_order(months)
+  require is_made_from(next, chain, side)
   require search.is_chain(chain, links, target, ceiling) and chain.links.size >= 2
   require every link in links { stands_for(link, quotes, months, side) }
   require every link in links { has_lots(link, quotes, found) }
@@ -81,6 +105,7 @@ proof fn chain_is_sound(
 
   chain_adds_up(chain.links, quotes, months, side)
   chain_leaves_only(chain.links, quotes, months, side, target)
+  chain_leads_on(chain.links, quotes, months, side, target)
   prove rules.fits_live_legs(quotes, next)
   prove rules.is_clear_of_real_book(quotes, months[target], side, next.price)
 }
@@ -91,8 +116,10 @@ proof fn uses_only_lots_left(
   links: [Link],
   found: [Implied],
   quotes: Quotes,
+  side: Side,
 ) {
   require next.legs == chain.links.map(link => link.quote_id)
+  require rules.is_chain(quotes, next.legs, side)
   require every link in chain.links { links.has(link) and next.size <= link.lots }
   require every link in links { has_lots(link, quotes, found) }
   require rules.counts_no_lot_twice(quotes, found)
@@ -102,4 +129,6 @@ proof fn uses_only_lots_left(
   }
 
   claim rules.counts_no_lot_twice(quotes, found + [next])
+
+  legs_are_counted_once(next.legs, quotes, side)
 }
