@@ -19,7 +19,15 @@ pub data Level {
 pub data MonthDepth { month: YearMonth, bids: List<Level>, offers: List<Level>, is_complete: Bool }
 pub MonthDepth is Json
 
-// Each price that's quoted has one level, best first, and each level adds up.
+pub spec fn shows_month(shown: MonthDepth, quotes: Quotes, derived: ImpliedMonth) -> Bool {
+  shown.month == derived.month
+    and shows(shown.bids, quotes, derived.month, :bid, derived.bids.quotes)
+    and shows(shown.offers, quotes, derived.month, :offer, derived.offers.quotes)
+    and shown.is_complete == (derived.bids.is_complete and derived.offers.is_complete)
+}
+
+// Each price that's quoted has one level, best first, and no other price has one. Each level adds
+// up, and names its outrights.
 spec fn shows(
   levels: [Level],
   quotes: Quotes,
@@ -28,7 +36,9 @@ spec fn shows(
   all: [Implied],
 ) -> Bool {
   every level in levels {
-    adds_up(level, real_size_at(quotes, month, side, level.price), all)
+    level.size > 0
+      and adds_up(level, real_size_at(quotes, month, side, level.price), all)
+      and names_its_outrights(level, quotes, month, side)
   }
     and every _, real in quotes {
       if is_shown_in(real, month, side) {
@@ -53,6 +63,19 @@ spec fn adds_up(level: Level, real_size: Int, all: [Implied]) -> Bool {
     and level.has_implied == (level.implied_size > 0)
 }
 
+spec fn names_its_outrights(level: Level, quotes: Quotes, month: YearMonth, side: Side) -> Bool {
+  is_oldest_first(level.real) and every id: Int {
+    level.real.has(id)
+      == (quotes.get(id) is some(real)
+        and is_shown_in(real, month, side)
+        and real.price == level.price)
+  }
+}
+
+spec fn is_oldest_first(ids: [Int]) -> Bool {
+  every at in 1..ids.size { ids[at - 1] < ids[at] }
+}
+
 spec fn real_size_at(quotes: Quotes, month: YearMonth, side: Side, price: Int) -> Int {
   maps.sum(quotes, real => if is_shown_in(real, month, side) and real.price == price {
     real.size
@@ -66,9 +89,7 @@ spec fn is_shown_in(real: Quote, month: YearMonth, side: Side) -> Bool {
 }
 
 pub fn of_month(quotes: Quotes, derived: ImpliedMonth) -> MonthDepth {
-  claim result.month == derived.month
-  claim shows(result.bids, quotes, derived.month, :bid, derived.bids.quotes)
-  claim shows(result.offers, quotes, derived.month, :offer, derived.offers.quotes)
+  claim shows_month(result, quotes, derived)
 
   MonthDepth {
     month: derived.month,
@@ -92,9 +113,15 @@ fn levels(quotes: Quotes, month: YearMonth, side: Side, implied_quotes: [Implied
     .map(price => level_at(price, outrights, implied_quotes))
 }
 
+spec fn is_quoted_at(price: Int, outrights: Quotes, implied_quotes: [Implied]) -> Bool {
+  any _, real in outrights { real.price == price }
+    or any each in implied_quotes { each.price == price }
+}
+
 fn prices_of(outrights: Quotes, implied_quotes: [Implied], side: Side) -> List<Int> {
   claim every _, real in outrights { result.has(real.price) }
   claim every each in implied_quotes { result.has(each.price) }
+  claim every price in result { is_quoted_at(price, outrights, implied_quotes) }
   claim every at in 1..result.size { is_better(result[at - 1], result[at], side) }
 
   var prices =
@@ -107,6 +134,11 @@ fn prices_of(outrights: Quotes, implied_quotes: [Implied], side: Side) -> List<I
 
 fn level_at(price: Int, outrights: Quotes, implied_quotes: [Implied]) -> Level {
   claim result.price == price and adds_up(result, size_at(outrights, price), implied_quotes)
+  claim if is_quoted_at(price, outrights, implied_quotes) { result.size > 0 }
+  claim is_oldest_first(result.real)
+  claim every id: Int {
+    result.real.has(id) == (outrights.get(id) is some(real) and real.price == price)
+  }
 
   real_size = Int(size_at(outrights, price))
   here = implied_quotes.filter(each => each.price == price)

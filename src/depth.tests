@@ -50,6 +50,21 @@ test "the best price comes first, and only implied levels are marked" {
     == [(10, 4, false), (15, 6, true), (20, 3, false)]
 }
 
+test "a level names only its own outrights, oldest first" {
+  quotes: Quotes = Map.of_pairs([
+    (9, outright(3, :bid, 7, 1)),
+    (8, outright(3, :offer, 7, 1)),
+    (7, outright(6, :bid, 7, 1)),
+    (6, spread(3, 9, :bid, 7, 1)),
+    (5, outright(3, :bid, 6, 1)),
+    (4, outright(3, :bid, 7, 1)),
+  ])
+
+  march = of_month(quotes, implied.derive(quotes)[0])
+  expect march.bids.map(level => "{level.price} from {level.real}")
+    == ["7 from [4, 9]", "6 from [5]"]
+}
+
 test "a month is complete only if both of its sides are" {
   (has_bids, has_offers) = (each(true, false), each(true, false))
   derived = ImpliedMonth {
