@@ -3,8 +3,9 @@ import error
 import json
 import maps
 import sql { Row }
+import time { YearMonth }
 import ./implied { ImpliedMonth }
-import ./quote { Quote, Quotes }
+import ./quote { Instrument, Quote, Quotes }
 import ./rules
 
 // Every change works through the whole book, so its size is limited.
@@ -31,27 +32,68 @@ pub type Change =
   | post(id: Int, new: Quote)
   | withdraw(id: Int, machine: Int)
 
+// `months` has each month that the book quotes. The limits are README.md's, written out so that a
+// slip in the code's constants can't change the claim too.
+spec fn is_allowed(before: Book, change: Change, months: [YearMonth]) -> Bool {
+  match change {
+    :assign(_) | :unassign(_) => true
+    :post(id, new) => before.feeds.has(new.machine)
+      and not before.quotes.has(id)
+      and before.quotes.size < 1_000
+      and months.size + added_months(new.instrument, months) <= 36
+    :withdraw(id, machine) => before.quotes.get(id)?.machine == machine
+  }
+}
+
+spec fn added_months(new: Instrument, months: [YearMonth]) -> Int {
+  Int(not months.has(new.month)) + Int(new.against is some(against) and not months.has(against))
+}
+
+spec fn quote_after(before: Book, change: Change, id: Int) -> Quote? {
+  was = before.quotes.get(id)
+  match change {
+    :assign(_) => was
+    :unassign(machine) => if was?.machine == machine { none } else { was }
+    :post(posted, new) => if id == posted { new } else { was }
+    :withdraw(withdrawn, _) => if id == withdrawn { none } else { was }
+  }
+}
+
+spec fn is_feed_after(before: Book, change: Change, machine: Int) -> Bool {
+  was_feed = before.feeds.has(machine)
+  match change {
+    :assign(assigned) => was_feed or machine == assigned
+    :unassign(unassigned) => was_feed and machine != unassigned
+    :post(_, _) | :withdraw(_, _) => was_feed
+  }
+}
+
+spec fn is_none_or_by(found: Quote?, machine: Int) -> Bool {
+  found is none or found?.machine == machine
+}
+
 pub fn Book.apply(edit self, change: Change) {
-  // Only a machine that's assigned the product posts for it, and no other quote changes.
-  claim if succeeds and change is :post(id, new) {
-    (old @feeds).has(new.machine)
-      and not (old @quotes).has(id)
-      and @quotes.get(id) == new
-      and every other: Int {
-        other == id or @quotes.get(other) == (old @quotes).get(other)
-      }
+  claim succeeds == is_allowed(old self, change, quote.months_of(old @quotes))
+  claim if fails { identical(self, old self) }
+
+  // A change does what it says, and touches no other quote and no other machine's right to post.
+  claim if succeeds {
+    every id: Int { @quotes.get(id) == quote_after(old self, change, id) }
   }
 
-  // A machine withdraws only its own quote, and no other quote changes.
-  claim if succeeds and change is :withdraw(id, machine) {
-    (old @quotes).get(id)?.machine == machine and not @quotes.has(id) and every other: Int {
-      other == id or @quotes.get(other) == (old @quotes).get(other)
+  claim if succeeds {
+    every machine: Int {
+      @feeds.has(machine) == is_feed_after(old self, change, machine)
     }
   }
 
-  // A machine can always withdraw its own quote.
-  claim if change is :withdraw(id, machine) and (old @quotes).get(id)?.machine == machine {
-    succeeds
+  // Whatever a feed sends, the other machines' quotes stay, and none is made in their names.
+  claim if change is :post(_, Quote { machine, .. }) | :withdraw(_, machine) {
+    every id: Int {
+      @quotes.get(id) == (old @quotes).get(id)
+        or (is_none_or_by(@quotes.get(id), machine)
+          and is_none_or_by((old @quotes).get(id), machine))
+    }
   }
 
   claim if succeeds and (old self).has_only_assigned_feeds() { @has_only_assigned_feeds() }
@@ -90,10 +132,13 @@ fn Book.post(edit self, id: Int, new: Quote) {
     fail error.conflict("A product can have {max_quotes} quotes.", code: "too_many_quotes")
   }
 
-  maps.insert(edit @quotes, id, new)
-  if quote.months_of(@quotes).size > max_months {
+  var months = quote.months_of(@quotes)
+  new.instrument.add_months_to(edit months)
+  if months.size > max_months {
     fail error.conflict("A product can be quoted in {max_months} months.", code: "too_many_months")
   }
+
+  maps.insert(edit @quotes, id, new)
 }
 
 fn Book.withdraw(edit self, id: Int, machine: Int) {

@@ -46,3 +46,13 @@ test "both of a spread's months count toward the limit" {
   book.apply(:post(19, outright(36, :bid, 100, 1)))
   expect book.apply(:post(20, spread(1, 37, :bid, 1, 1))) fails error.Error { status: 409, .. }
 }
+
+test "a spread that's refused for its months leaves the book as it was" {
+  var book = book_with_feeds()
+  for number in 1..=35 { book.apply(:post(number, outright(number, :bid, 100, 1))) }
+
+  before = copy book
+  expect book.apply(:post(36, spread(36, 37, :bid, 1, 1))) fails error.Error { status: 409, .. }
+  expect book == before
+  book.apply(:post(36, spread(35, 36, :bid, 1, 1)))
+}

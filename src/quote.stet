@@ -36,6 +36,11 @@ pub Instrument is FromText {
   }
 }
 
+pub fn Instrument.add_months_to(self, edit months: List<YearMonth>) {
+  months.push_unique(@month)
+  if @against is some(against) { months.push_unique(against) }
+}
+
 pub data Quote { machine: Int, instrument: Instrument, side: Side, price: Ticks, size: Lots }
 pub Quote is Json, Row
 
@@ -59,8 +64,7 @@ pub fn months_of(quotes: Quotes) -> List<YearMonth> {
       }
     }
 
-    months.push_unique(quote.instrument.month)
-    if quote.instrument.against is some(against) { months.push_unique(against) }
+    quote.instrument.add_months_to(edit months)
   }
 
   months.sorted()
