@@ -28,7 +28,7 @@ pub spec fn shows_month(shown: MonthDepth, quotes: Quotes, derived: ImpliedMonth
 
 // Each price that's quoted has one level, best first, and no other price has one. Each level adds
 // up, and names its outrights.
-spec fn shows(
+pub spec fn shows(
   levels: [Level],
   quotes: Quotes,
   month: YearMonth,
@@ -51,7 +51,7 @@ spec fn shows(
     and every at in 1..levels.size { is_better(levels[at - 1].price, levels[at].price, side) }
 }
 
-spec fn is_better(price: Int, other: Int, side: Side) -> Bool {
+pub spec fn is_better(price: Int, other: Int, side: Side) -> Bool {
   if side is :bid { price > other } else { price < other }
 }
 
