@@ -32,6 +32,8 @@ pub type Change =
   | post(id: Int, new: Quote)
   | withdraw(id: Int, machine: Int)
 
+pub spec fn Book.is_sound(self) -> Bool { rules.is_sound_book(@quotes, @derived.implied.value) }
+
 // `months` has each month that the book quotes. The limits are README.md's, written out so that a
 // slip in the code's constants can't change the claim too.
 spec fn is_allowed(before: Book, change: Change, months: [YearMonth]) -> Bool {
@@ -100,7 +102,7 @@ pub fn Book.apply(edit self, change: Change) {
 
   // Whatever the change was, the months that are derived are those of the quotes that are left, and
   // every implied quote keeps the rules against those quotes.
-  claim if succeeds { rules.is_sound_book(@quotes, @derived.implied.value) }
+  claim if succeeds { @is_sound() }
 
   match change {
     :assign(machine) => @feeds[machine] = Assignment {}

@@ -20,8 +20,16 @@ fn book_tables(edit stored: Book, edit tables: db_group.Tables) {
 
 // Changes to one product take turns, so each starts from the book that the last one left.
 pub fn change(edit tx: Tx, product: Code, wanted: Change) {
+  // Just the wanted change is made, and to this product's book.
+  claim before db_group.key(values) { values == [product] }
+  claim before Book.apply(_, applied) { applied == wanted }
+  claim if succeeds { Book.apply returned _ }
+
   key = db_group.key([product])
   _ = db_group.update(edit tx, key, Book {}, book_tables, Book.has_only_assigned_feeds, stored => {
+    // What this leaves is what's saved.
+    claim if succeeds { stored.is_sound() }
+
     stored.apply(wanted)
   })
 }
@@ -33,6 +41,20 @@ data QuoteRow is Row { id: Int, quote: Quote }
 // Returns the real quotes, oldest first, and what they imply. `tx` has to be a snapshot, or the two
 // could be from either side of a change.
 pub fn read(edit tx: Tx, product: Code) -> (Quotes, List<ImpliedMonth>) {
+  // Every row that the database returns is in the answer, as it was returned.
+  claim if succeeds {
+    any Tx.one<Derived>(_, _) returned some(row) { result.1 == row.implied.value }
+  }
+
+  claim if succeeds {
+    any Tx.all<QuoteRow>(_, _) returned found {
+      if found.all_distinct(row => row.id) {
+        result.0.entry_list().map(entry => (entry.key, entry.value))
+          == found.map(row => (row.id, row.quote))
+      }
+    }
+  }
+
   derived = error.found(tx.one<Derived>("select implied from product where code = {product}"))
   rows = tx.all<QuoteRow>("""
     select id, machine, instrument, side, price, size from quote

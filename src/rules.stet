@@ -1,5 +1,7 @@
 // What implied quotes have to satisfy, in the spec's terms. Only claims use these, and they call
 // none of the code that they judge.
+part proofs/rules
+
 import time { YearMonth }
 import ./implied { Implied, ImpliedMonth }
 import ./quote { Quote, Quotes, Side }
@@ -119,4 +121,18 @@ pub spec fn counts_no_lot_twice(quotes: Quotes, all: [Implied]) -> Bool {
 // A quote gives up lots each time that it's a leg, even within one chain.
 pub spec fn lots_used(all: [Implied], id: Int) -> Int {
   all.sum(each => each.size * each.legs.count_of(id))
+}
+
+// A book's quotes are read back in the order of their ids, which may not be the order that they had
+// when it was derived.
+pub proof fn order_of_quotes_is_ignored(saved: Quotes, loaded: Quotes, derived: [ImpliedMonth]) {
+  require saved == loaded and is_sound_book(saved, derived)
+  claim is_sound_book(loaded, derived)
+
+  prove every id: Int { saved.get(id) == loaded.get(id) }
+  prove every month: YearMonth { is_quoted(saved, month) == is_quoted(loaded, month) }
+  prove every each in derived { is_sound_month(loaded, each) } by {
+    side_stays_sound(saved, loaded, each.month, :bid, each.bids.quotes)
+    side_stays_sound(saved, loaded, each.month, :offer, each.offers.quotes)
+  }
 }
