@@ -16,6 +16,7 @@ import ./database
 import ./feeds
 import ./machines
 import ./products
+import ./quote { Quote }
 import ./screens
 
 // A book is saved only by `book_store.change`, which derives its implied quotes.
@@ -25,6 +26,14 @@ claim never uses Db.write except [
   products.add_routes,
   machines.add_routes,
 ]
+
+// On any route, a quote is posted or withdrawn only in the name of the machine whose key is locked
+// in that transaction.
+claim before book_store.change(_, _, change) inside db.change {
+  if change is :post(_, Quote { machine, .. }) | :withdraw(_, machine) {
+    feeds.machine_of returned machine
+  }
+}
 
 fn add_routes(edit router: http.Router<Text>) {
   access.add_routes(edit router)
