@@ -1,4 +1,5 @@
 import random
+import ./quote { Ticks }
 import ./samples { month, numbered, outright, spread }
 
 // Returns one side of a month, with each implied quote written as "price x size from legs".
@@ -182,6 +183,21 @@ fn expect_as_model(quotes: Quotes, month_id: YearMonth, side: Side, implied: Imp
   expect open.is_empty() and implied.is_complete
 }
 
+fn expect_book_as_model(quotes: Quotes) {
+  for entry in derive(quotes) {
+    expect_as_model(quotes, entry.month, :bid, entry.bids)
+    expect_as_model(quotes, entry.month, :offer, entry.offers)
+  }
+}
+
+fn quote_in(first: Int, second: Int, side: Side, price: Ticks, size: Lots) -> Quote {
+  if first == second {
+    outright(first, side, price, size)
+  } else {
+    spread(first, second, side, price, size)
+  }
+}
+
 // Few months and close prices, so that chains often share legs, tie, cross and loop.
 test "every month agrees with the model" (seed: u32) {
   var rng = random.new(seed), list = List<Quote>()
@@ -189,20 +205,27 @@ test "every month agrees with the model" (seed: u32) {
     (first, second) = (rng.below(5), rng.below(5))
     side: Side = if rng.below(2) == 0 { :bid } else { :offer }
     (price, size) = (rng.below(9) + if side is :bid { -6 } else { -2 }, rng.below(6) + 1)
-    list.push(
-      if first == second {
-        outright(first, side, price, size)
-      } else {
-        spread(first, second, side, price, size)
-      }
-    )
+    list.push(quote_in(first, second, side, price, size))
   }
 
-  quotes = numbered(list)
-  for entry in derive(quotes) {
-    expect_as_model(quotes, entry.month, :bid, entry.bids)
-    expect_as_model(quotes, entry.month, :offer, entry.offers)
-  }
+  expect_book_as_model(numbered(list))
+}
+
+type FewMonths = Int where 0 <= it <= 3
+type AnyQuotes = List<(FewMonths, FewMonths, Side, Ticks, Lots)> where it.size <= 16
+
+test "so does a book of any prices and sizes, up to the largest" (drawn: AnyQuotes) {
+  list =
+    drawn.map(((first, second, side, price, size)) => quote_in(first, second, side, price, size))
+  expect_book_as_model(numbered(list))
+}
+
+test "the longest chain at the largest prices doesn't overflow" {
+  (side, price) = (each(Side.all), each(-1, 1) * 1_000_000_000_000)
+  list =
+    List.filled_by(36, number => quote_in(number, max(number - 1, 0), side, price, 1_000_000_000))
+  legs = List.filled_by(36, number => number + 1)
+  expect shown(list, 35, side) == ["{36 * price} x 1000000000 from {legs}"]
 }
 
 // Every bid is under one set of fair prices and every offer is over them, so nothing can be traded

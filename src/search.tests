@@ -1,3 +1,5 @@
+import random
+
 fn link(from: Size?, to: Size, gain: Int) -> Link { Link { quote_id: 0, from, to, gain, lots: 1 } }
 
 fn gains(
@@ -63,4 +65,42 @@ test "a hopeless search gives up, and says so" {
 
   // The next one can still do an easy job.
   expect best_chain(deep_strip(), 36, 35, 799, edit effort)?.gain == 798
+}
+
+// The most that a chain which avoids `passed` can gain on its way from `month` to `target`, and
+// stay under the ceiling. It tries every chain.
+fn most_gained(
+  links: [Link],
+  month: Size?,
+  passed: [Size],
+  gain: Int,
+  target: Size,
+  ceiling: Int,
+) -> Int? {
+  if month == target {
+    return if passed.size >= 2 and gain < ceiling { gain } else { none }
+  }
+
+  links
+    .filter(next => next.from == month and not passed.has(next.to))
+    .filter_map(
+      next => most_gained(links, next.to, passed + [next.to], gain + next.gain, target, ceiling)
+    )
+    .max()
+}
+
+// With so little effort to spend, many of these searches give up.
+test "a search that misses the best chain says that it gave up" (seed: u32) {
+  var rng = random.new(seed), links = List<Link>()
+  for _ in 0..rng.below(40) {
+    (from, to) = (rng.below(7), rng.below(7))
+    links.push(link(if from == to { none } else { Size(from) }, Size(to), rng.below(40) - 15))
+  }
+
+  sort(edit links)
+  ceiling = if rng.below(2) == 0 { unbounded } else { rng.below(60) - 20 }
+  var effort = Effort { looks_left: rng.below(400) }
+  found = best_chain(links, 7, 0, ceiling, edit effort)?.gain
+  best = most_gained(links, none, [], 0, 0, ceiling)
+  if found != best { expect effort.has_given_up }
 }
