@@ -5,6 +5,9 @@ import tasks
 import server/db { Schema }
 import server/scenarios { Reply, TestClient, anonymous, as_user, becomes_true }
 import server/test_db
+import ./implied
+import ./samples
+import ./view
 
 with scenarios
 
@@ -367,5 +370,115 @@ test "whatever fails during a withdrawal, the real and implied quotes go togethe
     is_live = saved_quote_count() == 2
     expect not (is_live and reply.end is :status(204))
     expect bids(admin, "2027-03").size == if is_live { 1 } else { 0 }
+  })
+}
+
+// ## The server against a plain list
+// The proofs stop at SQL. This checks that each book reads back as the accepted requests left it.
+
+type Product = crude | gas
+type Feed = first | second
+type Leg = june_bid | june_offer | spread_bid | spread_offer
+
+type Action =
+  | post(Product, Feed, Leg)
+  | withdraw(Product, Feed, which: u8)
+  | assign(Product, Feed)
+  | unassign(Product, Feed)
+  | restart
+
+type Actions = List<Action> where it.size <= 16
+
+table Product.path(self) -> Str {
+  :crude => "/products/CL"
+  :gas   => "/products/NG"
+}
+
+fn Leg.by(self, machine: Int) -> Quote {
+  sample = match self {
+    :june_bid => samples.outright(6, :bid, 100, 3)
+    :june_offer => samples.outright(6, :offer, 102, 4)
+    :spread_bid => samples.spread(3, 6, :bid, -5, 5)
+    :spread_offer => samples.spread(3, 6, :offer, -4, 2)
+  }
+
+  Quote { ..sample, machine }
+}
+
+data LiveQuote { id: Int, product: Product, quote: Quote }
+
+data Model {
+  admin: TestClient,
+  machines: List<Machine>,
+  assigned: Set<(Product, Feed)> = Set(),
+  live: List<LiveQuote> = [],
+}
+
+// Sends the action to the server, and takes it in the model too.
+fn Model.act(edit self, action: Action) {
+  match action {
+    :post(product, feed, leg) => {
+      machine = @machines[Int(feed)]
+      quote = leg.by(machine.id)
+      body = quote_body("{quote.instrument}", quote.side.name, quote.price, quote.size)
+      reply = machine.client.post("{product.path()}/quotes", body)
+      is_assigned = @assigned.has((product, feed))
+      expect reply.status() == if is_assigned { 201 } else { 403 }
+      if is_assigned {
+        @live.push(LiveQuote { id: reply.int_at("id"), product, quote })
+      }
+    }
+    :withdraw(product, feed, which) => if not @live.is_empty() {
+      (machine, at) = (@machines[Int(feed)], Int(which) % @live.size)
+      is_own = @live[at].product == product and @live[at].quote.machine == machine.id
+      reply = machine.client.delete("{product.path()}/quotes/{@live[at].id}")
+      expect reply.status() == if is_own { 204 } else { 404 }
+      if is_own { _ = @live.remove(at) }
+    }
+    :assign(product, feed) => {
+      expect @admin.put("{product.path()}/feeds/{@machines[Int(feed)].id}", "").status() == 204
+      _ = @assigned.add((product, feed))
+    }
+    :unassign(product, feed) => {
+      id = @machines[Int(feed)].id
+      expect @admin.delete("{product.path()}/feeds/{id}").status() == 204
+      _ = @assigned.swap_remove((product, feed))
+      @live.retain(each => each.product != product or each.quote.machine != id)
+    }
+    :restart => {
+      scenarios.kill()
+      scenarios.start([])
+    }
+  }
+}
+
+fn Model.expect_same_books(self) {
+  for product in Product.all {
+    quotes = Map.of(@live.filter(each => each.product == product), each => (each.id, each.quote))
+    expected = view.of_book(quotes, implied.derive(quotes), none)
+    expect @admin.get("{product.path()}/book").body == json.encode(expected)
+  }
+}
+
+// Each run starts with implied quotes that join two feeds, and a feed that's in both products.
+const opening: List<Action> = [
+  :assign(:crude, :first),
+  :assign(:crude, :second),
+  :assign(:gas, :first),
+  :post(:crude, :first, :june_bid),
+  :post(:crude, :second, :spread_bid),
+  :post(:gas, :first, :spread_offer),
+]
+
+test "screens see just the quotes that were accepted and not taken away" (actions: Actions) {
+  set_time_limit(2m)
+  with_server(() => {
+    admin = log_in()
+    for code in ["CL", "NG"] { _ = add_product(admin, code) }
+    var model = Model { admin, machines: Feed.all.map(feed => add_machine(admin, feed.name)) }
+    for action in opening + actions {
+      model.act(action)
+      model.expect_same_books()
+    }
   })
 }
