@@ -249,6 +249,24 @@ test "a feed that's unassigned as it posts leaves no quote behind" {
   })
 }
 
+test "once a key's revocation is answered, a post that was under way saves nothing more" {
+  set_time_limit(2m)
+  with_feed((admin, feed) => {
+    counts = simulate(only: [], () => tasks.map_index(2, index => {
+      if index == 0 {
+        status = feed.send("2027-03", "bid", 100, 5).status()
+        expect status is 201 | 401
+        return Int(status == 201)
+      }
+
+      expect admin.delete("/machines/{feed.id}/key").status() == 204
+      saved_quote_count()
+    }))
+
+    expect counts.all(count => count == saved_quote_count())
+  })
+}
+
 test "a retry doesn't post twice, even if a reply is lost" {
   with_feed((_, feed) => {
     retrying = Machine { id: feed.id, client: feed.client.with_header("idempotency-key", "k") }

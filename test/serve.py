@@ -67,6 +67,8 @@ class Feed:
     def read(self):
         book = call(self.key, "GET", f"{self.path}/book", 200, port=self.port)
         quotes = {quote["id"]: quote for quote in book["quotes"]}
+        quoted = {name for quote in quotes.values() for name in quote["instrument"].split("/")}
+        assert [month["month"] for month in book["months"]] == sorted(quoted)
         for month in book["months"]:
             check_side(quotes, month["month"], "bid", month["bids"])
             check_side(quotes, month["month"], "offer", month["offers"])
@@ -79,9 +81,17 @@ def check_side(quotes, month, side, levels):
     outrights = [quote for quote in quotes.values() if quote["instrument"] == month]
     opposite = [sign * quote["price"] for quote in outrights if quote["side"] != side]
     depth, used = collections.Counter(), collections.Counter()
+    real = collections.defaultdict(list)
     for quote in outrights:
         if quote["side"] == side:
             depth[quote["price"]] += quote["size"]
+            real[quote["price"]].append(quote["id"])
+
+    for level in levels:
+        assert level["real"] == real[level["price"]], level
+        assert level["real_size"] == sum(quotes[quote_id]["size"] for quote_id in level["real"]), level
+        assert level["implied_size"] == sum(implied["size"] for implied in level["implied"]), level
+        assert level["has_implied"] == bool(level["implied"]), level
 
     for implied in (implied for level in levels for implied in level["implied"]):
         position, cash = collections.Counter(), 0
