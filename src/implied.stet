@@ -23,9 +23,6 @@ pub fn derive(quotes: Quotes) -> List<ImpliedMonth> {
   (bid_links, offer_links) = (links_for(quotes, months, :bid), links_for(quotes, months, :offer))
   var derived = List<ImpliedMonth>()
   for target, month in months {
-    invariant derived.map(each => each.month) == months[..target]
-    invariant every each in derived { rules.is_sound_month(quotes, each) }
-
     bids = derive_side(quotes, months, target, :bid, bid_links)
     offers = derive_side(quotes, months, target, :offer, offer_links)
     derived.push(ImpliedMonth { month, bids, offers })

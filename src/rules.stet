@@ -129,8 +129,7 @@ pub proof fn order_of_quotes_is_ignored(saved: Quotes, loaded: Quotes, derived: 
   require saved == loaded and is_sound_book(saved, derived)
   claim is_sound_book(loaded, derived)
 
-  prove every id: Int { saved.get(id) == loaded.get(id) }
-  prove every month: YearMonth { is_quoted(saved, month) == is_quoted(loaded, month) }
+  // The two sides are alike.
   prove every each in derived { is_sound_month(loaded, each) } by {
     side_stays_sound(saved, loaded, each.month, :bid, each.bids.quotes)
     side_stays_sound(saved, loaded, each.month, :offer, each.offers.quotes)

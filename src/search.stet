@@ -148,6 +148,7 @@ fn find(
       chain = find(links, bounds, rest, edit is_passed, edit effort) else continue
     }
 
+    // This month was marked as passed, so the chain hasn't been here before.
     prove every each in chain.links { each.to != link.to }
     chain.links.push(link)
     chain.gain += link.gain

@@ -73,7 +73,6 @@ pub fn of_book(quotes: Quotes, derived: [ImpliedMonth], wanted: YearMonth?) -> B
 
   picked = derived.filter(each => wanted is none or wanted == each.month)
   months = picked.map(each => depth.of_month(quotes, each))
-  prove months.map(shown => shown.month) == picked.map(saved => saved.month)
   prove if rules.is_sound_book(quotes, derived) {
     lists_wanted_months(months, quotes, wanted)
       and every shown in months { is_sound_month(shown, quotes) }

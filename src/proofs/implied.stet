@@ -107,7 +107,6 @@ proof fn chain_is_sound(
   chain_leaves_only(chain.links, quotes, months, side, target)
   chain_leads_on(chain.links, quotes, months, side, target)
   prove rules.fits_live_legs(quotes, next)
-  prove rules.is_clear_of_real_book(quotes, months[target], side, next.price)
 }
 
 proof fn uses_only_lots_left(

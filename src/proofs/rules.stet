@@ -28,12 +28,8 @@ proof fn quote_stays_sound(
 
   prove every id: Int { saved.get(id) == loaded.get(id) }
   prove is_chain(loaded, each.legs, side)
-  prove each.legs.sum(id => signed_price(loaded, id, side))
-    == each.legs.sum(id => signed_price(saved, id, side))
   prove every other: YearMonth {
     each.legs.sum(id => lots_sold(loaded, id, other))
       == each.legs.sum(id => lots_sold(saved, id, other))
   }
-
-  prove is_clear_of_real_book(loaded, month, side, each.price)
 }

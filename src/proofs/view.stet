@@ -8,6 +8,7 @@ proof fn months_are_sound(months: [MonthDepth], quotes: Quotes, picked: [Implied
   require every saved in picked { rules.is_sound_month(quotes, saved) }
   claim every shown in months { is_sound_month(shown, quotes) }
 
+  // The two sides are alike.
   prove every at, shown in months { is_sound_month(shown, quotes) } by {
     side_is_sound(shown.bids, quotes, shown.month, :bid, picked[at].bids.quotes)
     side_is_sound(shown.offers, quotes, shown.month, :offer, picked[at].offers.quotes)
@@ -37,7 +38,6 @@ proof fn side_is_sound(
   require rules.is_sound_side(quotes, month, side, all)
   claim is_sound_side(levels, quotes, month, side)
 
-  levels_have_their_own_prices(levels, side)
   prove every each in implied_in(levels) { all.has(each) } by { shows_only_saved(levels, all) }
   prove every level in levels {
     implied_in(levels).filter(each => each.price == level.price) == level.implied
@@ -51,33 +51,17 @@ proof fn side_is_sound(
     shows_no_more_lots(levels, all, id)
   }
 
-  prove rules.is_sound_side(quotes, month, side, implied_in(levels))
   prove every level in levels {
     implied_in(levels).sum(each => if each.price == level.price { each.size } else { 0 })
       == level.implied_size
   } by {
     sums_a_price(implied_in(levels), level.price)
-    sums_a_price(all, level.price)
   }
 }
 
 proof fn sums_a_price(all: [Implied], price: Int) {
   claim all.sum(each => if each.price == price { each.size } else { 0 })
     == all.filter(each => each.price == price).sum(each => each.size)
-}
-
-proof fn levels_have_their_own_prices(levels: [Level], side: Side) {
-  require every at in 1..levels.size {
-    depth.is_better(levels[at - 1].price, levels[at].price, side)
-  }
-
-  claim every later in 0..levels.size {
-    every at in 0..later { depth.is_better(levels[at].price, levels[later].price, side) }
-  }
-
-  if levels.size > 0 {
-    levels_have_their_own_prices(levels[..levels.size - 1], side)
-  }
 }
 
 // Each level has a price of its own, and the implied quotes at that price.
