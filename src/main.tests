@@ -103,6 +103,16 @@ test "a key needs a machine and the admin's password" {
   })
 }
 
+test "a machine's name has 1 to 100 characters" {
+  with_server(() => {
+    admin = log_in()
+    for (size, status) in [(0, 400), (1, 201), (100, 201), (101, 400)] {
+      body = json.object().put("name", "é".repeat(size)).finish()
+      expect admin.post("/machines", body).status() == status
+    }
+  })
+}
+
 test "a machine can't do the admin's work" {
   with_server(() => {
     feed = add_machine(log_in(), "feed")
@@ -217,6 +227,30 @@ test "a quote is withdrawn only by its own feed, under its own product" {
     expect feed.client.delete("/products/NG/quotes/{id}").status() == 404
     expect feed.withdraw(id) == 204
     expect feed.withdraw(id) == 404
+  })
+}
+
+test "no machine can unassign another, and the admin can't withdraw a quote" {
+  with_feed((admin, feed) => {
+    id = feed.post("2027-03", "bid", 100, 5)
+    for client in [add_feed(admin, "other").client, anonymous()] {
+      expect client.delete("/products/CL/feeds/{feed.id}").status() == 401
+    }
+
+    expect admin.delete("/products/CL/quotes/{id}").status() == 401
+    expect saved_quote_count() == 1
+  })
+}
+
+test "a quote outlasts its key, and the machine's next key can withdraw it" {
+  with_feed((admin, feed) => {
+    id = feed.post("2027-03", "bid", 100, 5)
+    expect admin.delete("/machines/{feed.id}/key").status() == 204
+    expect feed.withdraw(id) == 401 and feed.send("2027-03", "bid", 99, 5).status() == 401
+
+    renewed = Machine { id: feed.id, client: with_key("renewed", request_key(admin, feed.id)) }
+    expect bids(renewed.client, "2027-03") == ["100 x 5"]
+    expect renewed.withdraw(id) == 204
   })
 }
 
