@@ -59,17 +59,36 @@ send "$key" GET '/products/CL/book?month=2027-03'
 A product holds up to 1,000 quotes in 36 months, and a post beyond that gets 409. A price is within ±10¹² ticks, and a size is 1 to 10⁹. Changes to one product take turns, and each derives its whole book again. Deriving takes about 2 ms for 200 quotes, 50 ms for 1,000, and 2 s for the worst book that we could construct.
 
 ## What's proved
-After any change to a book, for every implied quote:
+`stet prove --list-claims` prints the claims behind these.
+
+**Changing a book**
+- A post is accepted exactly when its machine is assigned the product, its id is new, and the book stays within 1,000 quotes and 36 months. A withdrawal is accepted exactly when the quote is that machine's. Neither touches another quote, or anyone's right to post.
+- Assigning gives that machine the right to post, and changes no quote and no other machine's right. Unassigning takes away that machine's right and its quotes, and no other's. A book refuses neither.
+- A change that's refused leaves the book as it was.
+- When one of those four routes succeeds, it has made just the change that was asked for, to the product in its path. A posted quote is as it was sent, under the id in the reply. On any route, a post or a withdrawal is in the name of the machine whose key was checked in that transaction.
+
+**Implied quotes.** In the book that any change hands to the database, for every implied quote:
+- Its legs are an outright and then one or more spreads, each leading on to a new month. So no quote is a leg twice.
 - Its price is exactly the signed sum of its legs' prices, and trading those legs leaves a position in its month and no other.
 - It's no larger than any of its legs, and one side of a month never uses more of a quote than that quote's size.
 - It's strictly below its month's best real offer if it's a bid, and strictly above the best real bid if it's an offer.
 - Each of its legs is still in the book, so nothing outlives a withdrawal.
 
-Also:
-- Each side of a displayed month has one level for each price that's quoted there, best first. The level's size is the real size plus the implied size at that price, and it's marked exactly when it has implied size.
-- A book takes a quote only from a machine that's assigned to it, and lets a machine withdraw only its own. Neither changes any other real quote.
+**What a screen is sent,** provided that the database returns the book as a change left it:
+- The reply lists every live quote. It has each quoted month once, earliest first, or just the one that was asked for if that's quoted.
+- It shows the implied quotes that were saved for those months, and they keep the rules above against the quotes in the same reply.
+- Each side of a month has one level for each price that has a real or an implied quote, best first, and no other level. A level's size is its real size plus its implied size, and it's marked exactly when it has implied size. Its `real` has just the ids of the outrights at that price, oldest first.
+
+**Where the proofs stop**
+- They don't say that any chain is found. A search that found none would satisfy them.
+- They cover calls that finish. A panic or the time limit would fail the request and save nothing, and it isn't proved that neither happens.
+- They can't see what a SQL statement does, or the JSON that a reply is written as. The product and machine routes write with plain SQL, and no proof keeps them, or another program, away from a book's tables.
+
+## What's checked at run time
+Before a change commits, its book is read back, and has to equal the one that was proved. Each of its quotes also has to belong to an assigned machine. Otherwise the request gets 500 and nothing is saved. A screen's read checks nothing, so if quotes are edited by hand, the implied ones are stale until that product's next change.
 
 ## What's only tested
-- That chains are found: each implied quote is the best one left and takes all the lots that it can, and none is missing while `is_complete` is true. That's compared with a model that lists every chain.
-- Keys and passwords, and so which machine is calling.
-- Locking, saving and loading a book, and the JSON that's sent. Tests lose replies, crash the server, and race two real copies while checking each book that a screen reads.
+- That chains are found: each implied quote is the best one left and takes all the lots that it can, and none is missing while `is_complete` is true. That's compared with models that list every chain, including for searches that give up.
+- That the largest prices, the longest chains and the fullest books neither overflow nor run out of time.
+- Keys and passwords, and so which machine is calling, and that only the admin assigns and unassigns.
+- Locking, saving and loading a book, and the JSON that's read and sent. Tests compare the server with a plain list of quotes, lose replies, crash the server, and race two real copies while checking each book that a screen reads.

@@ -15,8 +15,8 @@ pub data ListedQuote { id: Int, quote: format.Flat<Quote> }
 pub data BookView { months: List<MonthDepth>, quotes: List<ListedQuote> }
 pub BookView is Json
 
-// The view has just the quoted months that are wanted, each with the implied quotes that were
-// derived for it.
+// The view has just the saved months that are wanted, each with the implied quotes that were saved
+// for it.
 pub spec fn shows_saved(
   view: BookView,
   quotes: Quotes,
