@@ -60,7 +60,9 @@ pub spec fn is_chain(quotes: Quotes, legs: [Int], side: Side) -> Bool {
   legs.size > 0
     and leads_from(quotes, legs[0], side) is none
     and every at in 1..legs.size {
-      leads_from(quotes, legs[at], side) == leads_to(quotes, legs[at - 1], side)
+      quotes.get(legs[at]) is some(leg)
+        and leg.instrument.against is not none
+        and leads_from(quotes, legs[at], side) == leads_to(quotes, legs[at - 1], side)
     }
     and legs.all_distinct(id => leads_to(quotes, id, side))
 }
