@@ -263,3 +263,12 @@ test "a side whose search gave up says so" {
   expect derived[19].bids.is_complete and derived[19].bids.quotes.size == 1
   expect not derived[20].bids.is_complete and derived[20].bids.quotes.is_empty()
 }
+
+test "a deep book whose best chains all cross still shows the one that doesn't" {
+  var list: List<Quote> = [outright(3, :offer, 3, 1)]
+  for price in 1..=450 {
+    list += [outright(6, :bid, price, 1), spread(3, 6, :bid, price, 1)]
+  }
+
+  expect shown(list, 3, :bid) == ["2 x 1 from [2, 3]"]
+}
