@@ -104,6 +104,9 @@ pub fn Book.apply(edit self, change: Change) {
   // every implied quote keeps the rules against those quotes.
   claim if succeeds { @is_sound() }
 
+  // However hard the book is to search, nothing that a single spread implies is left out.
+  claim if succeeds { rules.shows_every_pair(@quotes, @derived.implied.value) }
+
   match change {
     :assign(machine) => @feeds[machine] = Assignment {}
     :unassign(machine) => @unassign(machine)

@@ -18,6 +18,7 @@ pub ImpliedMonth is Json
 // Has an entry for each month that a quote names, earliest first.
 pub fn derive(quotes: Quotes) -> List<ImpliedMonth> {
   claim rules.is_sound_book(quotes, result)
+  claim rules.shows_every_pair(quotes, result)
 
   months = quote.months_of(quotes)
   (bid_links, offer_links) = (links_for(quotes, months, :bid), links_for(quotes, months, :offer))

@@ -125,6 +125,34 @@ pub spec fn lots_used(all: [Implied], id: Int) -> Int {
   all.sum(each => each.size * each.legs.count_of(id))
 }
 
+pub spec fn shows_every_pair(quotes: Quotes, derived: [ImpliedMonth]) -> Bool {
+  every each in derived {
+    leaves_no_pair(quotes, each.month, :bid, each.bids.quotes)
+      and leaves_no_pair(quotes, each.month, :offer, each.offers.quotes)
+  }
+}
+
+// If an outright and one spread imply a price that's clear of the real book, the implied quotes
+// have used all of one or the other.
+pub spec fn leaves_no_pair(quotes: Quotes, month: YearMonth, side: Side, all: [Implied]) -> Bool {
+  every first, outright in quotes {
+    every second, spread in quotes {
+      if is_pair(quotes, first, second, month, side) {
+        lots_used(all, first) >= outright.size or lots_used(all, second) >= spread.size
+      }
+    }
+  }
+}
+
+pub spec fn is_pair(quotes: Quotes, first: Int, second: Int, month: YearMonth, side: Side) -> Bool {
+  price = signed_price(quotes, first, side) + signed_price(quotes, second, side)
+  leads_from(quotes, first, side) is none
+    and leads_to(quotes, first, side) is some(between)
+    and leads_from(quotes, second, side) == between
+    and leads_to(quotes, second, side) == month
+    and is_clear_of_real_book(quotes, month, side, price)
+}
+
 // A book's quotes are read back in the order of their ids, which may not be the order that they had
 // when it was derived.
 pub proof fn order_of_quotes_is_ignored(saved: Quotes, loaded: Quotes, derived: [ImpliedMonth]) {
