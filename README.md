@@ -54,7 +54,7 @@ send "$key" GET '/products/CL/book?month=2027-03'
 - The spread `A/B` buys A and sells B, so its price is A's less B's. Prices are whole ticks, and may be negative. A `side` is `bid` or `offer`.
 - Levels are best first. `real` and `legs` are ids in `quotes`. Legs start with an outright, and each spread then leads on to a new month. A leg's price is added if it's on the implied quote's side, and subtracted if not.
 - On one side of a month, chains that share a leg share its lots, best price first. A chain that would touch or cross the real book is dropped, and takes none.
-- `is_complete` is false if the search for chains gave up. What's shown is still right, but implied levels may be missing, even the best. It takes a book of many chains in which some quotes can be traded against each other at no loss.
+- `is_complete` is false if the search for chains gave up. What's shown is still right, but chains of two or more spreads may be missing, even the best. It takes quotes that can be traded against each other at no loss, and one stale quote among 100 can be enough.
 
 A product holds up to 1,000 quotes in 36 months, and a post beyond that gets 409. A price is within ±10¹² ticks, and a size is 1 to 10⁹. Changes to one product take turns, and each derives its whole book again. Deriving takes about 2 ms for 200 quotes, 50 ms for 1,000, and 2 s for the worst book that we could construct.
 
@@ -74,13 +74,15 @@ A product holds up to 1,000 quotes in 36 months, and a post beyond that gets 409
 - It's strictly below its month's best real offer if it's a bid, and strictly above the best real bid if it's an offer.
 - Each of its legs is still in the book, so nothing outlives a withdrawal.
 
+Nothing that a single spread implies is left out of that book. If an outright and one spread make a price that's clear of the real book, that side of the month uses all of one or the other.
+
 **What a screen is sent,** provided that the database returns the book as a change left it:
 - The reply lists every live quote. It has each quoted month once, earliest first, or just the one that was asked for if that's quoted.
 - It shows the implied quotes that were saved for those months, and they keep the rules above against the quotes in the same reply.
 - Each side of a month has one level for each price that has a real or an implied quote, best first, and no other level. A level's size is its real size plus its implied size, and it's marked exactly when it has implied size. Its `real` has just the ids of the outrights at that price, oldest first.
 
 **Where the proofs stop**
-- They don't say that any chain is found. A search that found none would satisfy them.
+- They don't say that any chain of two or more spreads is found, or that the best-priced chain gets its lots first.
 - They cover calls that finish. A panic or the time limit would fail the request and save nothing, and it isn't proved that neither happens.
 - They can't see what a SQL statement does, or the JSON that a reply is written as. The product and machine routes write with plain SQL, and no proof keeps them, or another program, away from a book's tables.
 
@@ -88,7 +90,7 @@ A product holds up to 1,000 quotes in 36 months, and a post beyond that gets 409
 Before a change commits, its book is read back, and has to equal the one that was proved. Each of its quotes also has to belong to an assigned machine. Otherwise the request gets 500 and nothing is saved. A screen's read checks nothing, so if quotes are edited by hand, the implied ones are stale until that product's next change.
 
 ## What's only tested
-- That chains are found: each implied quote is the best one left and takes all the lots that it can, and none is missing while `is_complete` is true. That's compared with models that list every chain, including for searches that give up.
+- That longer chains are found, and in what order: each implied quote is the best one left and takes all the lots that it can, and none is missing while `is_complete` is true. That's compared with models that list every chain, including for searches that give up.
 - That the largest prices, the longest chains and the fullest books neither overflow nor run out of time.
 - Keys and passwords, and so which machine is calling, and that only the admin assigns and unassigns.
 - Locking, saving and loading a book, and the JSON that's read and sent. Tests compare the server with a plain list of quotes, lose replies, crash the server, and race two real copies while checking each book that a screen reads.

@@ -47,13 +47,16 @@ fn derive_side(
     stands_for(link, quotes, months, side) and has_lots(link, quotes, [])
   }
 
+  proved require has_every_leg(links, quotes, side, [])
   claim rules.is_sound_side(quotes, months[target], side, result.quotes)
+  claim rules.leaves_no_pair(quotes, months[target], side, result.quotes)
 
   ceiling = gain_that_touches(quotes, months[target], side)
   var found = List<Implied>(), effort = Effort {}
   loop {
     // Each link keeps just the lots that earlier chains have left, so none can be counted twice.
     invariant every link in links { has_lots(link, quotes, found) }
+    invariant has_every_leg(links, quotes, side, found)
 
     chain = search.best_chain(links, months.size, target, ceiling, edit effort) else break
     next = implied_by(chain, side)
@@ -63,6 +66,7 @@ fn derive_side(
     found.push(next)
   }
 
+  proof no_pair_is_left(links, found, quotes, months, side, target, ceiling)
   ImpliedSide { quotes: found, is_complete: not effort.has_given_up }
 }
 
@@ -85,6 +89,12 @@ fn use_up(edit links: List<Link>, taken: Implied) {
     }
   }
 
+  claim every before in old links {
+    if before.lots > if taken.legs.has(before.quote_id) { taken.size } else { 0 } {
+      any link in links { link.quote_id == before.quote_id }
+    }
+  }
+
   for edit link in links {
     if taken.legs.has(link.quote_id) { link.lots -= taken.size }
   }
@@ -104,6 +114,8 @@ fn gain_that_touches(quotes: Quotes, month: YearMonth, side: Side) -> Int {
     if real.is_outright(month, side.opposite()) { result <= -gain_of(real) }
   }
 
+  claim is_ceiling(result, quotes, month, side)
+
   var ceiling = search.unbounded
   for _, real in quotes {
     if real.is_outright(month, side.opposite()) { ceiling = min(ceiling, -gain_of(real)) }
@@ -114,7 +126,7 @@ fn gain_that_touches(quotes: Quotes, month: YearMonth, side: Side) -> Int {
 
 // Returns the quotes that can be legs on this side.
 fn links_for(quotes: Quotes, months: [YearMonth], side: Side) -> List<Link> {
-  claim search.is_grouped(result)
+  claim search.is_grouped(result) and has_every_leg(result, quotes, side, [])
   claim every link in result {
     stands_for(link, quotes, months, side) and has_lots(link, quotes, [])
   }
@@ -123,6 +135,12 @@ fn links_for(quotes: Quotes, months: [YearMonth], side: Side) -> List<Link> {
   for quote_id, real in quotes {
     invariant every link in links {
       stands_for(link, quotes, months, side) and has_lots(link, quotes, [])
+    }
+
+    invariant every id, _ in quotes {
+      _rest.has(id)
+        or rules.leads_to(quotes, id, side) is none
+        or any link in links { link.quote_id == id }
     }
 
     month = position(months, real.instrument.month)

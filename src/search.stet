@@ -5,7 +5,8 @@
 // chain into each month could gain, and follows only the links that could beat the best so far.
 // That bound is exact, and the search never takes a wrong turn, unless a loop of links gains or the
 // best chains are over the ceiling. No fast method is known for those cases, so there it gives up
-// after a fixed amount of work, and says that it did.
+// after a fixed amount of work, and says that it did. It never gives up on a pair, which is a chain
+// with just one spread.
 
 // A quote as a step between two months, which are numbered from 0. An outright comes from no month.
 pub data Link { quote_id: Int, from: Size?, to: Size, gain: Int, lots: Int }
@@ -39,10 +40,18 @@ pub data Effort { looks_left: Int = 200_000, has_given_up: Bool = false }
 // takes no wrong turn.
 const min_looks_per_link = 3
 
+// The links into each month are together, and start with its outrights, best first.
 pub spec fn is_grouped(links: [Link]) -> Bool {
   every later in 0..links.size {
-    every at in 0..later { links[at].to <= links[later].to }
+    every at in 0..later { may_precede(links[at], links[later]) }
   }
+}
+
+spec fn may_precede(link: Link, later: Link) -> Bool {
+  link.to <= later.to
+    and if link.to == later.to and later.from is none {
+      link.from is none and link.gain >= later.gain
+    }
 }
 
 // The order that `best_chain` needs. Of two equal quotes, the older comes first.
@@ -54,7 +63,7 @@ pub fn sort(edit links: List<Link>) {
 
 // Returns the chain into `target` that gains most and stays under `ceiling`. It has at least one
 // spread and passes no month twice. Of equals, it's one with the fewest links. If the search gives
-// up, this is the best that it had found.
+// up, this is the best that it had found, which is no worse than any pair.
 pub fn best_chain(
   links: [Link],
   month_count: Size,
@@ -67,12 +76,16 @@ pub fn best_chain(
     is_chain(chain, links, target, ceiling) and chain.links.size >= 2
   }
 
+  claim beats_every_pair(result, links, links, target, ceiling)
+
   effort.looks_left = max(effort.looks_left, min_looks_per_link * links.size)
   bounds = Bounds(links, month_count, target)
-  var is_passed = List.filled(month_count, false), best: Chain? = none
+  var is_passed = List.filled(month_count, false), best = best_pair(links, target, ceiling)
 
   // Short chains come first, so it's the long ones that are missed by giving up.
-  for spreads in max(bounds.length_of_best(target, ceiling) else 1, 1)..month_count {
+  for spreads in max(bounds.length_of_best(target, ceiling) else 2, 2)..month_count {
+    invariant beats_every_pair(best, links, links, target, ceiling)
+
     goal = Goal { month: target, spreads, floor: best?.gain else -unbounded, ceiling }
     if can_fit(bounds.most(spreads, target), goal.floor, ceiling) {
       best = find(links, bounds, goal, edit is_passed, edit effort) else best
@@ -82,11 +95,84 @@ pub fn best_chain(
   best
 }
 
+pub spec fn is_pair(outright: Link, spread: Link, target: Size, ceiling: Int) -> Bool {
+  outright.from is none
+    and spread.from == outright.to
+    and spread.to == target
+    and outright.to != target
+    and outright.gain + spread.gain < ceiling
+}
+
+pub spec fn beats_every_pair(
+  best: Chain?,
+  outrights: [Link],
+  spreads: [Link],
+  target: Size,
+  ceiling: Int,
+) -> Bool {
+  every spread in spreads {
+    every outright in outrights {
+      if is_pair(outright, spread, target, ceiling) {
+        best is some(chain) and chain.gain >= outright.gain + spread.gain
+      }
+    }
+  }
+}
+
+fn best_pair(links: [Link], target: Size, ceiling: Int) -> Chain? {
+  proved require is_grouped(links)
+  claim if result is some(chain) {
+    is_chain(chain, links, target, ceiling) and chain.links.size == 2
+  }
+
+  claim beats_every_pair(result, links, links, target, ceiling)
+
+  var best: Chain? = none
+  spreads = links_into(links, target)
+  for at, spread in spreads {
+    invariant beats_every_pair(best, links, spreads[..at], target, ceiling)
+    invariant if best is some(chain) {
+      is_chain(chain, links, target, ceiling) and chain.links.size == 2
+    }
+
+    from = spread.from else continue
+    if from == target { continue }
+    outright = best_outright(links, from, ceiling - spread.gain) else continue
+    gain = outright.gain + spread.gain
+    if best is some(chain) and chain.gain >= gain { continue }
+    best = Chain { links: [outright, spread], gain }
+  }
+
+  best
+}
+
+// Returns the month's outright that gains most and stays under `ceiling`.
+fn best_outright(links: [Link], month: Size, ceiling: Int) -> Link? {
+  proved require is_grouped(links)
+  claim if result is some(best) { links.has(best) and is_outright_under(best, month, ceiling) }
+  claim every link in links {
+    if is_outright_under(link, month, ceiling) { result is some(best) and best.gain >= link.gain }
+  }
+
+  skipped = links.partition_point(link => {
+    link.to < month or (link.to == month and link.from is none and link.gain >= ceiling)
+  })
+
+  next = try links.get(skipped)
+  if next.to == month and next.from is none { next } else { none }
+}
+
+spec fn is_outright_under(link: Link, month: Size, ceiling: Int) -> Bool {
+  link.from is none and link.to == month and link.gain < ceiling
+}
+
 // A chain into `month` that has exactly this many spreads, and gains strictly between the limits.
 data Goal { month: Size, spreads: Int, floor: Int, ceiling: Int }
 
 spec fn Goal.is_met_by(self, chain: Chain, links: [Link]) -> Bool {
-  is_chain(chain, links, @month, @ceiling) and chain.links.size == @spreads + 1
+  is_chain(chain, links, @month, @ceiling)
+    and chain.links.size == @spreads + 1
+    and chain.gain > @floor
 }
 
 // Whether a chain that gains no more than `bound` might be strictly between the limits.
@@ -102,7 +188,7 @@ fn find(
   edit is_passed: List<Bool>,
   edit effort: Effort,
 ) -> Chain? {
-  proved require is_grouped(links) and is_passed.get(goal.month) == false
+  proved require is_grouped(links) and is_passed.get(goal.month) == false and goal.spreads >= 0
   claim is_passed == old is_passed
   claim if result is some(chain) { goal.is_met_by(chain, links) }
   claim if result is some(chain) {
@@ -116,14 +202,17 @@ fn find(
     return none
   }
 
+  if goal.spreads == 0 {
+    effort.looks_left -= 1
+    outright = try best_outright(links, goal.month, goal.ceiling)
+    if outright.gain <= goal.floor { return none }
+    return Chain { links: [outright], gain: outright.gain }
+  }
+
   into_month = links_into(links, goal.month)
   effort.looks_left -= into_month.size
   is_passed[goal.month] = true
-  var last_links = into_month.filter(link => match link.from {
-    some(from) => goal.spreads > 0 and not is_passed[from]
-    none => goal.spreads == 0 and link.gain < goal.ceiling
-  })
-
+  var last_links = into_month.filter(link => link.from is some(from) and not is_passed[from])
   last_links.sort_by_int(link => -bounds.most_by(link, goal.spreads))
   var best: Chain? = none
   for link in last_links {
@@ -135,18 +224,15 @@ fn find(
 
     floor = best?.gain else goal.floor
     if not can_fit(bounds.most_by(link, goal.spreads), floor, goal.ceiling) { break }
-    var chain = Chain {}
-    if link.from is some(from) {
-      rest = Goal {
-        month: from,
-        spreads: goal.spreads - 1,
-        floor: floor - link.gain,
-        ceiling: goal.ceiling - link.gain,
-      }
-
-      // allow(deep-input): it goes one level down for each month, and a book has few.
-      chain = find(links, bounds, rest, edit is_passed, edit effort) else continue
+    rest = Goal {
+      month: link.from else panic("only spreads were kept"),
+      spreads: goal.spreads - 1,
+      floor: floor - link.gain,
+      ceiling: goal.ceiling - link.gain,
     }
+
+    // allow(deep-input): it goes one level down for each month, and a book has few.
+    var chain = find(links, bounds, rest, edit is_passed, edit effort) else continue
 
     // This month was marked as passed, so the chain hasn't been here before.
     prove every each in chain.links { each.to != link.to }
@@ -162,6 +248,9 @@ fn find(
 fn links_into(links: [Link], month: Size) -> [Link] {
   proved require is_grouped(links)
   claim every link in result { link.to == month and links.has(link) }
+  claim every link in links {
+    if link.to == month { result.has(link) }
+  }
 
   from_month = links[links.partition_point(link => link.to < month)..]
   from_month[..from_month.partition_point(link => link.to == month)]

@@ -131,3 +131,47 @@ proof fn uses_only_lots_left(
 
   legs_are_counted_once(next.legs, quotes, side)
 }
+
+// Each quote that can be a leg on this side has a link, unless these implied quotes use it up.
+spec fn has_every_leg(links: [Link], quotes: Quotes, side: Side, found: [Implied]) -> Bool {
+  every id, real in quotes {
+    if rules.leads_to(quotes, id, side) is not none and rules.lots_used(found, id) < real.size {
+      any link in links { link.quote_id == id }
+    }
+  }
+}
+
+// The ceiling is no lower than the real book requires.
+spec fn is_ceiling(ceiling: Int, quotes: Quotes, month: YearMonth, side: Side) -> Bool {
+  ceiling == search.unbounded or any _, real in quotes {
+    real.instrument.month == month
+      and real.instrument.against is none
+      and real.side != side
+      and ceiling == rules.direction(side) * real.price
+  }
+}
+
+proof fn no_pair_is_left(
+  links: [Link],
+  found: [Implied],
+  quotes: Quotes,
+  months: [YearMonth],
+  side: Side,
+  target: Size,
+  ceiling: Int,
+) {
+  require target < months.size and rules.is_in_calendar_order(months)
+  require every link in links { stands_for(link, quotes, months, side) }
+  require has_every_leg(links, quotes, side, found)
+  require is_ceiling(ceiling, quotes, months[target], side)
+  require search.beats_every_pair(none, links, links, target, ceiling)
+  claim rules.leaves_no_pair(quotes, months[target], side, found)
+
+  prove every spread in links {
+    every outright in links {
+      if rules.is_pair(quotes, outright.quote_id, spread.quote_id, months[target], side) {
+        search.is_pair(outright, spread, target, ceiling)
+      }
+    }
+  }
+}
