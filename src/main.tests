@@ -310,6 +310,19 @@ test "a retry doesn't post twice, even if a reply is lost" {
   })
 }
 
+test "nor does a retry that's sent with the machine's next key" {
+  with_feed((admin, feed) => {
+    var client = copy feed.client
+    for _ in 0..3 {
+      retrying = Machine { id: feed.id, client: client.with_header("idempotency-key", "k") }
+      expect retrying.post("2027-03", "bid", 100, 5) == 1
+      client = with_key("renewed", request_key(admin, feed.id))
+    }
+
+    expect saved_quote_count() == 1
+  })
+}
+
 // ## Reading the book
 
 // Returns a month's bids, each written as "price x size", with a * if it has implied quotes.
