@@ -19,5 +19,6 @@
 - A month is listed while any quote names it, even as one half of a spread. Any month can be quoted, including a past one.
 - A quote stays until it's withdrawn, or its machine is unassigned. It never expires, can't be amended, and outlasts a replaced or revoked key. So after a key is stolen, unassign its machine too.
 - A machine has one key at a time, and the admin can't post quotes.
+- A retry under the same `Idempotency-Key` is recognized for a day, even with a key that replaced the first. Revoking the key forgets them, so a feed that gets a key after that should read the book before it posts again.
 - A product's limits are shared by all of its feeds.
 - A product's code is 1 to 32 capital letters or digits. A machine's name is 1 to 100 characters, and unique. Neither can be changed or deleted.

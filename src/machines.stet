@@ -51,18 +51,40 @@ data Confirmation is Json { password: account.Password }
 fn replace_key(admin: Staff<Text>, request: Request, id: Int, sent: Confirmation) -> http.Response {
   caller = http.caller_of_staff(admin)
   members.confirm_caller(request, caller, sent.password, access.accounts)
+
+  // A key that replaces another shares its idempotency keys, so a feed's retry isn't done twice.
+  current = api_keys_sql.list_device_keys("{id}").last_where(key => key.active).map(key => key.id)
   idempotency_sql.write(request, caller, tx => {
-    revoke_key(admin, edit tx, id)
+    lock_machine(edit tx, id)
+
+    // Another request may have made a first key since we looked.
+    if current is none { api_keys_sql.revoke_device_keys(edit tx, "{id}") }
     token = auth.new_prefixed_token("key_")
     options = api_keys_sql.Options { sessions: access.accounts.sessions() }
     rights = api_keys_sql.device_key_rights("{id}")
-    _ = api_keys_sql.add(edit tx, caller, "machine {id}", token, options, rights)
+    replaces = current.map(key_id => auth.Replaces { id: key_id })
+    _ = api_keys_sql.add(
+      edit tx,
+      caller,
+      "machine {id}",
+      token,
+      options,
+      rights,
+      replaces: replaces,
+    ) catch error.Error { status: 404, .. } {
+      fail error.conflict("The key was revoked meanwhile. Try again.", code: "key_revoked")
+    }
+
     http.empty(201).with_token("key", token)
   })
 }
 
-// Changes to one machine's key take turns on its row, so that it never has two.
 fn revoke_key(_: Staff<Text>, edit tx: Tx, id: Int) {
-  _ = error.found(tx.execute_one<Int>("select id from machine where id = {id} for no key update"))
+  lock_machine(edit tx, id)
   api_keys_sql.revoke_device_keys(edit tx, "{id}")
+}
+
+// Changes to one machine's key take turns on its row, so that it never has two.
+fn lock_machine(edit tx: Tx, id: Int) {
+  _ = error.found(tx.execute_one<Int>("select id from machine where id = {id} for no key update"))
 }

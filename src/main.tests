@@ -149,6 +149,36 @@ test "of two keys that are made at once, only one works" {
   })
 }
 
+test "however new keys race with a revocation, the old key ends and just one works" {
+  set_time_limit(2m)
+  with_server(() => {
+    admin = log_in()
+    feed = add_machine(admin, "feed")
+    made = simulate(only: [], () => tasks.map_index(2, index => {
+      if index == 1 {
+        expect admin.delete("/machines/{feed.id}/key").status() == 204
+      }
+
+      reply = request_key(admin, feed.id)
+      expect reply.status() == 201 or (index == 0 and reply.text_at("code") == "key_revoked")
+      reply
+    }))
+
+    clients = made.filter(reply => reply.status() == 201).map(reply => with_key("new", reply))
+    expect clients.count(client => client.get("/products").status() == 200) == 1
+    expect feed.client.get("/products").status() == 401
+  })
+}
+
+test "of two first keys that are made at once, only one works" {
+  with_server(() => {
+    admin = log_in()
+    id = admin.post("/machines", `{"name":"feed"}`).int_at("id")
+    clients = tasks.map_index(2, index => with_key("key {index}", request_key(admin, id)))
+    expect clients.count(client => client.get("/products").status() == 200) == 1
+  })
+}
+
 // ## Posting and withdrawing
 
 fn add_feed(admin: TestClient, name: Str, product: Str = "CL") -> Machine {
