@@ -3,7 +3,7 @@ import json
 import keys { FakeKeys }
 import tasks
 import server/db { Schema }
-import server/scenarios { Reply, TestClient, anonymous, as_user, becomes_true }
+import server/scenarios { Reply, TestClient, anonymous, as_user, becomes_true, wait }
 import server/test_db
 import ./implied
 import ./samples
@@ -465,6 +465,51 @@ test "whatever fails during a withdrawal, the real and implied quotes go togethe
     is_live = saved_quote_count() == 2
     expect not (is_live and reply.end is :status(204))
     expect bids(admin, "2027-03").size == if is_live { 1 } else { 0 }
+  })
+}
+
+// ## A busy product
+
+// Runs `scene` while a change to CL is under way, as a slow one on another replica would be.
+fn while_book_is_locked(feed: Machine, scene: fn()) {
+  _ = tasks.map_index(2, index => {
+    if index == 1 {
+      wait(100ms)
+      return scene()
+    }
+
+    with db.Pool = db.new_pool(), Db = test_db.of_scene() {
+      db.transaction_no_retry(tx => {
+        book_store.change(edit tx, "CL", :assign(feed.id))
+        _ = tasks.sleep(2s)
+      })
+    }
+  })
+}
+
+fn is_prompt(call: fn() -> Reply, status: Int) -> Bool {
+  began = Clock.monotonic()
+  call().status() == status and Clock.monotonic() - began < 500ms
+}
+
+test "a burst of posts to a busy product doesn't hold up another product" {
+  with_feed((admin, feed) => {
+    _ = add_product(admin, "NG")
+    gas = add_feed(admin, "gas", "NG")
+    while_book_is_locked(feed, () => {
+      _ = tasks.map_index(33, index => {
+        if index < 32 {
+          expect feed.send("2027-03", "bid", index, 5).status() == 201
+          return
+        }
+
+        wait(100ms)
+        expect is_prompt(
+          () => gas.client.post("/products/NG/quotes", quote_body("2027-06", "bid", 7, 1)),
+          201,
+        )
+      })
+    })
   })
 }
 
