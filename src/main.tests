@@ -513,6 +513,38 @@ test "a burst of posts to a busy product doesn't hold up another product" {
   })
 }
 
+type BookChange = post | withdraw | assign | unassign
+
+test "whatever is queued for a book, callers who don't change it are answered at once" {
+  queued = each(BookChange.all)
+  with_feed((admin, feed) => {
+    _ = add_product(admin, "NG")
+    (gas, spare) = (add_feed(admin, "gas", "NG"), add_feed(admin, "spare"))
+    ids = List.filled_by(32, price => feed.post("2027-03", "bid", price, 5))
+    while_book_is_locked(feed, () => {
+      _ = tasks.map_index(33, index => {
+        if index < 32 {
+          reply = match queued {
+            :post => feed.send("2027-03", "bid", index, 5)
+            :withdraw => feed.client.delete("/products/CL/quotes/{ids[index]}")
+            :assign => admin.put("/products/CL/feeds/{spare.id}", "")
+            :unassign => admin.delete("/products/CL/feeds/{spare.id}")
+          }
+
+          expect reply.status() == if queued is :post { 201 } else { 204 }
+          return
+        }
+
+        wait(100ms)
+        body = quote_body("2027-06", "bid", 7, 1)
+        expect is_prompt(() => gas.client.post("/products/NG/quotes", body), 201)
+        expect is_prompt(() => gas.client.get("/products/CL/book"), 200)
+        expect is_prompt(() => admin.delete("/machines/{gas.id}/key"), 204)
+      })
+    })
+  })
+}
+
 // ## The server against a plain list
 // The proofs stop at SQL. This checks that each book reads back as the accepted requests left it.
 
