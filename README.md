@@ -56,7 +56,7 @@ send "$key" GET '/products/CL/book?month=2027-03'
 - On one side of a month, chains that share a leg share its lots, best price first. A chain that would touch or cross the real book is dropped, and takes none.
 - `is_complete` is false if the search for chains gave up. What's shown is still right, but chains of two or more spreads may be missing, even the best. It takes quotes that can be traded against each other at no loss, and one stale quote among 100 can be enough.
 
-A product holds up to 1,000 quotes in 36 months, and a post beyond that gets 409. A price is within ±10¹² ticks, and a size is 1 to 10⁹. Changes to one product take turns, and each derives its whole book again. Deriving takes about 2 ms for 200 quotes, 50 ms for 1,000, and 2 s for the worst book that we could construct.
+A product holds up to 1,000 quotes in 36 months, and a post beyond that gets 409. A price is within ±10¹² ticks, and a size is 1 to 10⁹. Changes to one product take turns, and each derives its whole book again. One that has waited 20 s for its turn gets 503, and can be sent again. Deriving takes about 2 ms for 200 quotes, 50 ms for 1,000, and 2 s for the worst book that we could construct.
 
 ## What's proved
 `stet prove --list-claims` prints the claims behind these.

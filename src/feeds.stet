@@ -4,23 +4,47 @@ import error
 import json { Json }
 import server/api_keys_sql
 import server/db { Tx }
-import server/http { Created, SignedIn, Staff }
+import server/http { Created, Request, Response, SignedIn, Staff }
 import server/verbs { Verbs }
 import ./book { Change }
 import ./book_store
 import ./products { Code }
 import ./quote { Instrument, Lots, Quote, Side, Ticks }
+import ./turns
 
 pub fn add_routes(edit router: http.Router<Text>) {
   router.with(http.Options { cpu: book_store.time_limit }, group => {
-    group.change("PUT /products/:product/feeds/:machine", assign)
-    group.change("DELETE /products/:product/feeds/:machine", unassign)
+    group.write("PUT /products/:product/feeds/:machine", assign_in_turn)
+    group.write("DELETE /products/:product/feeds/:machine", unassign_in_turn)
   })
 
   router.with(http.Options { cpu: book_store.time_limit, caller_kinds: ["device"] }, group => {
-    group.change("POST /products/:product/quotes", post)
-    group.change("DELETE /products/:product/quotes/:id", withdraw)
+    group.write("POST /products/:product/quotes", post_in_turn)
+    group.write("DELETE /products/:product/quotes/:id", withdraw_in_turn)
   })
+}
+
+fn assign_in_turn(admin: Staff<Text>, request: Request, product: Code, machine: Int) -> Response {
+  caller = http.caller_of_staff(admin)
+  turns.take_turn(request, caller, product, tx => assign(admin, edit tx, product, machine))
+}
+
+fn unassign_in_turn(admin: Staff<Text>, request: Request, product: Code, machine: Int) -> Response {
+  caller = http.caller_of_staff(admin)
+  turns.take_turn(request, caller, product, tx => unassign(admin, edit tx, product, machine))
+}
+
+fn post_in_turn(
+  caller: SignedIn<Text>,
+  request: Request,
+  product: Code,
+  new: NewQuote,
+) -> Response {
+  turns.take_turn(request, caller, product, tx => post(caller, edit tx, product, new))
+}
+
+fn withdraw_in_turn(caller: SignedIn<Text>, request: Request, product: Code, id: Int) -> Response {
+  turns.take_turn(request, caller, product, tx => withdraw(caller, edit tx, product, id))
 }
 
 // Whether the call has made this change to this product's book, and no other change to any.

@@ -10,6 +10,7 @@ import server/http
 import server/members
 import server/session
 import server/session_sql
+import server/slots
 import ./access
 import ./book_store
 import ./database
@@ -65,9 +66,12 @@ fn main() {
     members.add_admin_from_env("ADMIN_NAME", "ADMIN_PASSWORD", access.accounts, access.admin_role)
   }
 
-  cores.each(config.core_count(port), _ => {
-    with Db = opened, session.Sessions = session_sql.in_db() {
-      http.serve(host, port, http_config, access.sign_in, http.json_errors, add_routes)
-    }
-  })
+  // The cores share each product's queue of changes.
+  with slots.Slots = slots.SlotTable.new() {
+    cores.each(config.core_count(port), _ => {
+      with Db = opened, session.Sessions = session_sql.in_db() {
+        http.serve(host, port, http_config, access.sign_in, http.json_errors, add_routes)
+      }
+    })
+  }
 }

@@ -471,17 +471,19 @@ test "whatever fails during a withdrawal, the real and implied quotes go togethe
 // ## A busy product
 
 // Runs `scene` while a change to CL is under way, as a slow one on another replica would be.
-fn while_book_is_locked(feed: Machine, scene: fn()) {
+fn while_book_is_locked(feed: Machine, time: Duration = 2s, scene: fn()) {
   _ = tasks.map_index(2, index => {
     if index == 1 {
       wait(100ms)
       return scene()
     }
 
-    with db.Pool = db.new_pool(), Db = test_db.of_scene() {
+    var replica = test_db.of_scene()
+    replica.idle_transaction_timeout = none
+    with db.Pool = db.new_pool(), Db = replica {
       db.transaction_no_retry(tx => {
         book_store.change(edit tx, "CL", :assign(feed.id))
-        _ = tasks.sleep(2s)
+        _ = tasks.sleep(time)
       })
     }
   })
@@ -542,6 +544,39 @@ test "whatever is queued for a book, callers who don't change it are answered at
         expect is_prompt(() => admin.delete("/machines/{gas.id}/key"), 204)
       })
     })
+  })
+}
+
+test "a change that can't get its turn in 20 s is refused, and isn't made later" {
+  with_feed((_, feed) => {
+    while_book_is_locked(feed, 21s, () => {
+      statuses = tasks.map_index(2, index => feed.send("2027-03", "bid", index, 5).status())
+      expect statuses.sorted() == [201, 503]
+    })
+
+    expect saved_quote_count() == 1
+  })
+}
+
+test "a caller who loses access while queued changes nothing" {
+  with_feed((admin, feed) => {
+    other = add_feed(admin, "other")
+    while_book_is_locked(feed, () => {
+      statuses = tasks.map_index(5, index => {
+        wait(100ms * index)
+        match index {
+          0 => feed.send("2027-03", "bid", 100, 5).status()
+          1 => other.send("2027-03", "bid", 101, 5).status()
+          2 => admin.delete("/products/CL/feeds/{feed.id}").status()
+          3 => admin.delete("/machines/{other.id}/key").status()
+          else => admin.post("/logout", "").status()
+        }
+      })
+
+      expect statuses == [201, 401, 401, 204, 204]
+    })
+
+    expect bids(feed.client, "2027-03") == ["100 x 5"]
   })
 }
 
