@@ -84,7 +84,7 @@ Nothing that a single spread implies is left out of that book. If an outright an
 **Where the proofs stop**
 - They don't say that any chain of two or more spreads is found, or that the best-priced chain gets its lots first.
 - They cover calls that finish. A panic or the time limit would fail the request and save nothing, and it isn't proved that neither happens.
-- They can't see what a SQL statement does, or the JSON that a reply is written as. The product and machine routes write with plain SQL, and no proof keeps them, or another program, away from a book's tables.
+- They can't see what a SQL statement does, or the JSON that a reply is written as. The compiler refuses a statement outside src/book_store.stet that writes quotes or assignments, or updates implied quotes, but nothing keeps another program away from those tables.
 
 ## What's checked at run time
 Before a change commits, its book is read back, and has to equal the one that was proved. Each of its quotes also has to belong to an assigned machine. Otherwise the request gets 500 and nothing is saved. A screen's read checks nothing, so if quotes are edited by hand, the implied ones are stale until that product's next change.

@@ -3,6 +3,7 @@ import error
 import sql { Row }
 import server/db { Tx }
 import server/db_group
+import server/tables as sql_tables
 import ./book { Book, Change, Derived }
 import ./implied { ImpliedMonth }
 import ./products { Code }
@@ -11,6 +12,15 @@ import ./quote { Quote, Quotes }
 // How long a change may compute. A usual book takes milliseconds, and the worst one known takes
 // about 2 s. This is well above that, since a book that ran out of time couldn't be changed again.
 pub const time_limit = 25s
+
+// No statement can name a table that has one of these lines, and only this module can use them.
+type QuoteRows {}
+QuoteRows is sql_tables.Shared { name = "quote" }
+
+pub type Assignments {}
+Assignments is sql_tables.Shared { name = "assignment" }
+
+pub fn assignments() -> sql.Rows<Assignments> { Assignments.rows().read_only() }
 
 fn book_tables(edit stored: Book, edit tables: db_group.Tables) {
   tables.required_row("product (code)", edit stored.derived)
@@ -55,9 +65,10 @@ pub fn read(edit tx: Tx, product: Code) -> (Quotes, List<ImpliedMonth>) {
     }
   }
 
-  derived = error.found(tx.one<Derived>("select implied from product where code = {product}"))
+  derived =
+    error.found(tx.one<Derived>("select implied from {products.rows()} where code = {product}"))
   rows = tx.all<QuoteRow>("""
-    select id, machine, instrument, side, price, size from quote
+    select id, machine, instrument, side, price, size from {QuoteRows.rows()}
     where product = {product} order by id
     """)
 

@@ -12,6 +12,7 @@ import server/members
 import server/owned
 import server/verbs { Verbs }
 import ./access
+import ./book_store
 
 pub fn add_routes(edit router: http.Router<Text>) {
   router.read("GET /machines", list)
@@ -27,7 +28,7 @@ data Machine is Json, Row { id: Int, name: Text, products: List<Text> }
 fn list(_: Staff<Text>, paging: owned.Wanted<100>) -> Page<Machine> {
   machines: sql.Rows<Machine> = """
     select id, name,
-      array(select product from assignment where assignment.machine = machine.id order by product) as products
+      array(select product from {book_store.assignments()} where assignment.machine = machine.id order by product) as products
     from machine
     """
 
