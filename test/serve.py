@@ -167,15 +167,32 @@ def full_book(admin, product, spreads):
     assert feed.read() == {"months": [], "quotes": []}
 
 
+def ring_book(admin):
+    """Joins the months in a ring, so that each of the thin spreads is in 35 bids and 35 offers."""
+    call(admin, "POST", "/products", 201, {"code": "RING"})
+    feed, thin = Feed(admin, "ring", "RING"), 963
+    for n in range(thin):
+        feed.post([1, 0], "bid", -(10**11) - n, 10**6)
+    for n in range(1, 36):
+        feed.post([(n + 1) % 36, n], "bid", -1, 10**9)
+    feed.post([0], "bid", -(10**12), 10**9)
+    last = feed.post([1], "offer", 10**12, 10**9)
+    assert implied_count(feed.read()) == 70 * thin
+    feed.withdraw(last)
+    assert implied_count(feed.read()) == 35 * thin
+
+
 try:
     for each_port in PORTS:
         start(each_port)
     token = call(None, "POST", "/login", 200, {"name": "admin", "password": PASSWORD})["token"]
     race(token)
 
-    # A strip makes the most implied quotes, and spreads that all cross make the slowest search.
+    # A strip makes long chains, spreads that all cross make the slowest search, and a ring makes
+    # the most implied quotes.
     full_book(token, "STRIP", [([n + 1, n], side, SIDES.index(side)) for n in range(1, 35) for side in SIDES])
     draw = random.Random(1)
     full_book(token, "LOOPS", [(draw.sample(range(1, 36), 2), "bid", draw.randint(1, 50)) for _ in range(500)])
+    ring_book(token)
 finally:
     stop_all()
