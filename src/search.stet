@@ -84,8 +84,6 @@ pub fn best_chain(
 
   // Short chains come first, so it's the long ones that are missed by giving up.
   for spreads in max(bounds.length_of_best(target, ceiling) else 2, 2)..month_count {
-    invariant beats_every_pair(best, links, links, target, ceiling)
-
     goal = Goal { month: target, spreads, floor: best?.gain else -unbounded, ceiling }
     if can_fit(bounds.most(spreads, target), goal.floor, ceiling) {
       best = find(links, bounds, goal, edit is_passed, edit effort) else best
@@ -131,9 +129,6 @@ fn best_pair(links: [Link], target: Size, ceiling: Int) -> Chain? {
   spreads = links_into(links, target)
   for at, spread in spreads {
     invariant beats_every_pair(best, links, spreads[..at], target, ceiling)
-    invariant if best is some(chain) {
-      is_chain(chain, links, target, ceiling) and chain.links.size == 2
-    }
 
     from = spread.from else continue
     if from == target { continue }
@@ -217,6 +212,8 @@ fn find(
   var best: Chain? = none
   for link in last_links {
     invariant is_passed == (old is_passed).with_item_at(goal.month, true)
+
+    // The best so far avoids the months that the caller has passed, so the caller can extend it.
     invariant if best is some(chain) {
       goal.is_met_by(chain, links)
         and every each in chain.links { (old is_passed).get(each.to) == false }

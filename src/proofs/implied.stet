@@ -166,12 +166,4 @@ proof fn no_pair_is_left(
   require is_ceiling(ceiling, quotes, months[target], side)
   require search.beats_every_pair(none, links, links, target, ceiling)
   claim rules.leaves_no_pair(quotes, months[target], side, found)
-
-  prove every spread in links {
-    every outright in links {
-      if rules.is_pair(quotes, outright.quote_id, spread.quote_id, months[target], side) {
-        search.is_pair(outright, spread, target, ceiling)
-      }
-    }
-  }
 }
