@@ -74,7 +74,7 @@ A product holds up to 1,000 quotes in 36 months, and a post beyond that gets 409
 - It's strictly below its month's best real offer if it's a bid, and strictly above the best real bid if it's an offer.
 - Each of its legs is still in the book, so nothing outlives a withdrawal.
 
-Nothing that a single spread implies is left out of that book. If an outright and one spread make a price that's clear of the real book, that side of the month uses all of one or the other.
+That book also misses no chain of one spread. If an outright and a spread make a price that's clear of the real book, that side of the month uses all the lots of one or the other, in that chain or in others.
 
 **What a screen is sent,** provided that the database returns the book as a change left it:
 - The reply lists every live quote. It has each quoted month once, earliest first, or just the one that was asked for if that's quoted.

@@ -104,7 +104,7 @@ pub fn Book.apply(edit self, change: Change) {
   // every implied quote keeps the rules against those quotes.
   claim if succeeds { @is_sound() }
 
-  // However hard the book is to search, nothing that a single spread implies is left out.
+  // However hard the book is to search, no chain of one spread is missed.
   claim if succeeds { rules.shows_every_pair(@quotes, @derived.implied.value) }
 
   match change {

@@ -8,6 +8,7 @@ import ./book { Book, Change, Derived }
 import ./implied { ImpliedMonth }
 import ./products { Code }
 import ./quote { Quote, Quotes }
+import ./rules
 
 // How long a change may compute. A usual book takes milliseconds, and the worst one known takes
 // about 2 s. This is well above that, since a book that ran out of time couldn't be changed again.
@@ -39,6 +40,9 @@ pub fn change(edit tx: Tx, product: Code, wanted: Change) {
   _ = db_group.update(edit tx, key, Book {}, book_tables, Book.has_only_assigned_feeds, stored => {
     // What this leaves is what's saved.
     claim if succeeds { stored.is_sound() }
+    claim if succeeds {
+      rules.shows_every_pair(stored.quotes, stored.derived.implied.value)
+    }
 
     stored.apply(wanted)
   })
