@@ -65,7 +65,7 @@ A product holds up to 1,000 quotes in 36 months, and a post beyond that gets 409
 - A post is accepted exactly when its machine is assigned the product, its id is new, and the book stays within 1,000 quotes and 36 months. A withdrawal is accepted exactly when the quote is that machine's. Neither touches another quote, or anyone's right to post.
 - Assigning gives that machine the right to post, and changes no quote and no other machine's right. Unassigning takes away that machine's right and its quotes, and no other's. A book refuses neither.
 - A change that's refused leaves the book as it was.
-- When one of those four routes succeeds, it has made just the change that was asked for, to the product in its path. A posted quote is as it was sent, under the id in the reply. On any route, a post or a withdrawal is in the name of the machine whose key was checked in that transaction.
+- When one of those four routes succeeds, and isn't a repeat, it has made just the change that was asked for, to the product in its path. A posted quote is as it was sent, under the id in the reply. On any route, a post or a withdrawal is in the name of the machine whose key was checked in that transaction.
 
 **Implied quotes.** In the book that any change hands to the database, for every implied quote:
 - Its legs are an outright and then one or more spreads, each leading on to a new month. So no quote is a leg twice.
@@ -87,10 +87,11 @@ That book also misses no chain of one spread. If an outright and a spread make a
 - They can't see what a SQL statement does, or the JSON that a reply is written as. The compiler refuses a statement outside src/book_store.stet that writes quotes or assignments, or updates implied quotes, but nothing keeps another program away from those tables.
 
 ## What's checked at run time
-Before a change commits, its book is read back, and has to equal the one that was proved. Each of its quotes also has to belong to an assigned machine. Otherwise the request gets 500 and nothing is saved. A screen's read checks nothing, so if quotes are edited by hand, the implied ones are stale until that product's next change.
+Before a change commits, its book is read back, and has to equal the one that was proved. Each of its quotes also has to belong to an assigned machine. Otherwise the request gets 500 and nothing is saved. A screen's read checks nothing, so if quotes are edited by hand, or a new release derives differently, the implied ones are stale until that product's next change. Repeating one of its assignments is such a change.
 
 ## What's only tested
 - That longer chains are found, and in what order: each implied quote is the best one left and takes all the lots that it can, and none is missing while `is_complete` is true. That's compared with models that list every chain, including for searches that give up.
 - That the largest prices, the longest chains and the fullest books neither overflow nor run out of time.
 - Keys and passwords, and so which machine is calling, and that only the admin assigns and unassigns.
+- That a busy product's queue doesn't keep other callers from the database. A change still occupies one of the server's cores while it derives.
 - Locking, saving and loading a book, and the JSON that's read and sent. Tests compare the server with a plain list of quotes, lose replies, crash the server, and race two real copies while checking each book that a screen reads.
