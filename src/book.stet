@@ -56,7 +56,11 @@ spec fn quote_after(before: Book, change: Change, id: Int) -> Quote? {
   match change {
     :assign(_) => was
     :unassign(machine) => if was?.machine == machine { none } else { was }
-    :post(posted, new) => if id == posted { new } else { was }
+    :post(posted, new) => if id == posted {
+      Quote { ..new, place: quote.next_place(before.quotes) }
+    } else {
+      was
+    }
     :withdraw(withdrawn, _) => if id == withdrawn { none } else { was }
   }
 }
@@ -143,7 +147,7 @@ fn Book.post(edit self, id: Int, new: Quote) {
     fail error.conflict("A product can be quoted in {max_months} months.", code: "too_many_months")
   }
 
-  maps.insert(edit @quotes, id, new)
+  maps.insert(edit @quotes, id, Quote { ..new, place: quote.next_place(@quotes) })
 }
 
 fn Book.withdraw(edit self, id: Int, machine: Int) {

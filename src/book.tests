@@ -21,6 +21,12 @@ test "a machine withdraws only its own quote, once" {
   expect book.apply(:withdraw(7, 1)) fails error.Error { status: 404, .. }
 }
 
+test "a posted quote is the youngest, whatever its id" {
+  var book = book_with_feeds()
+  for id in [7, 9, 8] { book.apply(:post(id, bid_by(1))) }
+  expect quote.oldest_first(book.quotes, [7, 8, 9]) == [7, 9, 8]
+}
+
 test "unassigning a machine withdraws its quotes and no others" {
   var book = book_with_feeds()
   for id, machine in [1, 2, 1] { book.apply(:post(id, bid_by(machine))) }

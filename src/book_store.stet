@@ -48,12 +48,21 @@ pub fn change(edit tx: Tx, product: Code, wanted: Change) {
   })
 }
 
-pub fn next_quote_id(edit tx: Tx) -> Int { db_group.next_id(edit tx, "quote (id)") }
+// Returns new ids in rising order. Nobody else gets any for this product until `tx` ends, so its
+// quotes are posted in the order of their ids, even through different copies of the server.
+pub fn next_quote_ids(edit tx: Tx, product: Code, count: Size) -> List<Int> {
+  tx.execute(
+    "select pg_advisory_xact_lock(hashtext(current_schema() || ' quote ids ' || {product}))"
+  )
+  tx.execute_all<Int>(
+    "select nextval('quote_id_seq') as id from generate_series(1, {count}) order by id"
+  )
+}
 
 data QuoteRow is Row { id: Int, quote: Quote }
 
-// Returns the real quotes, oldest first, and what they imply. `tx` has to be a snapshot, or the two
-// could be from either side of a change.
+// Returns the real quotes in order of id, and what they imply. `tx` has to be a snapshot, or the
+// two could be from either side of a change.
 pub fn read(edit tx: Tx, product: Code) -> (Quotes, List<ImpliedMonth>) {
   // Every row that the database returns is in the answer, as it was returned.
   claim if succeeds {
@@ -72,7 +81,7 @@ pub fn read(edit tx: Tx, product: Code) -> (Quotes, List<ImpliedMonth>) {
   derived =
     error.found(tx.one<Derived>("select implied from {products.rows()} where code = {product}"))
   rows = tx.all<QuoteRow>("""
-    select id, machine, instrument, side, price, size from {QuoteRows.rows()}
+    select id, machine, instrument, side, price, size, place from {QuoteRows.rows()}
     where product = {product} order by id
     """)
 

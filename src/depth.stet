@@ -4,8 +4,9 @@ import maps
 import time { YearMonth }
 import ./implied { Implied, ImpliedMonth }
 import ./quote { Quote, Quotes, Side }
+import ./rules
 
-// `real` has the ids of the outrights at this price.
+// `real` has the ids of the outrights at this price, oldest first.
 pub data Level {
   price: Int,
   size: Int,
@@ -64,7 +65,7 @@ spec fn adds_up(level: Level, real_size: Int, all: [Implied]) -> Bool {
 }
 
 spec fn names_its_outrights(level: Level, quotes: Quotes, month: YearMonth, side: Side) -> Bool {
-  is_oldest_first(level.real) and every id: Int {
+  is_oldest_first(level.real, quotes) and every id: Int {
     level.real.has(id)
       == (quotes.get(id) is some(real)
         and is_shown_in(real, month, side)
@@ -72,8 +73,8 @@ spec fn names_its_outrights(level: Level, quotes: Quotes, month: YearMonth, side
   }
 }
 
-spec fn is_oldest_first(ids: [Int]) -> Bool {
-  every at in 1..ids.size { ids[at - 1] < ids[at] }
+spec fn is_oldest_first(ids: [Int], quotes: Quotes) -> Bool {
+  every at in 1..ids.size { rules.is_older(quotes, ids[at - 1], ids[at]) }
 }
 
 spec fn real_size_at(quotes: Quotes, month: YearMonth, side: Side, price: Int) -> Int {
@@ -135,7 +136,7 @@ fn prices_of(outrights: Quotes, implied_quotes: [Implied], side: Side) -> List<I
 fn level_at(price: Int, outrights: Quotes, implied_quotes: [Implied]) -> Level {
   claim result.price == price and adds_up(result, size_at(outrights, price), implied_quotes)
   claim if is_quoted_at(price, outrights, implied_quotes) { result.size > 0 }
-  claim is_oldest_first(result.real)
+  claim is_oldest_first(result.real, outrights)
   claim every id: Int {
     result.real.has(id) == (outrights.get(id) is some(real) and real.price == price)
   }
@@ -149,7 +150,10 @@ fn level_at(price: Int, outrights: Quotes, implied_quotes: [Implied]) -> Level {
     real_size,
     implied_size,
     has_implied: not here.is_empty(),
-    real: outrights.keys().filter(id => outrights[id].price == price).sorted(),
+    real: quote.oldest_first(
+      outrights,
+      outrights.keys().filter(id => outrights[id].price == price),
+    ),
     implied: here,
   }
 }

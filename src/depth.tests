@@ -65,6 +65,11 @@ test "a level names only its own outrights, oldest first" {
     == ["7 from [4, 9]", "6 from [5]"]
 }
 
+test "a level's outrights go by their places before their ids" {
+  march = first_month([2, 0, 1, 0].map(place => Quote { ..outright(3, :bid, 7, 1), place }))
+  expect march.bids[0].real == [2, 4, 3, 1]
+}
+
 test "a month is complete only if both of its sides are" {
   (has_bids, has_offers) = (each(true, false), each(true, false))
   derived = ImpliedMonth {

@@ -97,7 +97,7 @@ fn post(caller: SignedIn<Text>, edit tx: Tx, product: Code, new: NewQuote) -> Cr
   }
 
   machine = machine_of(edit tx, caller)
-  id = book_store.next_quote_id(edit tx)
+  id = book_store.next_quote_ids(edit tx, product, 1)[0]
   NewQuote { instrument, side, price, size } = new
   book_store.change(edit tx, product, :post(id, Quote { machine, instrument, side, price, size }))
   Created(Posted { id })

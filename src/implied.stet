@@ -153,7 +153,7 @@ fn links_for(quotes: Quotes, months: [YearMonth], side: Side) -> List<Link> {
       (some(month), against else continue)
     }
 
-    links.push(Link { quote_id, from, to, gain: gain_of(real), lots: real.size })
+    links.push(Link { quote_id, place: real.place, from, to, gain: gain_of(real), lots: real.size })
   }
 
   search.sort(edit links)

@@ -120,6 +120,15 @@ test "of two equal quotes, the older is used first" {
     == derive(numbered(quotes))
 }
 
+test "age goes by place, for an outright or a spread, in a chain of any length" {
+  (copied, target) = (each(0..3), each(6, 3))
+  legs = [outright(9, :bid, 99, 5), spread(6, 9, :bid, 4, 5), spread(3, 6, :bid, 4, 5)]
+  quotes = legs.map(leg => Quote { ..leg, place: 2 }) + [Quote { ..legs[copied], place: 1 }]
+  used =
+    List.filled_by(if target == 6 { 2 } else { 3 }, at => if at == copied { 4 } else { at + 1 })
+  expect shown(quotes, target, :bid) == ["{99 + 4 * (used.size - 1)} x 5 from {used}"]
+}
+
 // ## A model
 // It lists every chain by what its legs' owners buy and sell, and uses none of the code.
 

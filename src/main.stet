@@ -23,7 +23,7 @@ import ./screens
 // A book is saved only by `book_store.change`, which derives its implied quotes.
 claim never uses Db.write except [
   book_store.change,
-  book_store.next_quote_id,
+  book_store.next_quote_ids,
   products.add_routes,
   machines.add_routes,
 ]

@@ -1,6 +1,7 @@
 // These tests run the real server beside an empty database, on a simulated network and clock.
 import json
 import keys { FakeKeys }
+import sql
 import tasks
 import server/db { Schema }
 import server/scenarios { Reply, TestClient, anonymous, as_user, becomes_true, wait }
@@ -15,14 +16,10 @@ with scenarios
 with Keys, KeyChecks = FakeKeys.with_keys([("DATABASE_URL", "".bytes)])
 
 const admin_password: Str = "the admin's password"
+const admin_settings: [Str] = ["ADMIN_NAME=admin", "ADMIN_PASSWORD={admin_password}"]
 
 fn with_server(scene: fn()) {
-  test_db.run(
-    main,
-    database.Migrations.steps,
-    settings: ["ADMIN_NAME=admin", "ADMIN_PASSWORD={admin_password}"],
-    scene,
-  )
+  test_db.run(main, database.Migrations.steps, settings: admin_settings, scene)
 }
 
 fn send_login(password: Str) -> Reply {
@@ -465,6 +462,24 @@ test "whatever fails during a withdrawal, the real and implied quotes go togethe
     is_live = saved_quote_count() == 2
     expect not (is_live and reply.end is :status(204))
     expect bids(admin, "2027-03").size == if is_live { 1 } else { 0 }
+  })
+}
+
+test "quotes that were saved before they had places keep their order" {
+  steps = database.Migrations.steps
+  saved: Sql = """
+    insert into product (code) values ('CL');
+    insert into machine (name) values ('old');
+    insert into assignment values ('CL', 1);
+    insert into quote (product, machine, instrument, side, price, size)
+      select 'CL', 1, '2027-06', 'bid', 100, 1 from generate_series(1, 3);
+    update quote set size = 2 where id = 1
+    """
+
+  test_db.run(main, steps[..10], settings: admin_settings, inserts: [saved], () => {
+    admin = log_in()
+    _ = add_feed(admin, "feed").post("2027-06", "bid", 100, 1)
+    expect admin.get("/products/CL/book").json_at("months.0.bids.0.real") == "[1,2,3,4]"
   })
 }
 

@@ -41,8 +41,19 @@ pub fn Instrument.add_months_to(self, edit months: List<YearMonth>) {
   if @against is some(against) { months.push_unique(against) }
 }
 
-pub data Quote { machine: Int, instrument: Instrument, side: Side, price: Ticks, size: Lots }
-pub Quote is Json, Row
+// `place` orders a book's quotes by age, oldest first. Those that were saved before quotes had
+// places all have 0, and go by their ids.
+pub data Quote {
+  machine: Int,
+  instrument: Instrument,
+  side: Side,
+  price: Ticks,
+  size: Lots,
+  place: Int = 0,
+}
+
+pub Quote is Json { skip place }
+pub Quote is Row
 
 pub fn Quote.is_outright(self, month: YearMonth, side: Side) -> Bool {
   @instrument.month == month and @instrument.against is none and @side == side
@@ -50,6 +61,19 @@ pub fn Quote.is_outright(self, month: YearMonth, side: Side) -> Bool {
 
 // A product's live quotes, by their ids.
 pub type Quotes = Map<Int, Quote>
+
+// Returns a place that's behind every one of these quotes.
+pub fn next_place(quotes: Quotes) -> Int {
+  claim every _, each in quotes { each.place < result }
+
+  var last = 0
+  for _, each in quotes { last = max(last, each.place) }
+  last + 1
+}
+
+pub fn oldest_first(quotes: Quotes, ids: [Int]) -> List<Int> {
+  ids.sorted_by(id => (quotes[id].place, id))
+}
 
 pub fn months_of(quotes: Quotes) -> List<YearMonth> {
   claim rules.lists_quoted_months(quotes, result)

@@ -32,6 +32,12 @@ pub spec fn names(real: Quote, month: YearMonth) -> Bool {
   real.instrument.month == month or real.instrument.against == month
 }
 
+pub spec fn is_older(quotes: Quotes, id: Int, other_id: Int) -> Bool {
+  quotes.get(id) is some(one)
+    and quotes.get(other_id) is some(other)
+    and (one.place < other.place or (one.place == other.place and id < other_id))
+}
+
 pub spec fn is_sound_month(quotes: Quotes, derived: ImpliedMonth) -> Bool {
   is_sound_side(quotes, derived.month, :bid, derived.bids.quotes)
     and is_sound_side(quotes, derived.month, :offer, derived.offers.quotes)

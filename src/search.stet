@@ -9,7 +9,7 @@
 // with just one spread.
 
 // A quote as a step between two months, which are numbered from 0. An outright comes from no month.
-pub data Link { quote_id: Int, from: Size?, to: Size, gain: Int, lots: Int }
+pub data Link { quote_id: Int, place: Int, from: Size?, to: Size, gain: Int, lots: Int }
 
 // An outright and then some spreads, each from the month that the link before it goes to.
 pub data Chain { links: List<Link> = [], gain: Int = 0 }
@@ -58,7 +58,7 @@ spec fn may_precede(link: Link, later: Link) -> Bool {
 pub fn sort(edit links: List<Link>) {
   claim is_grouped(links) and is_permutation(links, old links)
 
-  links.sort_by(link => (link.to, link.from else -1, -link.gain, link.quote_id))
+  links.sort_by(link => (link.to, link.from else -1, -link.gain, link.place, link.quote_id))
 }
 
 // Returns the chain into `target` that gains most and stays under `ceiling`. It has at least one

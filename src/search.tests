@@ -1,6 +1,8 @@
 import random
 
-fn link(from: Size?, to: Size, gain: Int) -> Link { Link { quote_id: 0, from, to, gain, lots: 1 } }
+fn link(from: Size?, to: Size, gain: Int) -> Link {
+  Link { quote_id: 0, place: 0, from, to, gain, lots: 1 }
+}
 
 fn gains(
   take links: List<Link>,
