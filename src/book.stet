@@ -7,6 +7,7 @@ import time { YearMonth }
 import ./implied { ImpliedMonth }
 import ./quote { Instrument, Quote, Quotes }
 import ./rules
+import ./updates { Changes, Outcome }
 
 // Every change works through the whole book, so its size is limited.
 pub const max_quotes = 1_000
@@ -31,6 +32,7 @@ pub type Change =
   | unassign(machine: Int)
   | post(id: Int, new: Quote)
   | withdraw(id: Int, machine: Int)
+  | update(machine: Int, changes: Changes)
 
 pub spec fn Book.is_sound(self) -> Bool { rules.is_sound_book(@quotes, @derived.implied.value) }
 
@@ -44,6 +46,7 @@ spec fn is_allowed(before: Book, change: Change, months: [YearMonth]) -> Bool {
       and before.quotes.size < 1_000
       and months.size + added_months(new.instrument, months) <= 36
     :withdraw(id, machine) => before.quotes.get(id)?.machine == machine
+    :update(_, _) => true
   }
 }
 
@@ -62,6 +65,7 @@ spec fn quote_after(before: Book, change: Change, id: Int) -> Quote? {
       was
     }
     :withdraw(withdrawn, _) => if id == withdrawn { none } else { was }
+    :update(_, _) => was
   }
 }
 
@@ -70,7 +74,7 @@ spec fn is_feed_after(before: Book, change: Change, machine: Int) -> Bool {
   match change {
     :assign(assigned) => was_feed or machine == assigned
     :unassign(unassigned) => was_feed and machine != unassigned
-    :post(_, _) | :withdraw(_, _) => was_feed
+    :post(_, _) | :withdraw(_, _) | :update(_, _) => was_feed
   }
 }
 
@@ -78,12 +82,16 @@ spec fn is_none_or_by(found: Quote?, machine: Int) -> Bool {
   found is none or found?.machine == machine
 }
 
-pub fn Book.apply(edit self, change: Change) {
-  claim succeeds == is_allowed(old self, change, quote.months_of(old @quotes))
+// Returns the ids of the quotes that an update lists.
+pub fn Book.apply(edit self, change: Change) -> ignorable List<Int> {
+  claim if change is not :update(_, _) {
+    succeeds == is_allowed(old self, change, quote.months_of(old @quotes))
+  }
+
   claim if fails { identical(self, old self) }
 
   // A change does what it says, and touches no other quote and no other machine's right to post.
-  claim if succeeds {
+  claim if succeeds and change is not :update(_, _) {
     every id: Int { @quotes.get(id) == quote_after(old self, change, id) }
   }
 
@@ -94,7 +102,7 @@ pub fn Book.apply(edit self, change: Change) {
   }
 
   // Whatever a feed sends, the other machines' quotes stay, and none is made in their names.
-  claim if change is :post(_, Quote { machine, .. }) | :withdraw(_, machine) {
+  claim if change is :post(_, Quote { machine, .. }) | :withdraw(_, machine) | :update(machine, _) {
     every id: Int {
       @quotes.get(id) == (old @quotes).get(id)
         or (is_none_or_by(@quotes.get(id), machine)
@@ -111,15 +119,18 @@ pub fn Book.apply(edit self, change: Change) {
   // However hard the book is to search, no chain of one spread is missed.
   claim if succeeds { rules.shows_every_pair(@quotes, @derived.implied.value) }
 
+  var ids = List<Int>()
   match change {
     :assign(machine) => @feeds[machine] = Assignment {}
     :unassign(machine) => @unassign(machine)
     :post(id, new) => @post(id, new)
     :withdraw(id, machine) => @withdraw(id, machine)
+    :update(machine, changes) => ids = @update(machine, changes)
   }
 
   // Starting afresh means that nothing built on a withdrawn quote can be left behind.
   @derived = Derived { implied: json.AsText(implied.derive(@quotes)) }
+  ids
 }
 
 pub fn Book.has_only_assigned_feeds(self) -> Bool {
@@ -132,25 +143,50 @@ fn Book.unassign(edit self, machine: Int) {
   @quotes.retain((_, each) => each.machine != machine)
 }
 
-fn Book.post(edit self, id: Int, new: Quote) {
-  if not @feeds.has(new.machine) {
+fn Book.check_assigned(self, machine: Int) {
+  if not @feeds.has(machine) {
     fail error.forbidden("This machine isn't assigned that product.", code: "not_assigned")
   }
+}
 
-  if @quotes.size >= max_quotes {
+fn check_quote_count(count: Int) {
+  if count > max_quotes {
     fail error.conflict("A product can have {max_quotes} quotes.", code: "too_many_quotes")
   }
+}
 
-  var months = quote.months_of(@quotes)
-  new.instrument.add_months_to(edit months)
-  if months.size > max_months {
+fn check_month_count(count: Int) {
+  if count > max_months {
     fail error.conflict("A product can be quoted in {max_months} months.", code: "too_many_months")
   }
+}
 
+fn Book.post(edit self, id: Int, new: Quote) {
+  @check_assigned(new.machine)
+  check_quote_count(@quotes.size + 1)
+  var months = quote.months_of(@quotes)
+  new.instrument.add_months_to(edit months)
+  check_month_count(months.size)
   maps.insert(edit @quotes, id, Quote { ..new, place: quote.next_place(@quotes) })
 }
 
 fn Book.withdraw(edit self, id: Int, machine: Int) {
   if @quotes.get(id)?.machine != machine { fail error.not_found("This machine has no such quote.") }
   _ = @quotes.swap_remove(id)
+}
+
+// The limits are judged on the finished book alone, so a full one can swap quotes or roll a month.
+fn Book.update(edit self, machine: Int, changes: Changes) -> List<Int> {
+  @check_assigned(machine)
+  for id in updates.named_ids(changes.withdraw, changes.amend) {
+    if @quotes.get(id)?.machine != machine {
+      fail error.not_found("This machine has no quote {id}.")
+    }
+  }
+
+  Outcome { quotes, ids } = updates.after_changes(@quotes, machine, changes)
+  check_quote_count(quotes.size)
+  check_month_count(quote.months_of(quotes).size)
+  @quotes = quotes
+  ids
 }

@@ -1,4 +1,5 @@
-import ./samples { outright, spread }
+import ./samples { outright, spread, terms_of }
+import ./updates { Amendment, Entry }
 
 fn book_with_feeds() -> Book { Book { feeds: Map.of([1, 2], id => (id, Assignment {})) } }
 
@@ -61,4 +62,53 @@ test "a spread that's refused for its months leaves the book as it was" {
   expect book.apply(:post(36, spread(36, 37, :bid, 1, 1))) fails error.Error { status: 409, .. }
   expect book == before
   book.apply(:post(36, spread(35, 36, :bid, 1, 1)))
+}
+
+// ## Updates
+
+fn bids_in(months: [Int]) -> List<Entry> {
+  List.filled_by(months.size, at => {
+    Entry { id: 2_000 + at, new: terms_of(outright(months[at], :bid, 100, 5)) }
+  })
+}
+
+// Returns the status and the code that the update is refused with.
+fn Book.refusal(self, machine: Int, changes: Changes) -> Text {
+  var book = copy self
+  book.apply(:update(machine, changes)) catch e {
+    expect book == self
+    return "{e.status} {e.code}"
+  }
+
+  "accepted"
+}
+
+// Quote 1 is the only one in month 1, and quote 2 is the only one of machine 2's.
+fn full_book() -> Book {
+  var book = book_with_feeds()
+  book.quotes[1] = outright(1, :bid, 100, 5)
+  book.quotes[2] = bid_by(2)
+  for id in 3..=1_000 { book.quotes[id] = outright(2 + id % 35, :bid, 100, 5) }
+  book
+}
+
+test "an update is refused for the first of its faults, and changes nothing" {
+  (book, post) = (full_book(), bids_in([37, 38]))
+  expect book.refusal(3, Changes {}) == "403 not_assigned"
+  expect book.refusal(3, Changes { withdraw: [2], post }) == "403 not_assigned"
+  for id in [2, 1_001] {
+    expect book.refusal(1, Changes { withdraw: [3, id], post: post + post }).starts_with("404")
+    amend = [Amendment { id: 3, size: 1 }, Amendment { id, size: 1 }]
+    expect book.refusal(1, Changes { amend, post }).starts_with("404")
+  }
+
+  expect book.refusal(1, Changes { withdraw: [3], post }) == "409 too_many_quotes"
+  expect book.refusal(1, Changes { withdraw: [3, 4], post }) == "409 too_many_months"
+}
+
+test "a full book can swap a quote or roll a month" {
+  book = full_book()
+  expect book.refusal(1, Changes { withdraw: [3], post: bids_in([3]) }) == "accepted"
+  expect book.refusal(1, Changes { withdraw: [1], post: bids_in([37]) }) == "accepted"
+  expect book.refusal(1, Changes { withdraw: [3], post: bids_in([37]) }) == "409 too_many_months"
 }

@@ -30,22 +30,33 @@ fn book_tables(edit stored: Book, edit tables: db_group.Tables) {
 }
 
 // Changes to one product take turns, so each starts from the book that the last one left.
-pub fn change(edit tx: Tx, product: Code, wanted: Change) {
+pub fn change(edit tx: Tx, product: Code, wanted: Change) -> ignorable List<Int> {
   // Just the wanted change is made, and to this product's book.
   claim before db_group.key(values) { values == [product] }
   claim before Book.apply(_, applied) { applied == wanted }
-  claim if succeeds { Book.apply returned _ }
+  claim if succeeds {
+    any Book.apply(_, _) returned ids { ids == result }
+  }
 
   key = db_group.key([product])
-  _ = db_group.update(edit tx, key, Book {}, book_tables, Book.has_only_assigned_feeds, stored => {
-    // What this leaves is what's saved.
-    claim if succeeds { stored.is_sound() }
-    claim if succeeds {
-      rules.shows_every_pair(stored.quotes, stored.derived.implied.value)
-    }
+  (listed, _) = db_group.update(
+    edit tx,
+    key,
+    Book {},
+    book_tables,
+    Book.has_only_assigned_feeds,
+    stored => {
+      // What this leaves is what's saved.
+      claim if succeeds { stored.is_sound() }
+      claim if succeeds {
+        rules.shows_every_pair(stored.quotes, stored.derived.implied.value)
+      }
 
-    stored.apply(wanted)
-  })
+      stored.apply(wanted)
+    },
+  )
+
+  listed
 }
 
 // Returns new ids in rising order. Nobody else gets any for this product until `tx` ends, so its

@@ -9,7 +9,7 @@ import server/verbs { Verbs }
 import ./book { Change }
 import ./book_store
 import ./products { Code }
-import ./quote { Instrument, Lots, Quote, Side, Ticks }
+import ./quote { NewQuote, Quote }
 import ./turns
 
 pub fn add_routes(edit router: http.Router<Text>) {
@@ -79,7 +79,6 @@ fn machine_of(edit tx: Tx, caller: SignedIn<Text>) -> Int {
   api_keys_sql.lock_device(edit tx, caller).to_int() else panic("a key is made for a machine's id")
 }
 
-data NewQuote is Json { instrument: Instrument, side: Side, price: Ticks, size: Lots }
 data Posted is Json { id: Int }
 
 fn post(caller: SignedIn<Text>, edit tx: Tx, product: Code, new: NewQuote) -> Created<Posted> {

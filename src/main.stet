@@ -28,10 +28,10 @@ claim never uses Db.write except [
   machines.add_routes,
 ]
 
-// On any route, a quote is posted or withdrawn only in the name of the machine whose key is locked
-// in that transaction.
+// On any route, a quote is posted, amended or withdrawn only in the name of the machine whose key
+// is locked in that transaction.
 claim before book_store.change(_, _, change) inside db.change {
-  if change is :post(_, Quote { machine, .. }) | :withdraw(_, machine) {
+  if change is :post(_, Quote { machine, .. }) | :withdraw(_, machine) | :update(machine, _) {
     feeds.machine_of returned machine
   }
 }

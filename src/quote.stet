@@ -55,6 +55,14 @@ pub data Quote {
 pub Quote is Json { skip place }
 pub Quote is Row
 
+// A quote as a feed sends it.
+pub data NewQuote { instrument: Instrument, side: Side, price: Ticks, size: Lots }
+pub NewQuote is Json
+
+pub fn NewQuote.by(self, machine: Int, place: Int) -> Quote {
+  Quote { machine, instrument: @instrument, side: @side, price: @price, size: @size, place }
+}
+
 pub fn Quote.is_outright(self, month: YearMonth, side: Side) -> Bool {
   @instrument.month == month and @instrument.against is none and @side == side
 }

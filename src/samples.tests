@@ -1,6 +1,6 @@
 // Short ways to write quotes in tests. Month 1 is January 2027, and month 13 is a year later.
 import time { YearMonth }
-import ./quote { Instrument, Lots, Quote, Quotes, Side, Ticks }
+import ./quote { Instrument, Lots, NewQuote, Quote, Quotes, Side, Ticks }
 
 pub fn month(number: Int) -> YearMonth {
   YearMonth { year: 2026, month: 12 }.plus_months(number) else panic("a test's months are near")
@@ -13,6 +13,10 @@ pub fn outright(number: Int, side: Side, price: Ticks, size: Lots) -> Quote {
 pub fn spread(buys: Int, sells: Int, side: Side, price: Ticks, size: Lots) -> Quote {
   instrument = Instrument { month: month(buys), against: month(sells) }
   Quote { machine: 1, instrument, side, price, size }
+}
+
+pub fn terms_of(real: Quote) -> NewQuote {
+  NewQuote { instrument: real.instrument, side: real.side, price: real.price, size: real.size }
 }
 
 // Gives the quotes the ids 1, 2, 3 and so on.

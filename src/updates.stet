@@ -1,0 +1,48 @@
+// What a feed's update does to a product's quotes. The book decides whether to accept it.
+import json { Json }
+import ./quote { Lots, NewQuote, Quote, Quotes, Ticks }
+
+pub data Amendment { id: Int, price: Ticks? = none, size: Lots? = none }
+  where price is not none or size is not none, "needs a price or a size"
+
+pub Amendment is Json { null_is_none = false }
+
+// A quote that was sent, and the unused id that it gets if it's posted.
+pub data Entry { id: Int, new: NewQuote }
+
+pub data Changes { withdraw: List<Int> = [], amend: List<Amendment> = [], post: List<Entry> = [] }
+
+// Returns the ids of the live quotes that these changes are to.
+pub fn named_ids(withdraw: [Int], amend: [Amendment]) -> List<Int> {
+  withdraw + amend.map(amendment => amendment.id)
+}
+
+// `ids` has the id of each entry's quote.
+pub data Outcome { quotes: Quotes, ids: List<Int> }
+
+pub fn after_changes(before: Quotes, machine: Int, changes: Changes) -> Outcome {
+  var quotes = copy before
+  for id in changes.withdraw { _ = quotes.swap_remove(id) }
+
+  first_place = quote.next_place(before)
+  for at, amendment in changes.amend {
+    quotes[amendment.id] = amended(before[amendment.id], amendment, first_place + at)
+  }
+
+  for at, entry in changes.post {
+    quotes[entry.id] = entry.new.by(machine, first_place + changes.amend.size + at)
+  }
+
+  Outcome { quotes, ids: changes.post.map(entry => entry.id) }
+}
+
+// As on an exchange, a new price or a larger size sends a quote to the back.
+fn amended(was: Quote, amendment: Amendment, back: Int) -> Quote {
+  (price, size) = (amendment.price else was.price, amendment.size else was.size)
+  Quote {
+    ..was,
+    price,
+    size,
+    place: if price != was.price or size > was.size { back } else { was.place },
+  }
+}

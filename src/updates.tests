@@ -1,0 +1,39 @@
+import ./samples { numbered, outright, terms_of }
+
+fn three_bids() -> Quotes { numbered(List.filled(3, outright(6, :bid, 100, 5))) }
+
+fn by_age(quotes: Quotes) -> List<Int> { quote.oldest_first(quotes, quotes.keys()) }
+
+fn bid_entry(id: Int, price: Ticks = 100) -> Entry {
+  Entry { id, new: terms_of(outright(6, :bid, price, 5)) }
+}
+
+test "a new price or a larger size makes a quote the youngest" {
+  amendment = each(
+    Amendment { id: 1, price: 99 },
+    Amendment { id: 1, price: 101, size: 4 },
+    Amendment { id: 1, price: 100, size: 6 },
+    Amendment { id: 1, size: 6 },
+  )
+
+  quotes = after_changes(three_bids(), 1, Changes { amend: [amendment] }).quotes
+  expect by_age(quotes) == [2, 3, 1]
+  expect terms_of(quotes[1])
+    == terms_of(outright(6, :bid, amendment.price else 100, amendment.size else 5))
+}
+
+test "a smaller size, or no change, keeps its age" {
+  (price, size): (Ticks?, Lots) = (each(none, some(100)), each(4, 5))
+  quotes =
+    after_changes(three_bids(), 1, Changes { amend: [Amendment { id: 1, price, size }] }).quotes
+  expect by_age(quotes) == [1, 2, 3] and quotes[1] == outright(6, :bid, 100, size)
+}
+
+test "amendments count in the order sent, and then posts" {
+  outcome = after_changes(three_bids(), 1, Changes {
+    amend: [Amendment { id: 2, size: 6 }, Amendment { id: 1, size: 6 }],
+    post: [bid_entry(9), bid_entry(8)],
+  })
+
+  expect by_age(outcome.quotes) == [3, 2, 1, 9, 8] and outcome.ids == [9, 8]
+}
