@@ -1,5 +1,5 @@
-// The routes that change a book. The admin assigns machines to a product, and they post and
-// withdraw its quotes.
+// The routes that change a book. The admin assigns machines to a product, and they post, amend
+// and withdraw its quotes.
 import error
 import json { Json }
 import server/api_keys_sql
@@ -11,6 +11,7 @@ import ./book_store
 import ./products { Code }
 import ./quote { NewQuote, Quote }
 import ./turns
+import ./updates { Amendment, Changes, Entry }
 
 pub fn add_routes(edit router: http.Router<Text>) {
   router.with(http.Options { cpu: book_store.time_limit }, group => {
@@ -21,6 +22,9 @@ pub fn add_routes(edit router: http.Router<Text>) {
   router.with(http.Options { cpu: book_store.time_limit, caller_kinds: ["device"] }, group => {
     group.write("POST /products/:product/quotes", post_in_turn)
     group.write("DELETE /products/:product/quotes/:id", withdraw_in_turn)
+    group.with(http.Options { max_body: 256 << 10 }, large => {
+      large.write("POST /products/:product/updates", update_in_turn)
+    })
   })
 }
 
@@ -45,6 +49,15 @@ fn post_in_turn(
 
 fn withdraw_in_turn(caller: SignedIn<Text>, request: Request, product: Code, id: Int) -> Response {
   turns.take_turn(request, caller, product, tx => withdraw(caller, edit tx, product, id))
+}
+
+fn update_in_turn(
+  caller: SignedIn<Text>,
+  request: Request,
+  product: Code,
+  sent: SentUpdate,
+) -> Response {
+  turns.take_turn(request, caller, product, tx => update(caller, edit tx, product, sent))
 }
 
 // Whether the call has made this change to this product's book, and no other change to any.
@@ -109,4 +122,23 @@ fn withdraw(caller: SignedIn<Text>, edit tx: Tx, product: Code, id: Int) {
 
   machine = machine_of(edit tx, caller)
   book_store.change(edit tx, product, :withdraw(id, machine))
+}
+
+data SentUpdate { withdraw: List<Int> = [], amend: List<Amendment> = [], post: List<NewQuote> = [] }
+  where updates.names_each_once(withdraw, amend), "can't name an id twice"
+
+SentUpdate is Json
+
+data Updated is Json { ids: List<Int> }
+
+fn update(caller: SignedIn<Text>, edit tx: Tx, product: Code, sent: SentUpdate) -> Updated {
+  machine = machine_of(edit tx, caller)
+  post = with_new_ids(edit tx, product, sent.post)
+  changes = Changes { withdraw: sent.withdraw, amend: sent.amend, post }
+  Updated { ids: book_store.change(edit tx, product, :update(machine, changes)) }
+}
+
+fn with_new_ids(edit tx: Tx, product: Code, sent: [NewQuote]) -> List<Entry> {
+  ids = book_store.next_quote_ids(edit tx, product, sent.size)
+  List.filled_by(sent.size, at => Entry { id: ids[at], new: sent[at] })
 }

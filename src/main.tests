@@ -483,6 +483,170 @@ test "quotes that were saved before they had places keep their order" {
   })
 }
 
+// ## Updates
+
+const march: Str = "2027-03"
+const june: Str = "2027-06"
+const march_june: Str = "2027-03/2027-06"
+
+// Writes an update's body. Each item is JSON already.
+fn lists(named: [(Str, List<Text>)]) -> Text {
+  "\{" + named.map(((name, items)) => "\"{name}\":[{items.join(",")}]").join(",") + "}"
+}
+
+fn new_price(id: Int, price: Int) -> Text {
+  json.object().put("id", id).put("price", price).finish()
+}
+
+fn new_size(id: Int, size: Int) -> Text { json.object().put("id", id).put("size", size).finish() }
+
+fn Machine.send_update(self, body: Str) -> Reply { @client.post("/products/CL/updates", body) }
+
+fn Machine.update(self, named: [(Str, List<Text>)]) -> List<Int> {
+  reply = @send_update(lists(named))
+  expect reply.status() == 200
+  json.decode<List<Int>>(reply.json_at("ids"))
+}
+
+fn Machine.book(self) -> Text { copy @client.get("/products/CL/book").body }
+
+data SeenLevel is json.Json {
+  price: Int,
+  size: Int,
+  real: List<Int>,
+  implied: List<implied.Implied>,
+}
+
+// Writes each level with its real quotes, and then the size and legs of each implied one.
+fn Machine.levels(self, month: Str, side: Str) -> List<Text> {
+  reply = @client.get("/products/CL/book?month={month}")
+  json.decode<List<SeenLevel>>(reply.json_at("months.0.{side}")).map(level => {
+    chains = level.implied.map(each => ", {each.size} on {each.legs}").join("")
+    "{level.price} x {level.size} from {level.real}{chains}"
+  })
+}
+
+fn Machine.live_ids(self) -> List<Int> {
+  reply = @client.get("/products/CL/book")
+  List.filled_by(reply.int_at("quotes.size"), at => reply.int_at("quotes.{at}.id"))
+}
+
+// Posts a June bid, a spread bid and a March offer.
+fn Machine.post_three(self) -> (Int, Int, Int) {
+  quotes: List<Text> = [
+    quote_body(june, "bid", 100, 10),
+    quote_body(march_june, "bid", 4, 5),
+    quote_body(march, "offer", 106, 3),
+  ]
+
+  [a, b, c] = @update([("post", quotes)]) else panic("each entry has an id")
+  (a, b, c)
+}
+
+test "a feed posts and amends its quotes in updates" {
+  with_feed((admin, feed) => {
+    (a, b, c) = feed.post_three()
+    expect feed.levels(march, "bids") == ["104 x 5 from [], 5 on {[a, b]}"]
+    expect feed.levels(june, "offers") == ["102 x 3 from [], 3 on {[c, b]}"]
+
+    expect feed.send_update(lists([("amend", [new_price(a, 102)])])).body == `{"ids":[]}`
+    expect not feed.book().contains("legs")
+    _ = feed.update([("amend", [new_price(a, 110), new_price(c, 116)])])
+    expect feed.levels(march, "bids") == ["114 x 5 from [], 5 on {[a, b]}"]
+    expect feed.levels(june, "offers") == ["112 x 3 from [], 3 on {[c, b]}"]
+
+    d = add_feed(admin, "other").post(june, "bid", 110, 10)
+    _ = feed.update([("amend", [new_size(a, 2)])])
+    expect feed.levels(june, "bids") == ["110 x 12 from {[a, d]}"]
+    expect feed.levels(march, "bids") == ["114 x 5 from [], 2 on {[a, b]}, 3 on {[d, b]}"]
+    _ = feed.update([("amend", [new_size(a, 3)])])
+    expect feed.levels(june, "bids") == ["110 x 13 from {[d, a]}"]
+    expect feed.levels(march, "bids") == ["114 x 5 from [], 5 on {[d, b]}"]
+    expect feed.live_ids() == [a, b, c, d]
+
+    before = feed.book()
+    scenarios.kill()
+    scenarios.start([])
+    expect feed.update([]).is_empty() and feed.book() == before
+    expect feed.withdraw(a) == 204 and feed.live_ids() == [b, c, d]
+  })
+}
+
+test "a refused update leaves the book as it was" {
+  with_feed((admin, feed) => {
+    (a, b, _) = feed.post_three()
+    d = add_feed(admin, "other").post(june, "bid", 110, 10)
+    (stranger, before) = (add_machine(admin, "stranger"), feed.book())
+
+    reply = feed.send_update(lists([("withdraw", ["{b}"]), ("amend", [new_size(d, 1)])]))
+    expect reply.status() == 404 and reply.contains("no quote {d}.")
+    for body in [lists([("withdraw", ["{b}"])]), lists([("withdraw", ["{d}"])]), lists([])] {
+      refused = stranger.send_update(body)
+      expect refused.status() == 403 and refused.text_at("code") == "not_assigned"
+    }
+
+    for body in [
+      lists([("withdraw", ["{b}"]), ("amend", [new_size(b, 1)])]),
+      lists([("withdraw", ["{b}", "{a}", "{b}"])]),
+      lists([("amend", [new_size(a, 1), new_price(a, 1)])]),
+      lists([("withdraw", ["{b}"]), ("post", [quote_body(june, "bid", 1, 0)])]),
+      lists([("amend", [new_size(a, 0)])]),
+      lists([("amend", [new_size(a, 1_000_000_001)])]),
+      lists([("amend", [new_price(a, -1_000_000_000_001)])]),
+      lists([("amend", [`{"id":1}`])]),
+      lists([("amend", [`{"id":1,"price":null,"size":1}`])]),
+      lists([("amend", [`{"id":1,"side":"offer","size":1}`])]),
+      `{"withdraw":null}`,
+    ] {
+      expect feed.send_update(body).status() == 400 and stranger.send_update(body).status() == 400
+    }
+
+    expect feed.book() == before
+  })
+}
+
+test "an update needs a machine's key, and stays within its product" {
+  with_feed((admin, feed) => {
+    _ = add_product(admin, "NG")
+    _ = admin.put("/products/NG/feeds/{feed.id}", "")
+    body = lists([("withdraw", ["{feed.post(june, "bid", 100, 5)}"])])
+    for client in [copy admin, anonymous()] {
+      expect client.post("/products/CL/updates", body).status() == 401
+    }
+
+    for code in ["NG", "ZZ"] {
+      expect feed.client.post("/products/{code}/updates", body).status() == 404
+    }
+
+    expect saved_quote_count() == 1
+  })
+}
+
+test "an update's body may have 256 KiB, and a single post's still can't" {
+  with_feed((_, feed) => {
+    expect feed.send_update(`{}`.pad_end(262_144)).status() == 200
+    expect feed.send_update(`{}`.pad_end(262_145)).status() == 413
+    body = quote_body(june, "bid", 100, 5).pad_end(65_537)
+    expect feed.client.post("/products/CL/quotes", body).status() == 413
+  })
+}
+
+test "a screen that reads during an update sees the book before it or after it" {
+  with_feed((_, feed) => {
+    (a, _, c) = feed.post_three()
+    before = feed.book()
+    seen = simulate(only: [], () => tasks.map_index(2, index => {
+      if index == 0 {
+        _ = feed.update([("amend", [new_price(a, 110), new_price(c, 116)])])
+      }
+
+      feed.book()
+    }))
+
+    expect seen[0] != before and seen.all(body => body == before or body == seen[0])
+  })
+}
+
 // ## A busy product
 
 // Runs `scene` while a change to CL is under way, as a slow one on another replica would be.
@@ -530,7 +694,7 @@ test "a burst of posts to a busy product doesn't hold up another product" {
   })
 }
 
-type BookChange = post | withdraw | assign | unassign
+type BookChange = post | withdraw | update | assign | unassign
 
 test "whatever is queued for a book, callers who don't change it are answered at once" {
   queued = each(BookChange.all)
@@ -544,11 +708,17 @@ test "whatever is queued for a book, callers who don't change it are answered at
           reply = match queued {
             :post => feed.send("2027-03", "bid", index, 5)
             :withdraw => feed.client.delete("/products/CL/quotes/{ids[index]}")
+            :update => feed.send_update(lists([("amend", [new_size(ids[index], 6)])]))
             :assign => admin.put("/products/CL/feeds/{spare.id}", "")
             :unassign => admin.delete("/products/CL/feeds/{spare.id}")
           }
 
-          expect reply.status() == if queued is :post { 201 } else { 204 }
+          expect reply.status() == match queued {
+            :post => 201
+            :update => 200
+            else => 204
+          }
+
           return
         }
 

@@ -17,6 +17,11 @@ pub fn named_ids(withdraw: [Int], amend: [Amendment]) -> List<Int> {
   withdraw + amend.map(amendment => amendment.id)
 }
 
+pub fn names_each_once(withdraw: [Int], amend: [Amendment]) -> Bool {
+  ids = named_ids(withdraw, amend)
+  Set.of(ids).size == ids.size
+}
+
 // `ids` has the id of each entry's quote.
 pub data Outcome { quotes: Quotes, ids: List<Int> }
 
