@@ -7,7 +7,7 @@ import time { YearMonth }
 import ./implied { ImpliedMonth }
 import ./quote { Instrument, Quote, Quotes }
 import ./rules
-import ./updates { Changes, Outcome }
+import ./updates { Outcome, Update }
 
 // Every change works through the whole book, so its size is limited.
 pub const max_quotes = 1_000
@@ -32,7 +32,7 @@ pub type Change =
   | unassign(machine: Int)
   | post(id: Int, new: Quote)
   | withdraw(id: Int, machine: Int)
-  | update(machine: Int, changes: Changes)
+  | update(machine: Int, update: Update)
 
 pub spec fn Book.is_sound(self) -> Bool { rules.is_sound_book(@quotes, @derived.implied.value) }
 
@@ -125,7 +125,7 @@ pub fn Book.apply(edit self, change: Change) -> ignorable List<Int> {
     :unassign(machine) => @unassign(machine)
     :post(id, new) => @post(id, new)
     :withdraw(id, machine) => @withdraw(id, machine)
-    :update(machine, changes) => ids = @update(machine, changes)
+    :update(machine, update) => ids = @update(machine, update)
   }
 
   // Starting afresh means that nothing built on a withdrawn quote can be left behind.
@@ -176,15 +176,17 @@ fn Book.withdraw(edit self, id: Int, machine: Int) {
 }
 
 // The limits are judged on the finished book alone, so a full one can swap quotes or roll a month.
-fn Book.update(edit self, machine: Int, changes: Changes) -> List<Int> {
+fn Book.update(edit self, machine: Int, update: Update) -> List<Int> {
   @check_assigned(machine)
-  for id in updates.named_ids(changes.withdraw, changes.amend) {
-    if @quotes.get(id)?.machine != machine {
-      fail error.not_found("This machine has no quote {id}.")
+  if update is :changes(changes) {
+    for id in updates.named_ids(changes.withdraw, changes.amend) {
+      if @quotes.get(id)?.machine != machine {
+        fail error.not_found("This machine has no quote {id}.")
+      }
     }
   }
 
-  Outcome { quotes, ids } = updates.after_changes(@quotes, machine, changes)
+  Outcome { quotes, ids } = updates.carry_out(@quotes, machine, update)
   check_quote_count(quotes.size)
   check_month_count(quote.months_of(quotes).size)
   @quotes = quotes

@@ -1,5 +1,5 @@
 import ./samples { outright, spread, terms_of }
-import ./updates { Amendment, Entry }
+import ./updates { Amendment, Changes, Entry }
 
 fn book_with_feeds() -> Book { Book { feeds: Map.of([1, 2], id => (id, Assignment {})) } }
 
@@ -75,7 +75,7 @@ fn bids_in(months: [Int]) -> List<Entry> {
 // Returns the status and the code that the update is refused with.
 fn Book.refusal(self, machine: Int, changes: Changes) -> Text {
   var book = copy self
-  book.apply(:update(machine, changes)) catch e {
+  book.apply(:update(machine, :changes(changes))) catch e {
     expect book == self
     return "{e.status} {e.code}"
   }
@@ -111,4 +111,13 @@ test "a full book can swap a quote or roll a month" {
   expect book.refusal(1, Changes { withdraw: [3], post: bids_in([3]) }) == "accepted"
   expect book.refusal(1, Changes { withdraw: [1], post: bids_in([37]) }) == "accepted"
   expect book.refusal(1, Changes { withdraw: [3], post: bids_in([37]) }) == "409 too_many_months"
+}
+
+test "a replacement shares the limits with the other machines' quotes" {
+  var book = full_book()
+  expect book.apply(:update(2, :replacement(bids_in([3, 3])))) fails error.Error { status: 409, .. }
+  expect book.apply(:update(2, :replacement(bids_in([37])))) fails error.Error { status: 409, .. }
+  expect book.apply(:update(3, :replacement([]))) fails error.Error { status: 403, .. }
+  expect book == full_book()
+  expect book.apply(:update(1, :replacement(bids_in([37, 1])))) == [2_000, 1]
 }

@@ -11,7 +11,7 @@ import ./book_store
 import ./products { Code }
 import ./quote { NewQuote, Quote }
 import ./turns
-import ./updates { Amendment, Changes, Entry }
+import ./updates { Amendment, Changes, Entry, Update }
 
 pub fn add_routes(edit router: http.Router<Text>) {
   router.with(http.Options { cpu: book_store.time_limit }, group => {
@@ -124,18 +124,30 @@ fn withdraw(caller: SignedIn<Text>, edit tx: Tx, product: Code, id: Int) {
   book_store.change(edit tx, product, :withdraw(id, machine))
 }
 
-data SentUpdate { withdraw: List<Int> = [], amend: List<Amendment> = [], post: List<NewQuote> = [] }
-  where updates.names_each_once(withdraw, amend), "can't name an id twice"
+data SentUpdate {
+  withdraw: List<Int>? = none,
+  amend: List<Amendment>? = none,
+  post: List<NewQuote>? = none,
+  replace: List<NewQuote>? = none,
+}
+  where replace is none or (withdraw is none and amend is none and post is none),
+    "can't have `replace` beside another list",
+    updates.names_each_once(withdraw else [], amend else []), "can't name an id twice"
 
-SentUpdate is Json
+SentUpdate is Json { null_is_none = false }
 
 data Updated is Json { ids: List<Int> }
 
 fn update(caller: SignedIn<Text>, edit tx: Tx, product: Code, sent: SentUpdate) -> Updated {
   machine = machine_of(edit tx, caller)
-  post = with_new_ids(edit tx, product, sent.post)
-  changes = Changes { withdraw: sent.withdraw, amend: sent.amend, post }
-  Updated { ids: book_store.change(edit tx, product, :update(machine, changes)) }
+  wanted: Update = if sent.replace is some(quotes) {
+    :replacement(with_new_ids(edit tx, product, quotes))
+  } else {
+    post = with_new_ids(edit tx, product, sent.post else [])
+    :changes(Changes { withdraw: sent.withdraw else [], amend: sent.amend else [], post })
+  }
+
+  Updated { ids: book_store.change(edit tx, product, :update(machine, wanted)) }
 }
 
 fn with_new_ids(edit tx: Tx, product: Code, sent: [NewQuote]) -> List<Entry> {

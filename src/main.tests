@@ -572,6 +572,35 @@ test "a feed posts and amends its quotes in updates" {
   })
 }
 
+test "a feed replaces its quotes, and retries an update" {
+  with_feed((admin, feed) => {
+    (a, b, c) = feed.post_three()
+    d = add_feed(admin, "other").post(june, "bid", 110, 10)
+    _ = feed.update([("amend", [new_price(a, 110), new_price(c, 116)])])
+
+    spread = quote_body(march_june, "bid", 4, 5)
+    wanted: List<Text> = [spread, spread, quote_body(march, "offer", 120, 3)]
+    [kept, e, f] = feed.update([("replace", wanted)]) else panic("each entry has an id")
+    expect kept == b and feed.live_ids() == [b, d, e, f]
+    expect feed.levels(march, "bids") == ["114 x 10 from [], 5 on {[d, b]}, 5 on {[d, e]}"]
+    expect feed.levels(june, "offers") == ["116 x 3 from [], 3 on {[f, b]}"]
+    before = feed.book()
+    expect feed.update([("replace", wanted)]) == [b, e, f] and feed.book() == before
+
+    retrying = Machine { id: feed.id, client: feed.client.with_header("idempotency-key", "k") }
+    swap: List<(Str, List<Text>)> = [
+      ("withdraw", ["{e}"]),
+      ("post", [quote_body(march, "bid", 114, 1)]),
+    ]
+    [g] = retrying.update(swap) else panic("each entry has an id")
+    expect retrying.update(swap) == [g]
+    expect feed.levels(march, "bids") == ["114 x 6 from {[g]}, 5 on {[d, b]}"]
+
+    expect feed.update([("replace", [])]).is_empty() and feed.live_ids() == [d]
+    expect feed.client.get("/products/CL/book?month={march}").int_at("months.size") == 0
+  })
+}
+
 test "a refused update leaves the book as it was" {
   with_feed((admin, feed) => {
     (a, b, _) = feed.post_three()
@@ -597,6 +626,11 @@ test "a refused update leaves the book as it was" {
       lists([("amend", [`{"id":1,"price":null,"size":1}`])]),
       lists([("amend", [`{"id":1,"side":"offer","size":1}`])]),
       `{"withdraw":null}`,
+      `{"replace":null}`,
+      `{"replace":[],"post":[]}`,
+      `{"replace":[],"amend":[]}`,
+      `{"replace":[],"withdraw":[]}`,
+      lists([("replace", [quote_body(june, "bid", 1, 0)])]),
     ] {
       expect feed.send_update(body).status() == 400 and stranger.send_update(body).status() == 400
     }
@@ -644,6 +678,18 @@ test "a screen that reads during an update sees the book before it or after it" 
     }))
 
     expect seen[0] != before and seen.all(body => body == before or body == seen[0])
+  })
+}
+
+test "replacements that race leave one whole list of each feed's" {
+  with_feed((admin, feed) => {
+    feeds = [feed, add_feed(admin, "other")]
+    made = tasks.map_index(4, index => {
+      feeds[index % 2].update([("replace", List.filled(2, quote_body(june, "bid", index, 5)))])
+    })
+
+    live = feed.live_ids()
+    expect [0, 2].any(one => [1, 3].any(other => (made[one] + made[other]).sorted() == live))
   })
 }
 

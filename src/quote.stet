@@ -63,6 +63,13 @@ pub fn NewQuote.by(self, machine: Int, place: Int) -> Quote {
   Quote { machine, instrument: @instrument, side: @side, price: @price, size: @size, place }
 }
 
+pub fn Quote.has_terms(self, sent: NewQuote) -> Bool {
+  @price == sent.price
+    and @size == sent.size
+    and @side == sent.side
+    and @instrument == sent.instrument
+}
+
 pub fn Quote.is_outright(self, month: YearMonth, side: Side) -> Bool {
   @instrument.month == month and @instrument.against is none and @side == side
 }

@@ -12,6 +12,8 @@ pub data Entry { id: Int, new: NewQuote }
 
 pub data Changes { withdraw: List<Int> = [], amend: List<Amendment> = [], post: List<Entry> = [] }
 
+pub type Update = changes(Changes) | replacement(List<Entry>)
+
 // Returns the ids of the live quotes that these changes are to.
 pub fn named_ids(withdraw: [Int], amend: [Amendment]) -> List<Int> {
   withdraw + amend.map(amendment => amendment.id)
@@ -25,7 +27,14 @@ pub fn names_each_once(withdraw: [Int], amend: [Amendment]) -> Bool {
 // `ids` has the id of each entry's quote.
 pub data Outcome { quotes: Quotes, ids: List<Int> }
 
-pub fn after_changes(before: Quotes, machine: Int, changes: Changes) -> Outcome {
+pub fn carry_out(before: Quotes, machine: Int, update: Update) -> Outcome {
+  match update {
+    :changes(changes) => after_changes(before, machine, changes)
+    :replacement(entries) => after_replacement(before, machine, entries)
+  }
+}
+
+fn after_changes(before: Quotes, machine: Int, changes: Changes) -> Outcome {
   var quotes = copy before
   for id in changes.withdraw { _ = quotes.swap_remove(id) }
 
@@ -50,4 +59,23 @@ fn amended(was: Quote, amendment: Amendment, back: Int) -> Quote {
     size,
     place: if price != was.price or size > was.size { back } else { was.place },
   }
+}
+
+fn after_replacement(before: Quotes, machine: Int, entries: [Entry]) -> Outcome {
+  first_place = quote.next_place(before)
+  var unmatched =
+    quote.oldest_first(before, before.keys().filter(id => before[id].machine == machine))
+  var quotes = before.filter((_, each) => each.machine != machine), ids = List<Int>()
+  for at, entry in entries {
+    if unmatched.find_where(id => before[id].has_terms(entry.new)) is some(oldest) {
+      kept = unmatched.remove(oldest)
+      quotes[kept] = before[kept]
+      ids.push(kept)
+    } else {
+      quotes[entry.id] = entry.new.by(machine, first_place + at)
+      ids.push(entry.id)
+    }
+  }
+
+  Outcome { quotes, ids }
 }

@@ -37,3 +37,25 @@ test "amendments count in the order sent, and then posts" {
 
   expect by_age(outcome.quotes) == [3, 2, 1, 9, 8] and outcome.ids == [9, 8]
 }
+
+test "each entry of a replacement keeps the oldest equal quote that's left" {
+  var before = three_bids()
+  before[1].place = 1
+  outcome = after_replacement(before, 1, [bid_entry(7, 99), bid_entry(8), bid_entry(9)])
+  expect outcome.ids == [7, 2, 3] and by_age(outcome.quotes) == [2, 3, 7]
+  expect after_replacement(before, 1, [6, 7, 8, 9].map(id => bid_entry(id))).ids == [2, 3, 1, 9]
+}
+
+test "a replacement keeps only an equal quote, and never another machine's" {
+  live = each(
+    outright(3, :bid, 100, 5),
+    samples.spread(6, 3, :bid, 100, 5),
+    outright(6, :offer, 100, 5),
+    outright(6, :bid, 101, 5),
+    outright(6, :bid, 100, 6),
+  )
+
+  before = numbered([live, Quote { ..outright(6, :bid, 100, 5), machine: 2 }])
+  outcome = after_replacement(before, 1, [bid_entry(9)])
+  expect outcome.ids == [9] and by_age(outcome.quotes) == [2, 9]
+}
