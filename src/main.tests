@@ -818,9 +818,15 @@ type Product = crude | gas
 type Feed = first | second
 type Leg = june_bid | june_offer | spread_bid | spread_offer
 
+type Legs = List<Leg> where it.size <= 3
+type Edit = withdraw | reprice | grow | shrink | leave
+type Edits = List<(u8, Edit)> where it.size <= 3
+
 type Action =
   | post(Product, Feed, Leg)
   | withdraw(Product, Feed, which: u8)
+  | update(Product, Feed, Edits, Legs)
+  | replace(Product, Feed, Legs)
   | assign(Product, Feed)
   | unassign(Product, Feed)
   | restart
@@ -845,6 +851,11 @@ fn Leg.by(self, machine: Int) -> Quote {
 
 data LiveQuote { id: Int, product: Product, quote: Quote }
 
+fn body_of(quote: Quote) -> Text {
+  quote_body("{quote.instrument}", quote.side.name, quote.price, quote.size)
+}
+
+// `live` is oldest first.
 data Model {
   admin: TestClient,
   machines: List<Machine>,
@@ -858,8 +869,7 @@ fn Model.act(edit self, action: Action) {
     :post(product, feed, leg) => {
       machine = @machines[Int(feed)]
       quote = leg.by(machine.id)
-      body = quote_body("{quote.instrument}", quote.side.name, quote.price, quote.size)
-      reply = machine.client.post("{product.path()}/quotes", body)
+      reply = machine.client.post("{product.path()}/quotes", body_of(quote))
       is_assigned = @assigned.has((product, feed))
       expect reply.status() == if is_assigned { 201 } else { 403 }
       if is_assigned {
@@ -873,6 +883,8 @@ fn Model.act(edit self, action: Action) {
       expect reply.status() == if is_own { 204 } else { 404 }
       if is_own { _ = @live.remove(at) }
     }
+    :update(product, feed, edits, legs) => @update(product, feed, edits, legs)
+    :replace(product, feed, legs) => @replace(product, feed, legs)
     :assign(product, feed) => {
       expect @admin.put("{product.path()}/feeds/{@machines[Int(feed)].id}", "").status() == 204
       _ = @assigned.add((product, feed))
@@ -890,15 +902,96 @@ fn Model.act(edit self, action: Action) {
   }
 }
 
+fn Model.update(edit self, product: Product, feed: Feed, edits: Edits, legs: Legs) {
+  machine = copy @machines[Int(feed)]
+  var after = copy @live, withdraw = List<Text>(), amend = List<Text>(), named = List<Int>()
+  var are_own = true
+
+  // Most edits are to the feed's own quotes, or few updates would be accepted.
+  own = @live.filter(each => each.product == product and each.quote.machine == machine.id)
+  for (which, kind) in edits {
+    pool = if which < 224 { own } else { copy @live }
+    if pool.is_empty() { continue }
+    var picked = copy pool[Int(which) % pool.size]
+    are_own = are_own and own.has(picked)
+    named.push(picked.id)
+    if kind is :reprice { picked.quote.price += 1 }
+    if kind is :grow { picked.quote.size += 1 }
+    if kind is :shrink and picked.quote.size > 1 { picked.quote.size -= 1 }
+
+    if kind is :withdraw | :reprice | :grow { after.retain(each => each.id != picked.id) }
+    if kind is :reprice | :grow { after.push(picked) }
+    for edit each in after {
+      if each.id == picked.id { each = picked }
+    }
+
+    match kind {
+      :withdraw => withdraw.push("{picked.id}")
+      :reprice | :leave => amend.push(new_price(picked.id, picked.quote.price))
+      :grow | :shrink => amend.push(new_size(picked.id, picked.quote.size))
+    }
+  }
+
+  post = legs.map(leg => body_of(leg.by(machine.id)))
+  body = lists([("post", post), ("amend", amend), ("withdraw", withdraw)])
+  reply = machine.client.post("{product.path()}/updates", body)
+  if Set.of(named).size < named.size { return expect_status(reply, 400) }
+  if not @assigned.has((product, feed)) { return expect_status(reply, 403) }
+  if not are_own { return expect_status(reply, 404) }
+
+  expect reply.int_at("ids.size") == legs.size
+  for at, leg in legs {
+    after.push(LiveQuote { id: reply.int_at("ids.{at}"), product, quote: leg.by(machine.id) })
+  }
+
+  @live = after
+}
+
+fn Model.replace(edit self, product: Product, feed: Feed, legs: Legs) {
+  machine = copy @machines[Int(feed)]
+  body = lists([("replace", legs.map(leg => body_of(leg.by(machine.id))))])
+  reply = machine.client.post("{product.path()}/updates", body)
+  if not @assigned.has((product, feed)) { return expect_status(reply, 403) }
+
+  var ids = List<Int>()
+  for at, leg in legs {
+    (id, quote) = (reply.int_at("ids.{at}"), leg.by(machine.id))
+    equal =
+      @live.filter(each => each.product == product and each.quote == quote and not ids.has(each.id))
+    if equal.first() is some(oldest) {
+      expect id == oldest.id
+    } else {
+      expect @live.all(each => each.id != id)
+      @live.push(LiveQuote { id, product, quote })
+    }
+
+    ids.push(id)
+  }
+
+  expect reply.int_at("ids.size") == legs.size
+  @live.retain(
+    each => each.product != product or each.quote.machine != machine.id or ids.has(each.id)
+  )
+}
+
+fn expect_status(reply: Reply, status: Int) { expect reply.status() == status }
+
 fn Model.expect_same_books(self) {
   for product in Product.all {
-    quotes = Map.of(@live.filter(each => each.product == product), each => (each.id, each.quote))
+    placed = List.filled_by(@live.size, place => LiveQuote {
+      ..@live[place],
+      quote: Quote { ..@live[place].quote, place },
+    })
+
+    by_id = placed.filter(each => each.product == product).sorted_by(each => each.id)
+    quotes = Map.of(by_id, each => (each.id, each.quote))
     expected = view.of_book(quotes, implied.derive(quotes), none)
     expect @admin.get("{product.path()}/book").body == json.encode(expected)
   }
 }
 
-// Each run starts with implied quotes that join two feeds, and a feed that's in both products.
+// Each run starts with implied quotes that join two feeds, a feed that's in both products, and
+// equal quotes whose ages matter.
 const opening: List<Action> = [
   :assign(:crude, :first),
   :assign(:crude, :second),
@@ -906,6 +999,7 @@ const opening: List<Action> = [
   :post(:crude, :first, :june_bid),
   :post(:crude, :second, :spread_bid),
   :post(:gas, :first, :spread_offer),
+  :update(:crude, :first, [], [:june_bid, :spread_bid]),
 ]
 
 test "screens see just the quotes that were accepted and not taken away" (actions: Actions) {
