@@ -13,7 +13,7 @@ from concurrent.futures import ThreadPoolExecutor
 
 PORTS = [int(os.environ["PORT"]), int(os.environ["PORT"]) + 1]
 PASSWORD = "a password for this test"
-MONTHS = [f"{2027 + n // 12}-{n % 12 + 1:02}" for n in range(36)]
+MONTHS = [f"{2027 + n // 12}-{n % 12 + 1:02}" for n in range(38)]
 SIDES = ["bid", "offer"]
 servers = []
 
@@ -49,6 +49,10 @@ def call(token, method, path, status, body=None, port=PORTS[0]):
     return json.loads(text) if text else None
 
 
+def new_quote(months, side, price, size):
+    return {"instrument": "/".join(MONTHS[n] for n in months), "side": side, "price": price, "size": size}
+
+
 class Feed:
     def __init__(self, admin, name, product, port=PORTS[0]):
         self.id = call(admin, "POST", "/machines", 201, {"name": name})["id"]
@@ -57,12 +61,15 @@ class Feed:
         call(admin, "PUT", f"{self.path}/feeds/{self.id}", 204)
 
     def post(self, months, side, price, size, status=201):
-        instrument = "/".join(MONTHS[n] for n in months)
-        quote = {"instrument": instrument, "side": side, "price": price, "size": size}
+        quote = new_quote(months, side, price, size)
         return call(self.key, "POST", f"{self.path}/quotes", status, quote, self.port).get("id")
 
     def withdraw(self, quote_id):
         call(self.key, "DELETE", f"{self.path}/quotes/{quote_id}", 204, port=self.port)
+
+    def update(self, status=200, **lists):
+        reply = call(self.key, "POST", f"{self.path}/updates", status, lists, self.port)
+        return reply["ids"] if status == 200 else reply.get("code")
 
     def read(self):
         book = call(self.key, "GET", f"{self.path}/book", 200, port=self.port)
@@ -110,9 +117,12 @@ def check_side(quotes, month, side, levels):
     assert shown == sorted(depth.items(), reverse=side == "bid"), (month, side)
 
 
+def levels_of(book):
+    return [level for month in book["months"] for level in month["bids"] + month["offers"]]
+
+
 def implied_count(book):
-    levels = (level for month in book["months"] for level in month["bids"] + month["offers"])
-    return sum(len(level["implied"]) for level in levels)
+    return sum(len(level["implied"]) for level in levels_of(book))
 
 
 def trade(feed):
@@ -145,23 +155,105 @@ def race(admin):
     assert feeds[0].read() == book
 
 
+def race_updates(admin):
+    """Feeds keep adding to one level through both copies. Each update's posts join it at the back."""
+    call(admin, "POST", "/products", 201, {"code": "QUEUE"})
+    feeds = [Feed(admin, f"queue {n}", "QUEUE", PORTS[n % 2]) for n in range(4)]
+    bids = [new_quote([0], "bid", 100, 1)] * 3
+    with ThreadPoolExecutor(len(feeds)) as pool:
+        made = pool.map(lambda feed: [feed.update(post=bids) for _ in range(40)], feeds)
+        updates = sorted(ids for each in made for ids in each)
+
+    [level] = feeds[0].read()["months"][0]["bids"]
+    assert level["real"] == [quote_id for ids in updates for quote_id in ids]
+
+
+def watch_moves(admin):
+    """A screen on one copy never sees half of a move that's made through the other."""
+    call(admin, "POST", "/products", 201, {"code": "MOVE"})
+    feed, screen = Feed(admin, "mover", "MOVE"), Feed(admin, "watcher", "MOVE", PORTS[1])
+    quotes = [new_quote([5], "bid", 100, 10), new_quote([2, 5], "bid", 4, 5), new_quote([2], "offer", 106, 3)]
+    bid, _, offer = feed.update(post=quotes)
+
+    def move():
+        for by in [10, 0] * 100:
+            feed.update(amend=[{"id": bid, "price": 100 + by}, {"id": offer, "price": 106 + by}])
+
+    with ThreadPoolExecutor(1) as pool:
+        moving = pool.submit(move)
+        while not moving.done():
+            march, june = screen.read()["months"]
+            price = june["bids"][0]["price"]
+            assert [level["price"] - price for level in march["bids"] + march["offers"]] == [4, 6]
+        moving.result()
+
+
+def move_strip(admin):
+    """Moves the 240 outrights of a strip that has 330 spreads."""
+    call(admin, "POST", "/products", 201, {"code": "SHIFT"})
+    feed = Feed(admin, "shift", "SHIFT")
+    edges = [(side, n * (-1 if side == "bid" else 1)) for n in range(1, 16) for side in SIDES]
+    outrights = [new_quote([n], side, 7000 + edge, 10) for n in range(12) for side, edge in edges[:20]]
+    spreads = [new_quote([n, n + 1], side, edge, 10) for n in range(11) for side, edge in edges]
+    ids = feed.update(replace=outrights + spreads)
+    before = levels_of(feed.read())
+
+    began = time.monotonic()
+    feed.update(amend=[{"id": each, "price": quote["price"] + 10} for each, quote in zip(ids, outrights)])
+    took = time.monotonic() - began
+    print(f"moving a strip of {len(ids)} quotes took {took:.2f} s")
+    assert took < 1
+    assert [level["price"] - 10 for level in levels_of(feed.read())] == [level["price"] for level in before]
+
+
+def update_at_limits(admin):
+    call(admin, "POST", "/products", 201, {"code": "FULL"})
+    feed = Feed(admin, "full", "FULL")
+    bid = lambda month: new_quote([month], "bid", -(10**12), 10**9)
+    ids = feed.update(replace=[bid(n % 36) for n in range(1000)])
+    feed.update(withdraw=[ids[2]], post=[bid(2)])
+    assert feed.update(409, withdraw=[ids[3]], post=[bid(2), bid(2)]) == "too_many_quotes"
+    feed.update(withdraw=ids[::36], post=[bid(36)])
+    assert feed.update(409, post=[bid(37)]) == "too_many_months"
+
+    # Each of these bodies is nearly 256 KiB.
+    before = feed.read()
+    assert feed.update(409, replace=[new_quote([1], "bid", 1, 1)] * 3900) == "too_many_quotes"
+    feed.update(404, withdraw=list(range(-33000, 0)))
+    feed.update(400, withdraw=[1] * 87000)
+    feed.update(400, post=[{}] * 65000)
+    assert feed.read() == before
+
+
+def replace_whole(feed, book):
+    """Gives every quote of a full book a new id in one update, and then its size back in another."""
+    terms = ["instrument", "side", "price", "size"]
+    quotes = [{name: quote[name] for name in terms} for quote in book["quotes"]]
+    old_ids = feed.update(replace=quotes)
+    began = time.monotonic()
+    ids = feed.update(withdraw=old_ids, post=[{**quote, "size": 1} for quote in quotes])
+    feed.update(amend=[{"id": each, "size": quote["size"]} for each, quote in zip(ids, quotes)])
+    print(f"{feed.path}: two updates of every quote took {time.monotonic() - began:.1f} s")
+    return ids
+
+
 def full_book(admin, product, spreads):
     """Fills a book. Each month's chains all start from month 0, which is joined to the rest last."""
     call(admin, "POST", "/products", 201, {"code": product})
     feed = Feed(admin, product, product)
-    for months, side, price in spreads:
-        feed.post(months, side, price, 10**9)
+    feed.update(post=[new_quote(months, side, price, 10**9) for months, side, price in spreads])
     outrights = 998 - len(spreads)
-    for n in range(outrights):
-        feed.post([0], SIDES[n % 2], (10**12 - 100 * n) * (1 if n % 2 else -1), 1)
+    prices = [(10**12 - 100 * n) * (1 if n % 2 else -1) for n in range(outrights)]
+    feed.update(post=[new_quote([0], SIDES[n % 2], price, 1) for n, price in enumerate(prices)])
     feed.post([1, 0], "bid", 0, 10**9)
 
     began = time.monotonic()
-    last = feed.post([1, 0], "offer", 1, 10**9)
+    feed.post([1, 0], "offer", 1, 10**9)
     print(f"{product}: the last quote took {time.monotonic() - began:.1f} s")
-    assert implied_count(feed.read()) == 35 * outrights
+    book = feed.read()
+    assert implied_count(book) == 35 * outrights
     feed.post([0], "bid", 1, 1, status=409)
-    feed.withdraw(last)
+    feed.withdraw(replace_whole(feed, book)[-1])
     assert implied_count(feed.read()) == 35 * outrights // 2
     call(admin, "DELETE", f"{feed.path}/feeds/{feed.id}", 204)
     assert feed.read() == {"months": [], "quotes": []}
@@ -171,14 +263,14 @@ def ring_book(admin):
     """Joins the months in a ring, so that each of the thin spreads is in 35 bids and 35 offers."""
     call(admin, "POST", "/products", 201, {"code": "RING"})
     feed, thin = Feed(admin, "ring", "RING"), 963
-    for n in range(thin):
-        feed.post([1, 0], "bid", -(10**11) - n, 10**6)
+    feed.update(post=[new_quote([1, 0], "bid", -(10**11) - n, 10**6) for n in range(thin)])
     for n in range(1, 36):
         feed.post([(n + 1) % 36, n], "bid", -1, 10**9)
     feed.post([0], "bid", -(10**12), 10**9)
-    last = feed.post([1], "offer", 10**12, 10**9)
-    assert implied_count(feed.read()) == 70 * thin
-    feed.withdraw(last)
+    feed.post([1], "offer", 10**12, 10**9)
+    book = feed.read()
+    assert implied_count(book) == 70 * thin
+    feed.withdraw(replace_whole(feed, book)[-1])
     assert implied_count(feed.read()) == 35 * thin
 
 
@@ -186,7 +278,11 @@ try:
     for each_port in PORTS:
         start(each_port)
     token = call(None, "POST", "/login", 200, {"name": "admin", "password": PASSWORD})["token"]
+    race_updates(token)
+    watch_moves(token)
     race(token)
+    move_strip(token)
+    update_at_limits(token)
 
     # A strip makes long chains, spreads that all cross make the slowest search, and a ring makes
     # the most implied quotes.
