@@ -7,6 +7,7 @@ import time { YearMonth }
 import ./implied { ImpliedMonth }
 import ./quote { Instrument, Quote, Quotes }
 import ./rules
+import ./update_rules
 import ./updates { Outcome, Update }
 
 // Every change works through the whole book, so its size is limited.
@@ -37,7 +38,8 @@ pub type Change =
 pub spec fn Book.is_sound(self) -> Bool { rules.is_sound_book(@quotes, @derived.implied.value) }
 
 // `months` has each month that the book quotes. The limits are README.md's, written out so that a
-// slip in the code's constants can't change the claim too.
+// slip in the code's constants can't change the claim too. An update also has to leave the book
+// within them.
 spec fn is_allowed(before: Book, change: Change, months: [YearMonth]) -> Bool {
   match change {
     :assign(_) | :unassign(_) => true
@@ -46,7 +48,8 @@ spec fn is_allowed(before: Book, change: Change, months: [YearMonth]) -> Bool {
       and before.quotes.size < 1_000
       and months.size + added_months(new.instrument, months) <= 36
     :withdraw(id, machine) => before.quotes.get(id)?.machine == machine
-    :update(_, _) => true
+    :update(machine, update) =>
+      before.feeds.has(machine) and update_rules.is_possible(before.quotes, machine, update)
   }
 }
 
@@ -54,19 +57,25 @@ spec fn added_months(new: Instrument, months: [YearMonth]) -> Int {
   Int(not months.has(new.month)) + Int(new.against is some(against) and not months.has(against))
 }
 
-spec fn quote_after(before: Book, change: Change, id: Int) -> Quote? {
-  was = before.quotes.get(id)
+// `back` is a place that's behind all of the quotes in `before`.
+spec fn is_outcome(before: Quotes, change: Change, back: Int, after: Quotes, ids: [Int]) -> Bool {
   match change {
-    :assign(_) => was
-    :unassign(machine) => if was?.machine == machine { none } else { was }
-    :post(posted, new) => if id == posted {
-      Quote { ..new, place: quote.next_place(before.quotes) }
-    } else {
-      was
+    :assign(_) => after == before
+    :unassign(machine) => every id: Int {
+      after.get(id) == if before.get(id)?.machine == machine { none } else { before.get(id) }
     }
-    :withdraw(withdrawn, _) => if id == withdrawn { none } else { was }
-    :update(_, _) => was
+    :post(posted, new) => after.get(posted) is some(now)
+      and now == Quote { ..new, place: now.place }
+      and now.place == back
+      and differs_only_in(before, after, posted)
+    :withdraw(withdrawn, _) =>
+      not after.has(withdrawn) and differs_only_in(before, after, withdrawn)
+    :update(machine, update) => update_rules.is_outcome(before, machine, update, back, after, ids)
   }
+}
+
+spec fn differs_only_in(before: Quotes, after: Quotes, changed: Int) -> Bool {
+  every id: Int { id == changed or after.get(id) == before.get(id) }
 }
 
 spec fn is_feed_after(before: Book, change: Change, machine: Int) -> Bool {
@@ -84,15 +93,19 @@ spec fn is_none_or_by(found: Quote?, machine: Int) -> Bool {
 
 // Returns the ids of the quotes that an update lists.
 pub fn Book.apply(edit self, change: Change) -> ignorable List<Int> {
-  claim if change is not :update(_, _) {
-    succeeds == is_allowed(old self, change, quote.months_of(old @quotes))
+  spec allowed = is_allowed(old self, change, quote.months_of(old @quotes))
+  claim if allowed and change is :update(machine, update) {
+    finished = updates.carry_out(old @quotes, machine, update).quotes
+    succeeds == (finished.size <= 1_000 and quote.months_of(finished).size <= 36)
+  } else {
+    succeeds == allowed
   }
 
   claim if fails { identical(self, old self) }
 
   // A change does what it says, and touches no other quote and no other machine's right to post.
-  claim if succeeds and change is not :update(_, _) {
-    every id: Int { @quotes.get(id) == quote_after(old self, change, id) }
+  claim if succeeds {
+    is_outcome(old @quotes, change, quote.next_place(old @quotes), @quotes, result)
   }
 
   claim if succeeds {
@@ -107,6 +120,17 @@ pub fn Book.apply(edit self, change: Change) -> ignorable List<Int> {
       @quotes.get(id) == (old @quotes).get(id)
         or (is_none_or_by(@quotes.get(id), machine)
           and is_none_or_by((old @quotes).get(id), machine))
+    }
+  }
+
+  // Nor does their order among themselves change.
+  claim if change is :update(machine, _) {
+    every id, one in old @quotes {
+      every other_id, other in old @quotes {
+        if one.machine != machine and other.machine != machine {
+          rules.is_older(@quotes, id, other_id) == rules.is_older(old @quotes, id, other_id)
+        }
+      }
     }
   }
 
@@ -184,6 +208,10 @@ fn Book.update(edit self, machine: Int, update: Update) -> List<Int> {
         fail error.not_found("This machine has no quote {id}.")
       }
     }
+  }
+
+  if not updates.has_new_ids(@quotes, update.entries()) {
+    fail error.conflict("A new quote's id is already in use.")
   }
 
   Outcome { quotes, ids } = updates.carry_out(@quotes, machine, update)

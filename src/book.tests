@@ -121,3 +121,8 @@ test "a replacement shares the limits with the other machines' quotes" {
   expect book == full_book()
   expect book.apply(:update(1, :replacement(bids_in([37, 1])))) == [2_000, 1]
 }
+
+test "an update can't post over a live quote's id" {
+  entry = Entry { id: 2, new: terms_of(bid_by(1)) }
+  expect full_book().refusal(1, Changes { post: [entry] }).starts_with("409")
+}

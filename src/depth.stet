@@ -110,6 +110,13 @@ fn levels(quotes: Quotes, month: YearMonth, side: Side, implied_quotes: [Implied
     size_at(outrights, price) == real_size_at(quotes, month, side, price)
   }
 
+  prove every id, _ in outrights { outrights.get(id) == quotes.get(id) }
+  prove every id: Int {
+    every other: Int {
+      if rules.is_older(outrights, id, other) { rules.is_older(quotes, id, other) }
+    }
+  }
+
   prices_of(outrights, implied_quotes, side)
     .map(price => level_at(price, outrights, implied_quotes))
 }

@@ -138,7 +138,31 @@ SentUpdate is Json { null_is_none = false }
 
 data Updated is Json { ids: List<Int> }
 
+spec fn is_as_sent(wanted: Update, sent: SentUpdate) -> Bool {
+  match wanted {
+    :replacement(entries) =>
+      sent.replace is some(quotes) and entries.map(entry => entry.new) == quotes
+    :changes(changes) => sent.replace is none
+      and changes.withdraw == (sent.withdraw else [])
+      and changes.amend == (sent.amend else [])
+      and changes.post.map(entry => entry.new) == (sent.post else [])
+  }
+}
+
 fn update(caller: SignedIn<Text>, edit tx: Tx, product: Code, sent: SentUpdate) -> Updated {
+  // The update is made as it was sent, in the caller's name, and the reply has its ids.
+  claim if succeeds {
+    any machine_of(_, _) returned machine {
+      any book_store.change(_, _, made) returned ids {
+        made is :update(by, wanted)
+          and by == machine
+          and is_as_sent(wanted, sent)
+          and has_made_only(product, made)
+          and result.ids == ids
+      }
+    }
+  }
+
   machine = machine_of(edit tx, caller)
   wanted: Update = if sent.replace is some(quotes) {
     :replacement(with_new_ids(edit tx, product, quotes))

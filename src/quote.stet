@@ -87,6 +87,9 @@ pub fn next_place(quotes: Quotes) -> Int {
 }
 
 pub fn oldest_first(quotes: Quotes, ids: [Int]) -> List<Int> {
+  proved require ids.all_distinct(id => id) and every id in ids { quotes.has(id) }
+  claim is_permutation(result, ids) and rules.is_in_order_of_age(quotes, result)
+
   ids.sorted_by(id => (quotes[id].place, id))
 }
 

@@ -38,6 +38,12 @@ pub spec fn is_older(quotes: Quotes, id: Int, other_id: Int) -> Bool {
     and (one.place < other.place or (one.place == other.place and id < other_id))
 }
 
+pub spec fn is_in_order_of_age(quotes: Quotes, ids: [Int]) -> Bool {
+  every later in 0..ids.size {
+    every at in 0..later { is_older(quotes, ids[at], ids[later]) }
+  }
+}
+
 pub spec fn is_sound_month(quotes: Quotes, derived: ImpliedMonth) -> Bool {
   is_sound_side(quotes, derived.month, :bid, derived.bids.quotes)
     and is_sound_side(quotes, derived.month, :offer, derived.offers.quotes)
