@@ -11,6 +11,8 @@ Build it with `stet release`, and run the program that it writes to out/. It nee
 | `ADMIN_NAME`, `ADMIN_PASSWORD` | The admin, who is added at the first start. |
 | `HOST`, `PORT`, `HOSTS` | Where it listens (127.0.0.1:8080 by default), and the names that it answers to. |
 
+A release from before updates can run on the same database, but it knows nothing of ages, and the quotes that it posts count as older than this release's. So stop those copies when you upgrade.
+
 With `ADMIN_NAME=admin`, and `ADMIN_PASSWORD` set in your shell too, this sets up a feed and reads an implied bid:
 
 ```sh
@@ -47,25 +49,50 @@ send "$key" GET '/products/CL/book?month=2027-03'
 | `PUT`, `DELETE /products/:product/feeds/:machine` | Admin | Assigns the product to the machine, or takes it away and withdraws its quotes there. |
 | `POST /products/:product/quotes` | Assigned machine | Posts a quote, and replies with its `id`. Send an `Idempotency-Key` to make a retry safe. |
 | `DELETE /products/:product/quotes/:id` | The quote's machine | Withdraws it. |
+| `POST /products/:product/updates` | Assigned machine | Withdraws, amends and posts quotes, or replaces them all, as one change. It takes an `Idempotency-Key` too. |
 | `GET /products`, `GET /products/:product/book` | Admin or any machine | A page of products, or a book. `?month=` picks one month. A screen is a machine with no products. |
 | `GET /healthz` | Anyone | Readiness. |
 
+## Updating quotes
+A screen sees all of an update or none of it. Its body, of up to 256 KiB, has one of two forms:
+
+```json
+{"withdraw": [2], "amend": [{"id": 1, "price": 101, "size": 8}],
+ "post": [{"instrument": "2027-03", "side": "offer", "price": 106, "size": 3}]}
+```
+```json
+{"replace": [{"instrument": "2027-06", "side": "bid", "price": 101, "size": 8}]}
+```
+
+- In the first, any list may be empty or left out. An amendment gives a price, a size or both. A new price or a larger size makes the quote the youngest, and anything else keeps its age. Amendments count in the order sent, and then posts.
+- In the second, the machine's quotes in this product become exactly that list. In order, each entry keeps the oldest equal quote that's left, with its id and age, or else is posted.
+- The reply is `{"ids": […]}`, with an id for each entry of `post` or `replace`.
+
+| Refusal, first to last | |
+|-|-|
+| 400 | A bad entry, a `null`, an amendment with neither price nor size, an id named twice, or `replace` beside another list. |
+| 403 `not_assigned` | Even for an empty update. |
+| 404 | The id in the message isn't this machine's live quote in this product. |
+| 409 `too_many_quotes`, `too_many_months` | The finished book would be over a limit. |
+
 ## Reading a book
 - The spread `A/B` buys A and sells B, so its price is A's less B's. Prices are whole ticks, and may be negative. A `side` is `bid` or `offer`.
-- Levels are best first. `real` and `legs` are ids in `quotes`. Legs start with an outright, and each spread then leads on to a new month. A leg's price is added if it's on the implied quote's side, and subtracted if not.
+- Levels are best first. `real` and `legs` are ids in `quotes`, which is in order of id. `real` is oldest first. Legs start with an outright, and each spread then leads on to a new month. A leg's price is added if it's on the implied quote's side, and subtracted if not.
 - On one side of a month, chains that share a leg share its lots, best price first. A chain that would touch or cross the real book is dropped, and takes none.
 - `is_complete` is false if the search for chains gave up. What's shown is still right, but chains of two or more spreads may be missing, even the best. It takes quotes that can be traded against each other at no loss, and one stale quote among 100 can be enough.
 
-A product holds up to 1,000 quotes in 36 months, and a post beyond that gets 409. A price is within ±10¹² ticks, and a size is 1 to 10⁹. Changes to one product take turns, and each derives its whole book again. One that has waited 20 s for its turn gets 503, and can be sent again. Deriving takes about 2 ms for 200 quotes, 50 ms for 1,000, and 2 s for the worst book that we could construct.
+A product holds up to 1,000 quotes in 36 months, and a post or an update beyond that gets 409. A price is within ±10¹² ticks, and a size is 1 to 10⁹. Changes to one product take turns, and each derives its whole book again. One that has waited 20 s for its turn gets 503, and can be sent again. Deriving takes about 2 ms for 200 quotes, 50 ms for 1,000, and 2 s for the worst book that we could construct.
 
 ## What's proved
 `stet prove --list-claims` prints the claims behind these.
 
 **Changing a book**
 - A post is accepted exactly when its machine is assigned the product, its id is new, and the book stays within 1,000 quotes and 36 months. A withdrawal is accepted exactly when the quote is that machine's. Neither touches another quote, or anyone's right to post.
+- An update is accepted exactly when its machine is assigned the product, each id that it names is that machine's live quote, its new ids are unused, and the finished book is within both limits. It then withdraws, amends, keeps and posts just as described above, and its ids are those of its entries' quotes. It changes no other machine's quotes, nor their order among themselves.
+- A quote that's posted, or amended to a new price or a larger size, is younger than all that were there before. No other quote's age changes.
 - Assigning gives that machine the right to post, and changes no quote and no other machine's right. Unassigning takes away that machine's right and its quotes, and no other's. A book refuses neither.
 - A change that's refused leaves the book as it was.
-- When one of those four routes succeeds, and isn't a repeat, it has made just the change that was asked for, to the product in its path. A posted quote is as it was sent, under the id in the reply. On any route, a post or a withdrawal is in the name of the machine whose key was checked in that transaction.
+- When one of those five routes succeeds, and isn't a repeat, it has made just the change that was asked for, to the product in its path. A posted quote is as it was sent, under the id in the reply. On any route, a post, a withdrawal or an update is in the name of the machine whose key was checked in that transaction.
 
 **Implied quotes.** In the book that any change hands to the database, for every implied quote:
 - Its legs are an outright and then one or more spreads, each leading on to a new month. So no quote is a leg twice.
@@ -82,7 +109,7 @@ That book also misses no chain of one spread. If an outright and a spread make a
 - Each side of a month has one level for each price that has a real or an implied quote, best first, and no other level. A level's size is its real size plus its implied size, and it's marked exactly when it has implied size. Its `real` has just the ids of the outrights at that price, oldest first.
 
 **Where the proofs stop**
-- They don't say that any chain of two or more spreads is found, or that the best-priced chain gets its lots first.
+- They don't say that any chain of two or more spreads is found, or that the best-priced chain, or the older of two equal quotes, gets its lots first.
 - They cover calls that finish. A panic or the time limit would fail the request and save nothing, and it isn't proved that neither happens.
 - They can't see what a SQL statement does, or the JSON that a reply is written as. The compiler refuses a statement outside src/book_store.stet that writes quotes or assignments, or updates implied quotes, but nothing keeps another program away from those tables.
 
@@ -91,7 +118,9 @@ Before a change commits, its book is read back, and has to equal the one that wa
 
 ## What's only tested
 - That longer chains are found, and in what order: each implied quote is the best one left and takes all the lots that it can, and none is missing while `is_complete` is true. That's compared with models that list every chain, including for searches that give up.
+- That the older of two equal quotes is used first, that ages survive a restart and an upgrade, and that racing posts line up in order of id.
+- Which refusal an update gets, and that moving the outrights of a 570-quote strip takes under a second. It takes about 40 ms.
 - That the largest prices, the longest chains and the fullest books neither overflow nor run out of time.
 - Keys and passwords, and so which machine is calling, and that only the admin assigns and unassigns.
 - That a busy product's queue doesn't keep other callers from the database. A change still occupies one of the server's cores while it derives.
-- Locking, saving and loading a book, and the JSON that's read and sent. Tests compare the server with a plain list of quotes, lose replies, crash the server, and race two real copies while checking each book that a screen reads.
+- Locking, saving and loading a book, and so that a screen sees all of an update or none, and the JSON that's read and sent. Tests compare the server with a plain list of quotes, lose replies, crash the server, and race two real copies while checking each book that a screen reads.
