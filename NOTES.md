@@ -14,6 +14,8 @@ There are none.
 8. I see all of an update or none of it, and a refused update changes nothing.
 9. An update never changes another machine's quotes, or their order among themselves.
 10. After an update, every implied quote keeps these rules at its legs' new prices and sizes.
+11. Once a timer has run out, no read lists the quotes that it withdrew, and setting or stopping it late never brings them back.
+12. A timer withdraws nothing early, and nothing of another machine's or in another product.
 
 ## Other rules
 - Chains that share a leg share its lots. On one side of one month, the best-priced chain takes its lots first, and the next gets what's left. Different months each count a quote in full.
@@ -27,7 +29,11 @@ There are none.
 - Of two chains at one price, the one with fewer legs takes its lots first. Of two equal quotes, the older is used first, and comes first in its level's `real`.
 - Only a chain's own month decides whether it's dropped. It may pass through a month in which it would have crossed.
 - A month is listed while any quote names it, even as one half of a spread. Any month can be quoted, including a past one.
-- A quote stays until it's withdrawn or left out of a replacement, or its machine is unassigned. It never expires, and outlasts a replaced or revoked key. So after a key is stolen, unassign its machine too.
+- A quote stays until it's withdrawn or left out of a replacement, its machine's timer runs out, or its machine is unassigned. It outlasts a replaced or revoked key. So after a key is stolen, unassign its machine too.
+- A machine has one timer in each product. When it runs out, all of the machine's quotes there go, even those posted after it was set. The machine stays assigned, and what it posts later stays until it sets another.
+- Only setting a timer restarts it, and only stopping it or unassigning its machine ends it early. It keeps running while the server is down.
+- A call counts from when it gets its turn at the book, and not from when it was sent. So a timer that runs out while its renewal waits behind other changes still withdraws the quotes.
+- A retry of a timer's call under the same `Idempotency-Key` gets the first reply and does nothing, so each renewal needs a new key or none.
 - A machine has one key at a time, and the admin can't post quotes.
 - A retry under the same `Idempotency-Key` is recognized for a day, even with a key that replaced the first. Revoking the key forgets them, so a feed that gets a key after that should read the book before it posts again.
 - A product's code is 1 to 32 capital letters or digits. A machine's name is 1 to 100 characters, and unique. Neither can be changed or deleted.
