@@ -14,8 +14,13 @@ import ./updates { Outcome, Update }
 pub const max_quotes = 1_000
 pub const max_months = 36
 
-pub data Assignment {}
+pub type TimerSeconds = Int where 1 <= it <= 3_600
+
+// `runs_out_at` is none unless the machine has set a timer in this product.
+pub data Assignment { runs_out_at: Moment? = none }
 pub Assignment is Row
+
+fn Assignment.has_run_out(self, now: Moment) -> Bool { @runs_out_at is some(end) and end <= now }
 
 // The implied quotes are saved as one value, since a change to one quote can move most of them.
 pub data Derived { implied: json.AsText<List<ImpliedMonth>> = json.AsText([]) }
@@ -34,6 +39,8 @@ pub type Change =
   | post(id: Int, new: Quote)
   | withdraw(id: Int, machine: Int)
   | update(machine: Int, update: Update)
+  | set_timer(machine: Int, seconds: TimerSeconds)
+  | stop_timer(machine: Int)
 
 pub spec fn Book.is_sound(self) -> Bool { rules.is_sound_book(@quotes, @derived.implied.value) }
 
@@ -50,6 +57,7 @@ spec fn is_allowed(before: Book, change: Change, months: [YearMonth]) -> Bool {
     :withdraw(id, machine) => before.quotes.get(id)?.machine == machine
     :update(machine, update) =>
       before.feeds.has(machine) and update_rules.is_possible(before.quotes, machine, update)
+    :set_timer(machine, _) | :stop_timer(machine) => before.feeds.has(machine)
   }
 }
 
@@ -60,7 +68,7 @@ spec fn added_months(new: Instrument, months: [YearMonth]) -> Int {
 // `back` is a place that's behind all of the quotes in `before`.
 spec fn is_outcome(before: Quotes, change: Change, back: Int, after: Quotes, ids: [Int]) -> Bool {
   match change {
-    :assign(_) => after == before
+    :assign(_) | :set_timer(_, _) | :stop_timer(_) => after == before
     :unassign(machine) => every id: Int {
       after.get(id) == if before.get(id)?.machine == machine { none } else { before.get(id) }
     }
@@ -83,7 +91,7 @@ spec fn is_feed_after(before: Book, change: Change, machine: Int) -> Bool {
   match change {
     :assign(assigned) => was_feed or machine == assigned
     :unassign(unassigned) => was_feed and machine != unassigned
-    :post(_, _) | :withdraw(_, _) | :update(_, _) => was_feed
+    :post(_, _) | :withdraw(_, _) | :update(_, _) | :set_timer(_, _) | :stop_timer(_) => was_feed
   }
 }
 
@@ -91,8 +99,9 @@ spec fn is_none_or_by(found: Quote?, machine: Int) -> Bool {
   found is none or found?.machine == machine
 }
 
-// Returns the ids of the quotes that an update lists.
-pub fn Book.apply(edit self, change: Change) -> ignorable List<Int> {
+// Lets the timers that are due run out, and then makes the change. Returns the ids of the quotes
+// that an update lists, or that a timer is set over.
+pub fn Book.apply(edit self, change: Change, now: Moment) -> ignorable List<Int> {
   spec allowed = is_allowed(old self, change, quote.months_of(old @quotes))
   claim if allowed and change is :update(machine, update) {
     finished = updates.carry_out(old @quotes, machine, update).quotes
@@ -143,18 +152,40 @@ pub fn Book.apply(edit self, change: Change) -> ignorable List<Int> {
   // However hard the book is to search, no chain of one spread is missed.
   claim if succeeds { rules.shows_every_pair(@quotes, @derived.implied.value) }
 
+  is_any_due = @feeds.any((_, feed) => feed.has_run_out(now))
+  self = @as_of(now)
   var ids = List<Int>()
   match change {
-    :assign(machine) => @feeds[machine] = Assignment {}
+    :assign(machine) => if not @feeds.has(machine) { @feeds[machine] = Assignment {} }
     :unassign(machine) => @unassign(machine)
     :post(id, new) => @post(id, new)
     :withdraw(id, machine) => @withdraw(id, machine)
     :update(machine, update) => ids = @update(machine, update)
+    :set_timer(machine, seconds) => {
+      @set_timer(machine, now + Duration.from_seconds(seconds))
+      ids = @quotes.keys().filter(id => @quotes[id].machine == machine)
+    }
+    :stop_timer(machine) => @set_timer(machine, none)
   }
+
+  // Feeds renew their timers all the time, and a slow book takes longer to derive than a short
+  // timer lasts.
+  if change is :set_timer(_, _) | :stop_timer(_) and not is_any_due { return ids }
 
   // Starting afresh means that nothing built on a withdrawn quote can be left behind.
   @derived = Derived { implied: json.AsText(implied.derive(@quotes)) }
   ids
+}
+
+// Returns the book without the timers that have run out, or their machines' quotes. Its implied
+// quotes are left for `apply` to derive.
+fn Book.as_of(take self, now: Moment) -> Book {
+  @quotes.retain((_, each) => not (@feeds.get(each.machine)?.has_run_out(now) else false))
+  for _, edit feed in @feeds {
+    if feed.has_run_out(now) { feed.runs_out_at = none }
+  }
+
+  self
 }
 
 pub fn Book.has_only_assigned_feeds(self) -> Bool {
@@ -171,6 +202,11 @@ fn Book.check_assigned(self, machine: Int) {
   if not @feeds.has(machine) {
     fail error.forbidden("This machine isn't assigned that product.", code: "not_assigned")
   }
+}
+
+fn Book.set_timer(edit self, machine: Int, runs_out_at: Moment?) {
+  @check_assigned(machine)
+  @feeds[machine] = Assignment { runs_out_at }
 }
 
 fn check_quote_count(count: Int) {

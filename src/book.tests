@@ -1,67 +1,78 @@
 import ./samples { outright, spread, terms_of }
 import ./updates { Amendment, Changes, Entry }
 
+const start = Moment.epoch()
+
 fn book_with_feeds() -> Book { Book { feeds: Map.of([1, 2], id => (id, Assignment {})) } }
 
 fn bid_by(machine: Int) -> Quote { Quote { ..outright(3, :bid, 100, 5), machine } }
 
 test "a machine posts only while it's assigned" {
   var book = Book {}
-  expect book.apply(:post(1, bid_by(1))) fails error.Error { status: 403, .. }
-  book.apply(:assign(1))
-  book.apply(:post(1, bid_by(1)))
-  book.apply(:unassign(1))
-  expect book.apply(:post(2, bid_by(1))) fails error.Error { status: 403, .. }
+  expect book.apply(:post(1, bid_by(1)), start) fails error.Error { status: 403, .. }
+  book.apply(:assign(1), start)
+  book.apply(:post(1, bid_by(1)), start)
+  book.apply(:unassign(1), start)
+  expect book.apply(:post(2, bid_by(1)), start) fails error.Error { status: 403, .. }
 }
 
 test "a machine withdraws only its own quote, once" {
   var book = book_with_feeds()
-  book.apply(:post(7, bid_by(1)))
-  expect book.apply(:withdraw(7, 2)) fails error.Error { status: 404, .. }
-  book.apply(:withdraw(7, 1))
-  expect book.apply(:withdraw(7, 1)) fails error.Error { status: 404, .. }
+  book.apply(:post(7, bid_by(1)), start)
+  expect book.apply(:withdraw(7, 2), start) fails error.Error { status: 404, .. }
+  book.apply(:withdraw(7, 1), start)
+  expect book.apply(:withdraw(7, 1), start) fails error.Error { status: 404, .. }
 }
 
 test "a posted quote is the youngest, whatever its id" {
   var book = book_with_feeds()
-  for id in [7, 9, 8] { book.apply(:post(id, bid_by(1))) }
+  for id in [7, 9, 8] { book.apply(:post(id, bid_by(1)), start) }
   expect quote.oldest_first(book.quotes, [7, 8, 9]) == [7, 9, 8]
 }
 
 test "unassigning a machine withdraws its quotes and no others" {
   var book = book_with_feeds()
-  for id, machine in [1, 2, 1] { book.apply(:post(id, bid_by(machine))) }
-  book.apply(:unassign(1))
+  for id, machine in [1, 2, 1] { book.apply(:post(id, bid_by(machine)), start) }
+  book.apply(:unassign(1), start)
   expect book.quotes.keys() == [1]
 }
 
 test "a full book takes a quote only once another is withdrawn" {
   var book = book_with_feeds()
   for id in 1..1_000 { book.quotes[id] = bid_by(1) }
-  book.apply(:post(1_000, bid_by(1)))
-  expect book.apply(:post(1_001, bid_by(1))) fails error.Error { status: 409, .. }
-  book.apply(:withdraw(1, 1))
-  book.apply(:post(1_001, bid_by(1)))
+  book.apply(:post(1_000, bid_by(1)), start)
+  expect book.apply(:post(1_001, bid_by(1)), start) fails error.Error { status: 409, .. }
+  book.apply(:withdraw(1, 1), start)
+  book.apply(:post(1_001, bid_by(1)), start)
 }
 
 test "both of a spread's months count toward the limit" {
   var book = book_with_feeds()
   for number in 1..=18 {
-    book.apply(:post(number, spread(number, number + 18, :bid, 1, 1)))
+    book.apply(:post(number, spread(number, number + 18, :bid, 1, 1)), start)
   }
 
-  book.apply(:post(19, outright(36, :bid, 100, 1)))
-  expect book.apply(:post(20, spread(1, 37, :bid, 1, 1))) fails error.Error { status: 409, .. }
+  book.apply(:post(19, outright(36, :bid, 100, 1)), start)
+  expect book.apply(:post(20, spread(1, 37, :bid, 1, 1)), start) fails error.Error {
+    status: 409,
+    ..,
+  }
 }
 
 test "a spread that's refused for its months leaves the book as it was" {
   var book = book_with_feeds()
-  for number in 1..=35 { book.apply(:post(number, outright(number, :bid, 100, 1))) }
+  for number in 1..=35 {
+    book.apply(:post(number, outright(number, :bid, 100, 1)), start)
+  }
 
   before = copy book
-  expect book.apply(:post(36, spread(36, 37, :bid, 1, 1))) fails error.Error { status: 409, .. }
+  expect book.apply(:post(36, spread(36, 37, :bid, 1, 1)), start) fails error.Error {
+    status: 409,
+    ..,
+  }
+
   expect book == before
-  book.apply(:post(36, spread(35, 36, :bid, 1, 1)))
+  book.apply(:post(36, spread(35, 36, :bid, 1, 1)), start)
 }
 
 // ## Updates
@@ -75,7 +86,7 @@ fn bids_in(months: [Int]) -> List<Entry> {
 // Returns the status and the code that the update is refused with.
 fn Book.refusal(self, machine: Int, changes: Changes) -> Text {
   var book = copy self
-  book.apply(:update(machine, :changes(changes))) catch e {
+  book.apply(:update(machine, :changes(changes)), start) catch e {
     expect book == self
     return "{e.status} {e.code}"
   }
@@ -115,14 +126,108 @@ test "a full book can swap a quote or roll a month" {
 
 test "a replacement shares the limits with the other machines' quotes" {
   var book = full_book()
-  expect book.apply(:update(2, :replacement(bids_in([3, 3])))) fails error.Error { status: 409, .. }
-  expect book.apply(:update(2, :replacement(bids_in([37])))) fails error.Error { status: 409, .. }
-  expect book.apply(:update(3, :replacement([]))) fails error.Error { status: 403, .. }
+  expect book.apply(:update(2, :replacement(bids_in([3, 3]))), start) fails error.Error {
+    status: 409,
+    ..,
+  }
+
+  expect book.apply(:update(2, :replacement(bids_in([37]))), start) fails error.Error {
+    status: 409,
+    ..,
+  }
+
+  expect book.apply(:update(3, :replacement([])), start) fails error.Error { status: 403, .. }
   expect book == full_book()
-  expect book.apply(:update(1, :replacement(bids_in([37, 1])))) == [2_000, 1]
+  expect book.apply(:update(1, :replacement(bids_in([37, 1]))), start) == [2_000, 1]
 }
 
 test "an update can't post over a live quote's id" {
   entry = Entry { id: 2, new: terms_of(bid_by(1)) }
   expect full_book().refusal(1, Changes { post: [entry] }).starts_with("409")
+}
+
+// ## Timers
+
+// Machine 1 has the quotes 1 and 3, and a timer of 2 s. Quote 1 is a leg of an implied bid.
+fn timed_book() -> Book {
+  var book = book_with_feeds()
+  book.apply(:post(1, outright(6, :bid, 100, 5)), start)
+  book.apply(:post(2, Quote { ..spread(3, 6, :bid, 4, 5), machine: 2 }), start)
+  expect book.apply(:set_timer(1, 2), start) == [1]
+  book.apply(:post(3, bid_by(1)), start + 1s)
+  book
+}
+
+test "a timer runs out at its moment, and takes just its machine's quotes" {
+  var book = timed_book()
+  book.apply(:stop_timer(2), start + 2s - 1us)
+  expect book == timed_book() and book.derived.implied.value[0].bids.quotes.size == 1
+  book.apply(:stop_timer(2), start + 2s)
+  expect book.quotes.keys() == [2] and book.derived.implied.value[0].bids.quotes.is_empty()
+}
+
+test "a timer that has run out is spent, and its machine stays assigned" {
+  var book = timed_book()
+  book.apply(:post(4, bid_by(1)), start + 2s)
+  book.apply(:stop_timer(2), start + 24h)
+  expect book.quotes.keys() == [2, 4]
+}
+
+test "setting or stopping a timer saves the quotes only if it's in time" {
+  change = each(Change.set_timer(1, 60), Change.stop_timer(1))
+  (at, left) = each((2s - 1us, [1, 2, 3][..]), (2s, [2][..]))
+  var book = timed_book()
+  book.apply(change, start + at)
+  book.apply(:stop_timer(2), start + 1m)
+  expect book.quotes.keys() == left
+}
+
+test "a timer replaces the one that's running, even with a shorter one" {
+  var book = timed_book()
+  expect book.apply(:set_timer(1, 3_600), start + 1s) == [1, 3]
+  expect book.apply(:set_timer(1, 1), start + 1h) == [1, 3]
+  expect book.apply(:set_timer(1, 1), start + 1h + 1s).is_empty()
+}
+
+test "no other change restarts a timer or stops it" {
+  var book = timed_book()
+  book.apply(
+    each(
+      Change.assign(1),
+      :withdraw(3, 1),
+      :update(1, :changes(Changes {})),
+      :set_timer(2, 60),
+      :unassign(2),
+    ),
+    start + 1s,
+  )
+
+  expect book.apply(:set_timer(1, 1), start + 2s).is_empty()
+}
+
+test "unassigning a machine stops its timer" {
+  var book = timed_book()
+  book.apply(:unassign(1), start + 1s)
+  expect book.apply(each(Change.set_timer(1, 1), :stop_timer(1)), start + 1s) fails error.Error {
+    status: 403,
+    ..,
+  }
+
+  book.apply(:assign(1), start + 1s)
+  book.apply(:post(4, bid_by(1)), start + 1s)
+  expect book.apply(:set_timer(1, 1), start + 1m) == [4]
+}
+
+test "timers that run out together all withdraw their quotes" {
+  var book = timed_book()
+  book.apply(:set_timer(2, 1), start + 1s)
+  book.apply(:assign(3), start + 2s)
+  expect book.quotes.is_empty() and book.derived.implied.value.is_empty()
+}
+
+test "a timer's quotes leave room under both limits" {
+  var book = full_book()
+  book.apply(:set_timer(1, 2), start)
+  book.apply(:post(1_001, Quote { ..outright(37, :bid, 100, 5), machine: 2 }), start + 2s)
+  expect book.quotes.keys() == [2, 1_001]
 }

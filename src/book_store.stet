@@ -3,6 +3,7 @@ import error
 import sql { Row }
 import server/db { Tx }
 import server/db_group
+import server/row as sql_row
 import server/tables as sql_tables
 import ./book { Book, Change, Derived }
 import ./implied { ImpliedMonth }
@@ -33,11 +34,15 @@ fn book_tables(edit stored: Book, edit tables: db_group.Tables) {
 pub fn change(edit tx: Tx, product: Code, wanted: Change) -> ignorable List<Int> {
   // Just the wanted change is made, and to this product's book.
   claim before db_group.key(values) { values == [product] }
-  claim before Book.apply(_, applied) { applied == wanted }
+  claim before Book.apply(_, applied, _) { applied == wanted }
   claim if succeeds {
-    any Book.apply(_, _) returned ids { ids == result }
+    any Book.apply(_, _, _) returned ids { ids == result }
   }
 
+  // The time is read under the lock, so a change that has waited can't act as of an earlier one.
+  // It's the database's, which all copies of the server share.
+  lock(edit tx, product)
+  now = sql_row.required(tx.one<Moment>("select clock_timestamp()"))
   key = db_group.key([product])
   (listed, _) = db_group.update(
     edit tx,
@@ -52,19 +57,25 @@ pub fn change(edit tx: Tx, product: Code, wanted: Change) -> ignorable List<Int>
         rules.shows_every_pair(stored.quotes, stored.derived.implied.value)
       }
 
-      stored.apply(wanted)
+      stored.apply(wanted, now)
     },
   )
 
   listed
 }
 
-// Returns new ids in rising order. Nobody else gets any for this product until `tx` ends, so its
-// quotes are posted in the order of their ids, even through different copies of the server.
-pub fn next_quote_ids(edit tx: Tx, product: Code, count: Size) -> List<Int> {
+// Waits for the product's other changes, and keeps later ones waiting until `tx` ends. The lock's
+// name is the one that earlier releases draw ids under.
+fn lock(edit tx: Tx, product: Code) {
   tx.execute(
     "select pg_advisory_xact_lock(hashtext(current_schema() || ' quote ids ' || {product}))"
   )
+}
+
+// Returns new ids in rising order. Nobody else gets any for this product until `tx` ends, so its
+// quotes are posted in the order of their ids, even through different copies of the server.
+pub fn next_quote_ids(edit tx: Tx, product: Code, count: Size) -> List<Int> {
+  lock(edit tx, product)
   tx.execute_all<Int>(
     "select nextval('quote_id_seq') as id from generate_series(1, {count}) order by id"
   )

@@ -43,5 +43,6 @@ pub Migrations is db.Schema {
     ),
     db.step("add_implied", "alter table product add column implied text not null default '[]'"),
     db.step("add_place", "alter table quote add column place bigint not null default 0"),
+    db.step("add_timer", "alter table assignment add column runs_out_at timestamptz"),
   ]
 }
