@@ -33,6 +33,7 @@ There are none.
 - A machine has one timer in each product. When it runs out, all of the machine's quotes there go, even those posted after it was set. The machine stays assigned, and what it posts later stays until it sets another.
 - Only setting a timer restarts it, and only stopping it or unassigning its machine ends it early. It keeps running while the server is down.
 - A call counts from when it gets its turn at the book, and not from when it was sent. So a timer that runs out while its renewal waits behind other changes still withdraws the quotes.
+- A read that finds a timer run out, and its quotes still saved, waits for a turn at the book as a change does. So it too can get 503 from a busy book.
 - A retry of a timer's call under the same `Idempotency-Key` gets the first reply and does nothing, so each renewal needs a new key or none.
 - A machine has one key at a time, and the admin can't post quotes.
 - A retry under the same `Idempotency-Key` is recognized for a day, even with a key that replaced the first. Revoking the key forgets them, so a feed that gets a key after that should read the book before it posts again.

@@ -41,6 +41,7 @@ pub type Change =
   | update(machine: Int, update: Update)
   | set_timer(machine: Int, seconds: TimerSeconds)
   | stop_timer(machine: Int)
+  | catch_up  // Only lets the timers that are due run out, as every change does first.
 
 pub spec fn Book.is_sound(self) -> Bool { rules.is_sound_book(@quotes, @derived.implied.value) }
 
@@ -49,7 +50,7 @@ pub spec fn Book.is_sound(self) -> Bool { rules.is_sound_book(@quotes, @derived.
 // within them.
 spec fn is_allowed(before: Book, change: Change, months: [YearMonth]) -> Bool {
   match change {
-    :assign(_) | :unassign(_) => true
+    :assign(_) | :unassign(_) | :catch_up => true
     :post(id, new) => before.feeds.has(new.machine)
       and not before.quotes.has(id)
       and before.quotes.size < 1_000
@@ -68,7 +69,7 @@ spec fn added_months(new: Instrument, months: [YearMonth]) -> Int {
 // `back` is a place that's behind all of the quotes in `before`.
 spec fn is_outcome(before: Quotes, change: Change, back: Int, after: Quotes, ids: [Int]) -> Bool {
   match change {
-    :assign(_) | :set_timer(_, _) | :stop_timer(_) => after == before
+    :assign(_) | :set_timer(_, _) | :stop_timer(_) | :catch_up => after == before
     :unassign(machine) => every id: Int {
       after.get(id) == if before.get(id)?.machine == machine { none } else { before.get(id) }
     }
@@ -91,7 +92,8 @@ spec fn is_feed_after(before: Book, change: Change, machine: Int) -> Bool {
   match change {
     :assign(assigned) => was_feed or machine == assigned
     :unassign(unassigned) => was_feed and machine != unassigned
-    :post(_, _) | :withdraw(_, _) | :update(_, _) | :set_timer(_, _) | :stop_timer(_) => was_feed
+    :post(_, _) | :withdraw(_, _) | :update(_, _) => was_feed
+    :set_timer(_, _) | :stop_timer(_) | :catch_up => was_feed
   }
 }
 
@@ -166,11 +168,12 @@ pub fn Book.apply(edit self, change: Change, now: Moment) -> ignorable List<Int>
       ids = @quotes.keys().filter(id => @quotes[id].machine == machine)
     }
     :stop_timer(machine) => @set_timer(machine, none)
+    :catch_up => {}
   }
 
   // Feeds renew their timers all the time, and a slow book takes longer to derive than a short
   // timer lasts.
-  if change is :set_timer(_, _) | :stop_timer(_) and not is_any_due { return ids }
+  if change is :set_timer(_, _) | :stop_timer(_) | :catch_up and not is_any_due { return ids }
 
   // Starting afresh means that nothing built on a withdrawn quote can be left behind.
   @derived = Derived { implied: json.AsText(implied.derive(@quotes)) }

@@ -160,16 +160,16 @@ fn timed_book() -> Book {
 
 test "a timer runs out at its moment, and takes just its machine's quotes" {
   var book = timed_book()
-  book.apply(:stop_timer(2), start + 2s - 1us)
+  book.apply(:catch_up, start + 2s - 1us)
   expect book == timed_book() and book.derived.implied.value[0].bids.quotes.size == 1
-  book.apply(:stop_timer(2), start + 2s)
+  book.apply(:catch_up, start + 2s)
   expect book.quotes.keys() == [2] and book.derived.implied.value[0].bids.quotes.is_empty()
 }
 
 test "a timer that has run out is spent, and its machine stays assigned" {
   var book = timed_book()
   book.apply(:post(4, bid_by(1)), start + 2s)
-  book.apply(:stop_timer(2), start + 24h)
+  book.apply(:catch_up, start + 24h)
   expect book.quotes.keys() == [2, 4]
 }
 
@@ -178,7 +178,7 @@ test "setting or stopping a timer saves the quotes only if it's in time" {
   (at, left) = each((2s - 1us, [1, 2, 3][..]), (2s, [2][..]))
   var book = timed_book()
   book.apply(change, start + at)
-  book.apply(:stop_timer(2), start + 1m)
+  book.apply(:catch_up, start + 1m)
   expect book.quotes.keys() == left
 }
 

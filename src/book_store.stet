@@ -81,6 +81,15 @@ pub fn next_quote_ids(edit tx: Tx, product: Code, count: Size) -> List<Int> {
   )
 }
 
+// Whether a timer's time is up, and the saved book doesn't show that yet.
+pub fn is_timer_due(edit tx: Tx, product: Code) -> Bool {
+  tx.one<Int>("""
+    select machine from {Assignments.rows()}
+    where product = {product} and runs_out_at <= clock_timestamp() limit 1
+    """)
+    is not none
+}
+
 data QuoteRow is Row { id: Int, quote: Quote }
 
 // Returns the real quotes in order of id, and what they imply. `tx` has to be a snapshot, or the

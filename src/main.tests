@@ -6,6 +6,7 @@ import tasks
 import server/db { Schema }
 import server/scenarios { Reply, TestClient, anonymous, as_user, becomes_true, wait }
 import server/test_db
+import ./book
 import ./implied
 import ./samples
 import ./view
@@ -697,21 +698,30 @@ test "replacements that race leave one whole list of each feed's" {
 
 // Runs `scene` while a change to CL is under way, as a slow one on another replica would be.
 fn while_book_is_locked(feed: Machine, time: Duration = 2s, scene: fn()) {
+  while_change_is_slow(:assign(feed.id), time, scene)
+}
+
+fn while_change_is_slow(change: book.Change, time: Duration, scene: fn()) {
   _ = tasks.map_index(2, index => {
     if index == 1 {
       wait(100ms)
       return scene()
     }
 
-    var replica = test_db.of_scene()
-    replica.idle_transaction_timeout = none
-    with db.Pool = db.new_pool(), Db = replica {
-      db.transaction_no_retry(tx => {
-        book_store.change(edit tx, "CL", :assign(feed.id))
-        _ = tasks.sleep(time)
-      })
-    }
+    change_on_replica(change, time)
   })
+}
+
+// The change is accepted at once, and commits after `time`.
+fn change_on_replica(change: book.Change, time: Duration = 0s) {
+  var replica = test_db.of_scene()
+  replica.idle_transaction_timeout = none
+  with db.Pool = db.new_pool(), Db = replica {
+    db.transaction_no_retry(tx => {
+      book_store.change(edit tx, "CL", change)
+      _ = tasks.sleep(time)
+    })
+  }
 }
 
 fn is_prompt(call: fn() -> Reply, status: Int) -> Bool {
@@ -808,6 +818,90 @@ test "a caller who loses access while queued changes nothing" {
     })
 
     expect bids(feed.client, "2027-03") == ["100 x 5"]
+  })
+}
+
+// ## Reading as a timer runs out
+
+// Runs a scene in which the feed has one quote, whose id it's given, and a timer of 2 s.
+fn with_timer(scene: fn(TestClient, Machine, Int)) {
+  with_feed((admin, feed) => {
+    id = feed.post(june, "bid", 100, 10)
+    change_on_replica(:set_timer(feed.id, 2))
+    scene(admin, feed, id)
+  })
+}
+
+test "a read lists a timer's quotes until it runs out, and then nothing that was built on them" {
+  with_timer((admin, feed, id) => {
+    spread = add_feed(admin, "other").post(march_june, "bid", 4, 5)
+    wait(1s)
+    expect feed.live_ids() == [id, spread] and bids(admin, march) == ["104 x 5*"]
+    wait(1s)
+    expect bids(admin, march).is_empty() and feed.live_ids() == [spread]
+  })
+}
+
+test "a read doesn't miss quotes whose timer was renewed in time, however slowly that's saved" {
+  with_timer((_, feed, id) => {
+    wait(1s)
+    while_change_is_slow(each(book.Change.set_timer(feed.id, 60), :stop_timer(feed.id)), 3s, () => {
+      wait(2s)
+      expect feed.live_ids() == [id]
+    })
+
+    expect feed.live_ids() == [id]
+  })
+}
+
+test "screens that read a busy book wait only once a timer is due, and hold up no other product" {
+  with_timer((admin, feed, _) => {
+    _ = add_product(admin, "NG")
+    while_book_is_locked(feed, 4s, () => {
+      expect is_prompt(() => admin.get("/products/CL/book"), 200)
+      wait(2s)
+      _ = tasks.map_index(33, index => {
+        if index < 32 {
+          expect feed.live_ids().is_empty()
+          return
+        }
+
+        wait(100ms)
+        expect is_prompt(() => admin.get("/products/NG/book"), 200)
+      })
+    })
+  })
+}
+
+test "a read that can't get its turn in 20 s is refused, and isn't sent the timer's quotes" {
+  with_timer((_, feed, _) => {
+    while_book_is_locked(feed, 24s, () => {
+      wait(2s)
+      replies = tasks.map_index(2, _ => feed.client.get("/products/CL/book"))
+      expect replies.map(reply => reply.status()).sorted() == [200, 503]
+      expect not replies.any(reply => reply.contains(june))
+    })
+  })
+}
+
+test "a screen that hangs up doesn't leave the timer's work for the next" {
+  with_timer((_, feed, _) => {
+    while_book_is_locked(feed, 4s, () => {
+      wait(2s)
+      expect feed.client.with_timeout(500ms).get("/products/CL/book").end is not :status(_)
+    })
+
+    expect becomes_true(1s, () => saved_quote_count() == 0)
+  })
+}
+
+test "whatever fails as a timer runs out, no read lists its quotes" {
+  set_time_limit(2m)
+  with_timer((admin, feed, _) => {
+    wait(2s)
+    expect not simulate(() => admin.get("/products/CL/book")).body.contains(june)
+    expect becomes_true(2m, () => admin.get("/products/CL/book").end is :status(200))
+    expect feed.book() == `{"months":[],"quotes":[]}`
   })
 }
 

@@ -1,23 +1,25 @@
 // The route that screens read.
 import time { YearMonth }
-import server/db { Tx }
+import server/db
 import server/http { SignedIn }
 import server/verbs { Verbs }
 import ./access
 import ./book_store
 import ./products { Code }
 import ./rules
+import ./turns
 import ./view { BookView }
 
 pub fn add_routes(edit router: http.Router<Text>) {
-  router.with(http.Options { ..access.for_admin_and_machines, cpu: 5s }, group => {
-    group.query("GET /products/:product/book", show_book)
-  })
+  options = http.Options { ..access.for_admin_and_machines, cpu: book_store.time_limit }
+  router.with(options, group => group.read("GET /products/:product/book", show_book))
 }
 
 data Wanted is http.Query { month: YearMonth? = none }
 
-fn show_book(_: SignedIn<Text>, edit tx: Tx, product: Code, wanted: Wanted) -> BookView {
+// A read that finds a timer due takes a turn at the book, and doesn't just leave those quotes out.
+// A renewal that was accepted in time may not have committed yet, and would bring them back.
+fn show_book(_: SignedIn<Text>, product: Code, wanted: Wanted) -> BookView {
   // The reply shows this product's saved book, and keeps every rule if that book is as a change
   // left it.
   claim if succeeds {
@@ -28,6 +30,13 @@ fn show_book(_: SignedIn<Text>, edit tx: Tx, product: Code, wanted: Wanted) -> B
     }
   }
 
-  (quotes, derived) = book_store.read(edit tx, product)
-  view.of_book(quotes, derived, wanted.month)
+  loop {
+    saved = db.snapshot(tx => {
+      if book_store.is_timer_due(edit tx, product) { return none }
+      some(book_store.read(edit tx, product))
+    })
+
+    if saved is some((quotes, derived)) { return view.of_book(quotes, derived, wanted.month) }
+    turns.catch_up(product)
+  }
 }

@@ -6,6 +6,7 @@ import server/http { Reply, Request, Response, SignedIn }
 import server/idempotency_sql
 import server/marks
 import server/slots
+import ./book_store
 import ./products { Code }
 
 // A request has 30 s in all, and this leaves the rest for its change.
@@ -20,7 +21,24 @@ pub fn take_turn<R: Reply>(
   product: Code,
   change: marks.Change<Tx, R>,
 ) -> Response {
-  slots.run_when_free(product, () => 1, max_wait, () => {
+  in_turn(product, () => {
     idempotency_sql.write(request, caller, tx => change(edit tx).respond().any_repeat())
-  }) else fail error.with_retry_after(error.unavailable("a book stayed busy", code: "busy"), 1s)
+  })
+}
+
+// Saves the book without the quotes of the timers that are due, for a read that has found one.
+pub fn catch_up(product: Code) {
+  // This goes on if the screen hangs up, or impatient screens would never get past a slow book.
+  in_turn(product, () => as_cleanup(() => db.beside_the_request(() => db.change(tx => {
+    // Many screens find the same timer at once, and only the first has to load the book.
+    if book_store.is_timer_due(edit tx, product) {
+      book_store.change(edit tx, product, :catch_up)
+      tx.record(())  // `db.change` needs a note, and this server keeps none.
+    }
+  }))))
+}
+
+fn in_turn<R>(product: Code, work: fn() -> R fails error.Error) -> R {
+  slots.run_when_free(product, () => 1, max_wait, work)
+    else fail error.with_retry_after(error.unavailable("a book stayed busy", code: "busy"), 1s)
 }
