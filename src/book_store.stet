@@ -67,7 +67,9 @@ pub fn change(edit tx: Tx, product: Code, wanted: Change) -> ignorable List<Int>
 // Waits for the product's other changes, and keeps later ones waiting until `tx` ends. The lock's
 // name is the one that earlier releases draw ids under.
 fn lock(edit tx: Tx, product: Code) {
-  tx.execute(
+  // `execute` would send this along with the next statement, and in tests that statement would get
+  // the time from before the wait.
+  _ = tx.execute_and_count(
     "select pg_advisory_xact_lock(hashtext(current_schema() || ' quote ids ' || {product}))"
   )
 }

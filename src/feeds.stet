@@ -1,12 +1,12 @@
 // The routes that change a book. The admin assigns machines to a product, and they post, amend
-// and withdraw its quotes.
+// and withdraw its quotes, and set their timers.
 import error
 import json { Json }
 import server/api_keys_sql
 import server/db { Tx }
 import server/http { Created, Request, Response, SignedIn, Staff }
 import server/verbs { Verbs }
-import ./book { Change }
+import ./book { Change, TimerSeconds }
 import ./book_store
 import ./products { Code }
 import ./quote { NewQuote, Quote }
@@ -22,6 +22,8 @@ pub fn add_routes(edit router: http.Router<Text>) {
   router.with(http.Options { cpu: book_store.time_limit, caller_kinds: ["device"] }, group => {
     group.write("POST /products/:product/quotes", post_in_turn)
     group.write("DELETE /products/:product/quotes/:id", withdraw_in_turn)
+    group.write("PUT /products/:product/timer", set_timer_in_turn)
+    group.write("DELETE /products/:product/timer", stop_timer_in_turn)
     group.with(http.Options { max_body: 256 << 10 }, large => {
       large.write("POST /products/:product/updates", update_in_turn)
     })
@@ -58,6 +60,19 @@ fn update_in_turn(
   sent: SentUpdate,
 ) -> Response {
   turns.take_turn(request, caller, product, tx => update(caller, edit tx, product, sent))
+}
+
+fn set_timer_in_turn(
+  caller: SignedIn<Text>,
+  request: Request,
+  product: Code,
+  new: NewTimer,
+) -> Response {
+  turns.take_turn(request, caller, product, tx => set_timer(caller, edit tx, product, new))
+}
+
+fn stop_timer_in_turn(caller: SignedIn<Text>, request: Request, product: Code) -> Response {
+  turns.take_turn(request, caller, product, tx => stop_timer(caller, edit tx, product))
 }
 
 // Whether the call has made this change to this product's book, and no other change to any.
@@ -177,4 +192,32 @@ fn update(caller: SignedIn<Text>, edit tx: Tx, product: Code, sent: SentUpdate) 
 fn with_new_ids(edit tx: Tx, product: Code, sent: [NewQuote]) -> List<Entry> {
   ids = book_store.next_quote_ids(edit tx, product, sent.size)
   List.filled_by(sent.size, at => Entry { id: ids[at], new: sent[at] })
+}
+
+data NewTimer is Json { seconds: TimerSeconds }
+data QuoteCount is Json { quotes: Int }
+
+fn set_timer(caller: SignedIn<Text>, edit tx: Tx, product: Code, new: NewTimer) -> QuoteCount {
+  // The caller's own timer is set as it was sent, and the reply counts the quotes that it's over.
+  claim if succeeds {
+    any machine_of(_, _) returned machine {
+      has_made_only(product, :set_timer(machine, new.seconds))
+    }
+  }
+
+  claim if succeeds {
+    any book_store.change(_, _, _) returned ids { result.quotes == ids.size }
+  }
+
+  machine = machine_of(edit tx, caller)
+  QuoteCount { quotes: book_store.change(edit tx, product, :set_timer(machine, new.seconds)).size }
+}
+
+fn stop_timer(caller: SignedIn<Text>, edit tx: Tx, product: Code) {
+  claim if succeeds {
+    any machine_of(_, _) returned machine { has_made_only(product, :stop_timer(machine)) }
+  }
+
+  machine = machine_of(edit tx, caller)
+  book_store.change(edit tx, product, :stop_timer(machine))
 }
