@@ -821,8 +821,8 @@ test "a caller who loses access while queued changes nothing" {
 
 // ## Setting and stopping a timer
 
-fn Machine.send_timer(self, seconds: Int, product: Str = "CL") -> Reply {
-  @client.put("/products/{product}/timer", json.object().put("seconds", seconds).finish())
+fn Machine.send_timer(self, seconds: Int) -> Reply {
+  @client.put("/products/CL/timer", json.object().put("seconds", seconds).finish())
 }
 
 // Returns how many quotes the machine is told that it has.
@@ -1147,12 +1147,13 @@ fn body_of(quote: Quote) -> Text {
   quote_body("{quote.instrument}", quote.side.name, quote.price, quote.size)
 }
 
-// `live` is oldest first.
+// `live` is oldest first, and `timers` has how many more waits each timer runs out after.
 data Model {
   admin: TestClient,
   machines: List<Machine>,
   assigned: Set<(Product, Feed)> = Set(),
   live: List<LiveQuote> = [],
+  timers: Map<(Product, Feed), Int> = Map(),
 }
 
 // Sends the action to the server, and takes it in the model too.
@@ -1185,6 +1186,7 @@ fn Model.act(edit self, action: Action) {
       id = @machines[Int(feed)].id
       expect @admin.delete("{product.path()}/feeds/{id}").status() == 204
       _ = @assigned.swap_remove((product, feed))
+      _ = @timers.swap_remove((product, feed))
       @live.retain(each => each.product != product or each.quote.machine != id)
     }
     :restart => {
@@ -1294,15 +1296,77 @@ const opening: List<Action> = [
   :update(:crude, :first, [], [:june_bid, :spread_bid]),
 ]
 
+fn Model.new() -> Model {
+  admin = log_in()
+  for code in ["CL", "NG"] { _ = add_product(admin, code) }
+  Model { admin, machines: Feed.all.map(feed => add_machine(admin, feed.name)) }
+}
+
 test "screens see just the quotes that were accepted and not taken away" (actions: Actions) {
   set_time_limit(2m)
   with_server(() => {
-    admin = log_in()
-    for code in ["CL", "NG"] { _ = add_product(admin, code) }
-    var model = Model { admin, machines: Feed.all.map(feed => add_machine(admin, feed.name)) }
+    var model = Model()
     for action in opening + actions {
       model.act(action)
       model.expect_same_books()
     }
+  })
+}
+
+type Waits = Int where 1 <= it <= 3
+
+type TimedAction =
+  | other(Action)
+  | set_timer(Product, Feed, Waits)
+  | stop_timer(Product, Feed)
+  | wait
+  | read
+
+type TimedActions = List<TimedAction> where it.size <= 16
+
+// A wait is 20 s and a timer runs out halfway through one, so the calls' own time doesn't matter.
+fn Model.act_in_time(edit self, action: TimedAction) {
+  match action {
+    :other(other) => @act(other)
+    :set_timer(product, feed, waits) => {
+      machine = copy @machines[Int(feed)]
+      body = json.object().put("seconds", 20 * waits - 10).finish()
+      reply = machine.client.put("{product.path()}/timer", body)
+      if not @assigned.has((product, feed)) { return expect_status(reply, 403) }
+      expect reply.int_at("quotes")
+        == @live.count(each => each.product == product and each.quote.machine == machine.id)
+      @timers[(product, feed)] = waits
+    }
+    :stop_timer(product, feed) => {
+      reply = @machines[Int(feed)].client.delete("{product.path()}/timer")
+      expect reply.status() == if @assigned.has((product, feed)) { 204 } else { 403 }
+      _ = @timers.swap_remove((product, feed))
+    }
+    :wait => {
+      wait(20s)
+      for (product, feed), edit left in @timers {
+        left -= 1
+        id = @machines[Int(feed)].id
+        if left == 0 {
+          @live.retain(each => each.product != product or each.quote.machine != id)
+        }
+      }
+
+      @timers.retain((_, left) => left > 0)
+    }
+    :read => @expect_same_books()
+  }
+}
+
+// Books are read only now and then, so that a change is often the first to find a timer run out.
+test "timers take away just the quotes that a plain list loses" (actions: TimedActions) {
+  set_time_limit(2m)
+  with_server(() => {
+    var model = Model()
+    for action in opening { model.act(action) }
+    model.act_in_time(:set_timer(:crude, :first, 1))
+    model.act_in_time(:set_timer(:crude, :second, 2))
+    for action in actions { model.act_in_time(action) }
+    model.expect_same_books()
   })
 }
