@@ -1,128 +1,11 @@
 #!/usr/bin/env python3
 # Runs two copies of the built server on one database. Feeds race through both while a screen checks
 # every book that it reads, and then the largest and slowest books go through each route.
-import collections
-import http.client
-import json
-import os
 import random
-import socket
-import subprocess
 import time
 from concurrent.futures import ThreadPoolExecutor
 
-PORTS = [int(os.environ["PORT"]), int(os.environ["PORT"]) + 1]
-PASSWORD = "a password for this test"
-MONTHS = [f"{2027 + n // 12}-{n % 12 + 1:02}" for n in range(38)]
-SIDES = ["bid", "offer"]
-servers = []
-
-
-def start(port):
-    settings = {"PORT": str(port), "ADMIN_NAME": "admin", "ADMIN_PASSWORD": PASSWORD}
-    servers.append(subprocess.Popen([os.environ["PROGRAM"]], env={**os.environ, **settings}))
-    while servers[-1].poll() is None:
-        try:
-            socket.create_connection(("127.0.0.1", port)).close()
-            return
-        except ConnectionRefusedError:
-            time.sleep(0.05)
-    raise AssertionError("the server didn't start")
-
-
-def stop_all():
-    while servers:
-        servers[-1].kill()
-        servers.pop().wait()
-
-
-def call(token, method, path, status, body=None, port=PORTS[0]):
-    headers = {"Content-Type": "application/json"}
-    if token:
-        headers["Authorization"] = f"Bearer {token}"
-    connection = http.client.HTTPConnection("127.0.0.1", port, timeout=60)
-    connection.request(method, path, None if body is None else json.dumps(body), headers)
-    response = connection.getresponse()
-    text = response.read()
-    connection.close()
-    assert response.status == status, (method, path, response.status, text)
-    return json.loads(text) if text else None
-
-
-def new_quote(months, side, price, size):
-    return {"instrument": "/".join(MONTHS[n] for n in months), "side": side, "price": price, "size": size}
-
-
-class Feed:
-    def __init__(self, admin, name, product, port=PORTS[0]):
-        self.id = call(admin, "POST", "/machines", 201, {"name": name})["id"]
-        self.key = call(admin, "POST", f"/machines/{self.id}/key", 201, {"password": PASSWORD})["key"]
-        self.path, self.port = f"/products/{product}", port
-        call(admin, "PUT", f"{self.path}/feeds/{self.id}", 204)
-
-    def post(self, months, side, price, size, status=201):
-        quote = new_quote(months, side, price, size)
-        return call(self.key, "POST", f"{self.path}/quotes", status, quote, self.port).get("id")
-
-    def withdraw(self, quote_id):
-        call(self.key, "DELETE", f"{self.path}/quotes/{quote_id}", 204, port=self.port)
-
-    def update(self, status=200, **lists):
-        reply = call(self.key, "POST", f"{self.path}/updates", status, lists, self.port)
-        return reply["ids"] if status == 200 else reply.get("code")
-
-    def read(self):
-        book = call(self.key, "GET", f"{self.path}/book", 200, port=self.port)
-        quotes = {quote["id"]: quote for quote in book["quotes"]}
-        quoted = {name for quote in quotes.values() for name in quote["instrument"].split("/")}
-        assert [month["month"] for month in book["months"]] == sorted(quoted)
-        for month in book["months"]:
-            check_side(quotes, month["month"], "bid", month["bids"])
-            check_side(quotes, month["month"], "offer", month["offers"])
-        return book
-
-
-def check_side(quotes, month, side, levels):
-    """Checks the first five rules in NOTES.md, from what a screen is sent."""
-    sign = 1 if side == "bid" else -1
-    outrights = [quote for quote in quotes.values() if quote["instrument"] == month]
-    opposite = [sign * quote["price"] for quote in outrights if quote["side"] != side]
-    depth, used = collections.Counter(), collections.Counter()
-    real = collections.defaultdict(list)
-    for quote in outrights:
-        if quote["side"] == side:
-            depth[quote["price"]] += quote["size"]
-            real[quote["price"]].append(quote["id"])
-
-    for level in levels:
-        assert level["real"] == real[level["price"]], level
-        assert level["real_size"] == sum(quotes[quote_id]["size"] for quote_id in level["real"]), level
-        assert level["implied_size"] == sum(implied["size"] for implied in level["implied"]), level
-        assert level["has_implied"] == bool(level["implied"]), level
-
-    for implied in (implied for level in levels for implied in level["implied"]):
-        position, cash = collections.Counter(), 0
-        for leg in (quotes[quote_id] for quote_id in implied["legs"]):
-            bought = 1 if leg["side"] == "bid" else -1
-            for name, lots in zip(leg["instrument"].split("/"), [bought, -bought]):
-                position[name] += lots
-            cash += bought * leg["price"]
-            used[leg["id"]] += implied["size"]
-        assert {name: lots for name, lots in position.items() if lots} == {month: sign}, implied
-        assert cash == sign * implied["price"] and all(cash < price for price in opposite), implied
-        depth[implied["price"]] += implied["size"]
-
-    assert all(lots <= quotes[quote_id]["size"] for quote_id, lots in used.items())
-    shown = [(level["price"], level["size"]) for level in levels]
-    assert shown == sorted(depth.items(), reverse=side == "bid"), (month, side)
-
-
-def levels_of(book):
-    return [level for month in book["months"] for level in month["bids"] + month["offers"]]
-
-
-def implied_count(book):
-    return sum(len(level["implied"]) for level in levels_of(book))
+from harness import PASSWORD, PORTS, SIDES, Feed, call, implied_count, levels_of, new_quote, start, stop_all
 
 
 def trade(feed):
