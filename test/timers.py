@@ -1,0 +1,142 @@
+#!/usr/bin/env python3
+# Runs timers on the real clock, through two copies of the built server: racing with screens, across
+# a restart, and in the slowest and the largest books.
+import random
+import time
+from concurrent.futures import ThreadPoolExecutor
+
+from harness import MONTHS, PASSWORD, PORTS, SIDES, Feed, call, implied_count, new_quote, start, stop_all
+
+
+def set_timer(feed, seconds):
+    return call(feed.key, "PUT", f"{feed.path}/timer", 200, {"seconds": seconds}, feed.port)["quotes"]
+
+
+def stop_timer(feed):
+    call(feed.key, "DELETE", f"{feed.path}/timer", 204, port=feed.port)
+
+
+def live_ids(book):
+    return [quote["id"] for quote in book["quotes"]]
+
+
+def timed(action):
+    """Returns the times before and after the action, and its result."""
+    began = time.time()
+    result = action()
+    return began, time.time(), result
+
+
+def renew_at_the_last_moment(feed):
+    """Lets timers of 1 s nearly or just run out, and returns what became of each one's quote."""
+    rng, rounds = random.Random(feed.id), []
+    for _ in range(5):
+        quote_id = feed.post([0], "bid", 100, 1)
+        set_began, set_ended, count = timed(lambda: set_timer(feed, 1))
+        time.sleep(max(0, set_began + 1 + rng.uniform(-0.02, 0.02) - time.time()))
+        began, ended, left = timed(lambda: set_timer(feed, 60))
+        is_pulled = left == 0
+        assert is_pulled or left == count
+        assert ended >= set_began + 1 if is_pulled else began <= set_ended + 1
+
+        time.sleep(0.1)
+        rounds.append((quote_id, is_pulled, set_began + 1, set_ended + 1, time.time()))
+        feed.update(replace=[])
+    return rounds
+
+
+def race(admin):
+    """Whatever a screen on one copy sees agrees with what the feed is told through the other."""
+    call(admin, "POST", "/products", 201, {"code": "RACE"})
+    feeds = [Feed(admin, f"late {n}", "RACE", PORTS[n % 2]) for n in range(6)]
+    screens = [Feed(admin, f"screen {port}", "RACE", port) for port in PORTS]
+    bystander = screens[0].post([0], "bid", 99, 1)
+
+    def watch(screen):
+        reads = []
+        while not all(each.done() for each in renewing):
+            reads.append(timed(lambda: live_ids(screen.read())))
+        return reads
+
+    with ThreadPoolExecutor(len(feeds) + len(screens)) as pool:
+        renewing = [pool.submit(renew_at_the_last_moment, feed) for feed in feeds]
+        reads = [read for each in pool.map(watch, screens) for read in each]
+
+    assert all(bystander in ids for _, _, ids in reads)
+    rounds = [each for feed in renewing for each in feed.result()]
+    print(f"{sum(each[1] for each in rounds)} of {len(rounds)} renewals were late, over {len(reads)} reads")
+    for quote_id, is_pulled, earliest, latest, replaced in rounds:
+        for began, ended, ids in reads:
+            if is_pulled and began > latest:
+                assert quote_id not in ids
+            elif began > latest - 1 and ended < (earliest if is_pulled else replaced):
+                assert quote_id in ids
+
+
+def run_out_in(admin, product, quotes):
+    """Lets timers run out in a full book, and returns how long it takes to set one there."""
+    call(admin, "POST", "/products", 201, {"code": product})
+    feed, dying = Feed(admin, product, product), Feed(admin, f"dying {product}", product, PORTS[1])
+    read_month = lambda screen: call(screen.key, "GET", f"{feed.path}/book?month={MONTHS[5]}", 200, port=screen.port)
+    feed.update(replace=quotes)
+    before = read_month(feed)
+    assert implied_count(before) > 0
+    dying.post([5], "bid", -(10**12), 1)
+
+    began, ended, count = timed(lambda: set_timer(feed, 3600))
+    took = ended - began
+    assert count == 999
+    stop_timer(feed)
+
+    assert set_timer(dying, 1) == 1
+    time.sleep(1)
+    with ThreadPoolExecutor(4) as pool:
+        began, ended, books = timed(lambda: list(pool.map(read_month, [feed, dying] * 2)))
+    print(f"{product}: setting a timer took {took:.2f} s, and four reads after one ran out {ended - began:.1f} s")
+    assert books == [before] * 4
+
+    assert set_timer(feed, 1) == 999
+    time.sleep(1)
+    assert dying.read() == {"months": [], "quotes": []}
+    return took
+
+
+def slowest_book(admin):
+    """As in serve.py, spreads that all cross take seconds to derive. Setting a timer doesn't wait for that."""
+    draw = random.Random(1)
+    spreads = [new_quote(draw.sample(range(1, 36), 2), "bid", draw.randint(1, 50), 10**9) for _ in range(500)]
+    prices = [(10**12 - 100 * n) * (1 if n % 2 else -1) for n in range(497)]
+    outrights = [new_quote([0], SIDES[n % 2], price, 1) for n, price in enumerate(prices)]
+    joins = [new_quote([1, 0], side, SIDES.index(side), 10**9) for side in SIDES]
+    assert run_out_in(admin, "LOOPS", spreads + outrights + joins) < 1
+
+
+def largest_book(admin):
+    """As in serve.py, a ring has the most implied quotes."""
+    thin = [new_quote([1, 0], "bid", -(10**11) - n, 10**6) for n in range(962)]
+    ring = [new_quote([(n + 1) % 36, n], "bid", -1, 10**9) for n in range(1, 36)]
+    outrights = [new_quote([0], "bid", -(10**12), 10**9), new_quote([1], "offer", 10**12, 10**9)]
+    run_out_in(admin, "RING", thin + ring + outrights)
+
+
+def restart(admin):
+    call(admin, "POST", "/products", 201, {"code": "DOWN"})
+    dead, healthy = Feed(admin, "dead", "DOWN"), Feed(admin, "healthy", "DOWN")
+    _, kept = (feed.post([0], "bid", 100, 1) for feed in [dead, healthy])
+    assert set_timer(healthy, 3600) == 1 and set_timer(dead, 1) == 1
+    stop_all()
+    time.sleep(1)
+    start(PORTS[0])
+    assert live_ids(healthy.read()) == [kept]
+
+
+try:
+    for each_port in PORTS:
+        start(each_port)
+    token = call(None, "POST", "/login", 200, {"name": "admin", "password": PASSWORD})["token"]
+    race(token)
+    slowest_book(token)
+    largest_book(token)
+    restart(token)
+finally:
+    stop_all()
