@@ -97,6 +97,29 @@ spec fn is_feed_after(before: Book, change: Change, machine: Int) -> Bool {
   }
 }
 
+spec fn timer_of(book: Book, machine: Int) -> Moment? { (try book.feeds.get(machine)).runs_out_at }
+
+spec fn is_due(book: Book, machine: Int, now: Moment) -> Bool {
+  timer_of(book, machine) is some(end) and now >= end
+}
+
+spec fn timer_after(before: Book, change: Change, machine: Int, now: Moment) -> Moment? {
+  match change {
+    :set_timer(by, seconds) if by == machine => now + 1s * seconds
+    :stop_timer(by) | :unassign(by) if by == machine => none
+    else => timer_of(before, machine)
+  }
+}
+
+spec fn is_about_timers(change: Change) -> Bool {
+  change is :set_timer(_, _) | :stop_timer(_) | :catch_up
+}
+
+// The change was only about timers, and left the real and the implied quotes as they were.
+pub spec fn only_moves_timers(before: Book, change: Change, after: Book) -> Bool {
+  is_about_timers(change) and after.quotes == before.quotes and after.derived == before.derived
+}
+
 spec fn is_none_or_by(found: Quote?, machine: Int) -> Bool {
   found is none or found?.machine == machine
 }
@@ -104,58 +127,85 @@ spec fn is_none_or_by(found: Quote?, machine: Int) -> Bool {
 // Lets the timers that are due run out, and then makes the change. Returns the ids of the quotes
 // that an update lists, or that a timer is set over.
 pub fn Book.apply(edit self, change: Change, now: Moment) -> ignorable List<Int> {
-  spec allowed = is_allowed(old self, change, quote.months_of(old @quotes))
+  spec live = (old self).as_of(now)
+  spec allowed = is_allowed(live, change, quote.months_of(live.quotes))
   claim if allowed and change is :update(machine, update) {
-    finished = updates.carry_out(old @quotes, machine, update).quotes
+    finished = updates.carry_out(live.quotes, machine, update).quotes
     succeeds == (finished.size <= 1_000 and quote.months_of(finished).size <= 36)
   } else {
     succeeds == allowed
   }
 
-  claim if fails { identical(self, old self) }
+  claim if fails { identical(self, live) }
 
   // A change does what it says, and touches no other quote and no other machine's right to post.
   claim if succeeds {
-    is_outcome(old @quotes, change, quote.next_place(old @quotes), @quotes, result)
+    is_outcome(live.quotes, change, quote.next_place(live.quotes), @quotes, result)
+  } by {
+    cases change
+  }
+
+  claim if succeeds {
+    every machine: Int { @feeds.has(machine) == is_feed_after(live, change, machine) }
   }
 
   claim if succeeds {
     every machine: Int {
-      @feeds.has(machine) == is_feed_after(old self, change, machine)
+      timer_of(self, machine) == timer_after(live, change, machine, now)
     }
+  }
+
+  claim if succeeds and change is :set_timer(machine, _) {
+    result.all_distinct(id => id)
+      and every id: Int { result.has(id) == (@quotes.get(id)?.machine == machine) }
+  }
+
+  // A late call about a timer saves no quote, and an early one costs nobody a quote.
+  claim if is_about_timers(change) {
+    every id, was in old @quotes { @quotes.has(id) != is_due(old self, was.machine, now) }
+  }
+
+  // No old timer is left to go off over what's posted after it ran out.
+  claim if change is not :set_timer(_, _) {
+    every machine: Int { not is_due(self, machine, now) }
   }
 
   // Whatever a feed sends, the other machines' quotes stay, and none is made in their names.
   claim if change is :post(_, Quote { machine, .. }) | :withdraw(_, machine) | :update(machine, _) {
     every id: Int {
-      @quotes.get(id) == (old @quotes).get(id)
-        or (is_none_or_by(@quotes.get(id), machine)
-          and is_none_or_by((old @quotes).get(id), machine))
+      @quotes.get(id) == live.quotes.get(id)
+        or (is_none_or_by(@quotes.get(id), machine) and is_none_or_by(live.quotes.get(id), machine))
     }
   }
 
   // Nor does their order among themselves change.
   claim if change is :update(machine, _) {
-    every id, one in old @quotes {
-      every other_id, other in old @quotes {
+    every id, one in live.quotes {
+      every other_id, other in live.quotes {
         if one.machine != machine and other.machine != machine {
-          rules.is_older(@quotes, id, other_id) == rules.is_older(old @quotes, id, other_id)
+          rules.is_older(@quotes, id, other_id) == rules.is_older(live.quotes, id, other_id)
         }
       }
     }
   }
 
-  claim if succeeds and (old self).has_only_assigned_feeds() { @has_only_assigned_feeds() }
+  claim if succeeds and (old self).has_only_assigned_feeds() { @has_only_assigned_feeds() } by {
+    cases change
+  }
 
   // Whatever the change was, the months that are derived are those of the quotes that are left, and
   // every implied quote keeps the rules against those quotes.
-  claim if succeeds { @is_sound() }
+  claim if succeeds { @is_sound() or only_moves_timers(old self, change, self) }
 
   // However hard the book is to search, no chain of one spread is missed.
-  claim if succeeds { rules.shows_every_pair(@quotes, @derived.implied.value) }
+  claim if succeeds {
+    rules.shows_every_pair(@quotes, @derived.implied.value)
+      or only_moves_timers(old self, change, self)
+  }
 
   is_any_due = @feeds.any((_, feed) => feed.has_run_out(now))
   self = @as_of(now)
+  prove identical(self, live)
   var ids = List<Int>()
   match change {
     :assign(machine) => if not @feeds.has(machine) { @feeds[machine] = Assignment {} }
@@ -165,7 +215,7 @@ pub fn Book.apply(edit self, change: Change, now: Moment) -> ignorable List<Int>
     :update(machine, update) => ids = @update(machine, update)
     :set_timer(machine, seconds) => {
       @set_timer(machine, now + Duration.from_seconds(seconds))
-      ids = @quotes.keys().filter(id => @quotes[id].machine == machine)
+      ids = @ids_of(machine)
     }
     :stop_timer(machine) => @set_timer(machine, none)
     :catch_up => {}
@@ -183,6 +233,24 @@ pub fn Book.apply(edit self, change: Change, now: Moment) -> ignorable List<Int>
 // Returns the book without the timers that have run out, or their machines' quotes. Its implied
 // quotes are left for `apply` to derive.
 fn Book.as_of(take self, now: Moment) -> Book {
+  claim every id: Int {
+    result.quotes.get(id)
+      == if @quotes.get(id) is some(was) and is_due(self, was.machine, now) {
+        none
+      } else {
+        @quotes.get(id)
+      }
+  }
+
+  claim every machine: Int {
+    result.feeds.has(machine) == @feeds.has(machine)
+      and timer_of(result, machine)
+        == if is_due(self, machine, now) { none } else { timer_of(self, machine) }
+  }
+
+  claim if every machine: Int { not is_due(self, machine, now) } { result == self }
+  claim if @has_only_assigned_feeds() { result.has_only_assigned_feeds() }
+
   @quotes.retain((_, each) => not (@feeds.get(each.machine)?.has_run_out(now) else false))
   for _, edit feed in @feeds {
     if feed.has_run_out(now) { feed.runs_out_at = none }
@@ -210,6 +278,13 @@ fn Book.check_assigned(self, machine: Int) {
 fn Book.set_timer(edit self, machine: Int, runs_out_at: Moment?) {
   @check_assigned(machine)
   @feeds[machine] = Assignment { runs_out_at }
+}
+
+fn Book.ids_of(self, machine: Int) -> List<Int> {
+  claim result.all_distinct(id => id)
+  claim every id: Int { result.has(id) == (@quotes.get(id)?.machine == machine) }
+
+  @quotes.keys().filter(id => @quotes[id].machine == machine)
 }
 
 fn check_quote_count(count: Int) {
@@ -240,6 +315,25 @@ fn Book.withdraw(edit self, id: Int, machine: Int) {
 
 // The limits are judged on the finished book alone, so a full one can swap quotes or roll a month.
 fn Book.update(edit self, machine: Int, update: Update) -> List<Int> {
+  claim if fails { identical(self, old self) }
+  claim if (old @feeds).has(machine) and update_rules.is_possible(old @quotes, machine, update) {
+    finished = updates.carry_out(old @quotes, machine, update).quotes
+    succeeds == (finished.size <= 1_000 and quote.months_of(finished).size <= 36)
+  } else {
+    fails
+  }
+
+  claim if succeeds {
+    update_rules.is_outcome(
+      old @quotes,
+      machine,
+      update,
+      quote.next_place(old @quotes),
+      @quotes,
+      result,
+    )
+  }
+
   @check_assigned(machine)
   if update is :changes(changes) {
     for id in updates.named_ids(changes.withdraw, changes.amend) {

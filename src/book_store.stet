@@ -35,13 +35,20 @@ pub fn change(edit tx: Tx, product: Code, wanted: Change) -> ignorable List<Int>
   // Just the wanted change is made, and to this product's book.
   claim before db_group.key(values) { values == [product] }
   claim before Book.apply(_, applied, _) { applied == wanted }
+
+  // Its time is read under the lock, so a change that has waited can't act as of an earlier one.
+  claim before Tx.one<Moment>(_, _) { lock(_, product) returned _ }
+  claim before Book.apply(_, _, at) {
+    any Tx.one<Moment>(_, _) returned some(time) { time == at }
+  }
+
   claim if succeeds {
     any Book.apply(_, _, _) returned ids { ids == result }
   }
 
-  // The time is read under the lock, so a change that has waited can't act as of an earlier one.
-  // It's the database's, which all copies of the server share.
   lock(edit tx, product)
+
+  // All copies of the server share the database's clock.
   now = sql_row.required(tx.one<Moment>("select clock_timestamp()"))
   key = db_group.key([product])
   (listed, _) = db_group.update(
@@ -52,9 +59,13 @@ pub fn change(edit tx: Tx, product: Code, wanted: Change) -> ignorable List<Int>
     Book.has_only_assigned_feeds,
     stored => {
       // What this leaves is what's saved.
-      claim if succeeds { stored.is_sound() }
+      claim if succeeds {
+        stored.is_sound() or book.only_moves_timers(old stored, wanted, stored)
+      }
+
       claim if succeeds {
         rules.shows_every_pair(stored.quotes, stored.derived.implied.value)
+          or book.only_moves_timers(old stored, wanted, stored)
       }
 
       stored.apply(wanted, now)

@@ -28,12 +28,21 @@ claim never uses Db.write except [
   machines.add_routes,
 ]
 
-// On any route, a quote is posted, amended or withdrawn only in the name of the machine whose key
-// is locked in that transaction.
+// On any route, a quote is posted, amended or withdrawn, and a timer is set or stopped, only in the
+// name of the machine whose key is locked in that transaction.
 claim before book_store.change(_, _, change) inside db.change {
-  if change is :post(_, Quote { machine, .. }) | :withdraw(_, machine) | :update(machine, _) {
+  if change is :post(_, Quote { machine, .. })
+      | :withdraw(_, machine)
+      | :update(machine, _)
+      | :set_timer(machine, _)
+      | :stop_timer(machine) {
     feeds.machine_of returned machine
   }
+}
+
+// On any route, a book is read only in a snapshot that has found none of its timers due.
+claim before book_store.read(_, shown) inside db.snapshot {
+  last book_store.is_timer_due(_, shown) returned false
 }
 
 fn add_routes(edit router: http.Router<Text>) {
