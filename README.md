@@ -11,7 +11,7 @@ Build it with `stet release`, and run the program that it writes to out/. It nee
 | `ADMIN_NAME`, `ADMIN_PASSWORD` | The admin, who is added at the first start. |
 | `HOST`, `PORT`, `HOSTS` | Where it listens (127.0.0.1:8080 by default), and the names that it answers to. |
 
-A release from before updates can run on the same database, but it knows nothing of ages, and the quotes that it posts count as older than this release's. So stop those copies when you upgrade.
+A release from before updates can run on the same database, but it knows nothing of ages, and the quotes that it posts count as older than this release's. One from before timers ignores them, so it can list quotes whose timer has run out. So stop those copies when you upgrade.
 
 With `ADMIN_NAME=admin`, and `ADMIN_PASSWORD` set in your shell too, this sets up a feed and reads an implied bid:
 
@@ -50,6 +50,7 @@ send "$key" GET '/products/CL/book?month=2027-03'
 | `POST /products/:product/quotes` | Assigned machine | Posts a quote, and replies with its `id`. Send an `Idempotency-Key` to make a retry safe. |
 | `DELETE /products/:product/quotes/:id` | The quote's machine | Withdraws it. |
 | `POST /products/:product/updates` | Assigned machine | Withdraws, amends and posts quotes, or replaces them all, as one change. It takes an `Idempotency-Key` too. |
+| `PUT`, `DELETE /products/:product/timer` | Assigned machine | Sets or stops the timer that withdraws the machine's quotes there. |
 | `GET /products`, `GET /products/:product/book` | Admin or any machine | A page of products, or a book. `?month=` picks one month. A screen is a machine with no products. |
 | `GET /healthz` | Anyone | Readiness. |
 
@@ -75,26 +76,42 @@ A screen sees all of an update or none of it. Its body, of up to 256 KiB, has on
 | 404 | The id in the message isn't this machine's live quote in this product. |
 | 409 `too_many_quotes`, `too_many_months` | The finished book would be over a limit. |
 
+## Pulling a dead feed's quotes
+`PUT /products/:product/timer` with `{"seconds": 5}` sets the machine's timer in that product to run out 5 s after the call is accepted, in place of any that's running. A healthy feed keeps setting it. When it runs out, all of the machine's quotes in the product are withdrawn, and the timer is spent.
+
+- The reply is `{"quotes": 3}`, the number of the machine's live quotes there. A feed that was late gets fewer than it expects, and has to post again.
+- `DELETE` stops the timer, and gets 204 even if none is running. Unassigning the machine stops it too.
+- `seconds` is a whole number from 1 to 3,600, or the call gets 400. After that, a machine that isn't assigned gets 403 `not_assigned`.
+- These calls wait their turn with the product's other changes, so leave room for that in `seconds`. They don't derive the book unless a timer has run out, and take 0.3 s in the largest one.
+
+Timers go by the database's clock, and keep running while the server is down. Nothing runs in the background: the first read or accepted change after a timer has run out removes its quotes from the tables. Such a read waits its turn as a change does, and can get the same 503.
+
 ## Reading a book
 - The spread `A/B` buys A and sells B, so its price is A's less B's. Prices are whole ticks, and may be negative. A `side` is `bid` or `offer`.
 - Levels are best first. `real` and `legs` are ids in `quotes`, which is in order of id. `real` is oldest first. Legs start with an outright, and each spread then leads on to a new month. A leg's price is added if it's on the implied quote's side, and subtracted if not.
 - On one side of a month, chains that share a leg share its lots, best price first. A chain that would touch or cross the real book is dropped, and takes none.
 - `is_complete` is false if the search for chains gave up. What's shown is still right, but chains of two or more spreads may be missing, even the best. It takes quotes that can be traded against each other at no loss, and one stale quote among 100 can be enough.
 
-A product holds up to 1,000 quotes in 36 months, and a post or an update beyond that gets 409. A price is within ±10¹² ticks, and a size is 1 to 10⁹. Changes to one product take turns, and each derives its whole book again. One that has waited 20 s for its turn gets 503, and can be sent again. Deriving takes about 2 ms for 200 quotes, 50 ms for 1,000, and 2 s for the worst book that we could construct.
+A product holds up to 1,000 quotes in 36 months, and a post or an update beyond that gets 409. A price is within ±10¹² ticks, and a size is 1 to 10⁹. Changes to one product take turns, and each derives its whole book again, unless it only sets or stops a timer. One that has waited 20 s for its turn gets 503, and can be sent again. Deriving takes about 2 ms for 200 quotes, 50 ms for 1,000, and 2 s for the worst book that we could construct.
 
 ## What's proved
 `stet prove --list-claims` prints the claims behind these.
 
-**Changing a book**
+**Timers**
+- Every change first lets the due timers run out. That withdraws just the quotes of the machines whose time has come, clears just those timers, and unassigns nobody. With none due, it changes nothing.
+- Setting or stopping a timer is accepted exactly when the machine is assigned the product. Neither saves a quote whose timer was already due, or takes one whose timer wasn't.
+- A timer is set to run out the given seconds after the change's time, and the reply counts that machine's live quotes. Until it runs out, only that machine's setting or stopping it, or its unassignment, alters it.
+- A change asks the database for its time after it has asked for the product's lock. A screen is sent a book only from a snapshot in which the query for due timers found none. That the lock and those queries work is only tested.
+
+**Changing a book,** starting from what the due timers have left:
 - A post is accepted exactly when its machine is assigned the product, its id is new, and the book stays within 1,000 quotes and 36 months. A withdrawal is accepted exactly when the quote is that machine's. Neither touches another quote, or anyone's right to post.
 - An update is accepted exactly when its machine is assigned the product, each id that it names is that machine's live quote, its new ids are unused, and the finished book is within both limits. It then withdraws, amends, keeps and posts just as described above, and its ids are those of its entries' quotes. It changes no other machine's quotes, nor their order among themselves.
 - A quote that's posted, or amended to a new price or a larger size, is younger than all that were there before. No other quote's age changes.
 - Assigning gives that machine the right to post, and changes no quote and no other machine's right. Unassigning takes away that machine's right and its quotes, and no other's. A book refuses neither.
 - A change that's refused leaves the book as it was.
-- When one of those five routes succeeds, and isn't a repeat, it has made just the change that was asked for, to the product in its path. A posted quote is as it was sent, under the id in the reply. On any route, a post, a withdrawal or an update is in the name of the machine whose key was checked in that transaction.
+- When one of those five routes or a timer's two succeeds, and isn't a repeat, it has made just the change that was asked for, to the product in its path. A posted quote is as it was sent, under the id in the reply. On any route, a post, a withdrawal, an update, or the setting or stopping of a timer is in the name of the machine whose key was checked in that transaction.
 
-**Implied quotes.** In the book that any change hands to the database, for every implied quote:
+**Implied quotes.** A change that's only about timers may leave the real and the implied quotes just as they were. In any other book that a change hands to the database, for every implied quote:
 - Its legs are an outright and then one or more spreads, each leading on to a new month. So no quote is a leg twice.
 - Its price is exactly the signed sum of its legs' prices, and trading those legs leaves a position in its month and no other.
 - It's no larger than any of its legs, and one side of a month never uses more of a quote than that quote's size.
@@ -114,12 +131,13 @@ That book also misses no chain of one spread. If an outright and a spread make a
 - They can't see what a SQL statement does, or the JSON that a reply is written as. The compiler refuses a statement outside src/book_store.stet that writes quotes or assignments, or updates implied quotes, but nothing keeps another program away from those tables.
 
 ## What's checked at run time
-Before a change commits, its book is read back, and has to equal the one that was proved. Each of its quotes also has to belong to an assigned machine. Otherwise the request gets 500 and nothing is saved. A screen's read checks nothing, so if quotes are edited by hand, or a new release derives differently, the implied ones are stale until that product's next change. Repeating one of its assignments is such a change.
+Before a change commits, its book is read back, and has to equal the one that was proved. Each of its quotes also has to belong to an assigned machine. Otherwise the request gets 500 and nothing is saved. A screen's read checks only the timers, so if quotes are edited by hand, or a new release derives differently, the implied ones are stale until that product's book is next derived. Repeating one of its assignments does that.
 
 ## What's only tested
 - That longer chains are found, and in what order: each implied quote is the best one left and takes all the lots that it can, and none is missing while `is_complete` is true. That's compared with models that list every chain, including for searches that give up.
 - That the older of two equal quotes is used first, that ages survive a restart and an upgrade, and that racing posts line up in order of id.
 - Which refusal an update gets, and that moving the outrights of a 570-quote strip takes under a second. It takes about 40 ms.
+- That no read lists a timer's quotes once it has run out, or misses them before, even as a renewal races with it through another copy, and that timers outlast a restart and a change of key.
 - That the largest prices, the longest chains and the fullest books neither overflow nor run out of time.
 - Keys and passwords, and so which machine is calling, and that only the admin assigns and unassigns.
 - That a busy product's queue doesn't keep other callers from the database. A change still occupies one of the server's cores while it derives.
