@@ -84,7 +84,7 @@ A screen sees all of an update or none of it. Its body, of up to 256 KiB, has on
 - `seconds` is a whole number from 1 to 3,600, or the call gets 400. After that, a machine that isn't assigned gets 403 `not_assigned`.
 - These calls wait their turn with the product's other changes, so leave room for that in `seconds`. They don't derive the book unless a timer has run out, and take 0.3 s in the largest one.
 
-Timers go by the database's clock, and keep running while the server is down. Nothing runs in the background: the first read or accepted change after a timer has run out removes its quotes from the tables. Such a read waits its turn as a change does, and can get the same 503.
+Timers go by the database's clock, and keep running while the server is down. If that clock jumps, running timers end that much sooner or later, but quotes that a read has found gone stay gone. Nothing runs in the background: the first read or accepted change after a timer has run out removes its quotes from the tables. Such a read waits its turn as a change does, and can get the same 503.
 
 ## Reading a book
 - The spread `A/B` buys A and sells B, so its price is A's less B's. Prices are whole ticks, and may be negative. A `side` is `bid` or `offer`.

@@ -1097,9 +1097,21 @@ test "whatever fails as a timer runs out, no read lists its quotes" {
   set_time_limit(2m)
   with_timer((admin, feed, _) => {
     wait(2s)
-    expect not simulate(() => admin.get("/products/CL/book")).body.contains(june)
+
+    // To the server, a date that's set back before it looks is just a timer that isn't due yet.
+    reply = simulate(except: [:clock_jump], () => admin.get("/products/CL/book"))
+    expect not reply.body.contains(june)
     expect becomes_true(2m, () => admin.get("/products/CL/book").end is :status(200))
     expect feed.book() == `{"months":[],"quotes":[]}`
+  })
+}
+
+test "once a read has missed a timer's quotes, setting the clock back doesn't bring them back" {
+  with_timer((_, feed, _) => {
+    wait(2s)
+    expect feed.live_ids().is_empty()
+    scenarios.move_clock(-1m)
+    expect feed.live_ids().is_empty() and feed.set_timer(60) == 0
   })
 }
 
