@@ -95,23 +95,25 @@ Timers go by the database's clock, and keep running while the server is down. If
 A product holds up to 1,000 quotes in 36 months, and a post or an update beyond that gets 409. A price is within ±10¹² ticks, and a size is 1 to 10⁹. Changes to one product take turns, and each derives its whole book again, unless it only sets or stops a timer. One that has waited 20 s for its turn gets 503, and can be sent again. Deriving takes about 2 ms for 200 quotes, 50 ms for 1,000, and 2 s for the worst book that we could construct.
 
 ## What's proved
-`stet prove --list-claims` prints the claims behind these.
+`stet prove --list-claims` prints the claims behind these. A "change" is a post, a withdrawal, an update, an assignment or its removal, or the setting or stopping of a timer. The rules are about one that's well formed and has got its turn at the book.
 
 **Timers**
-- Every change first lets the due timers run out. That withdraws just the quotes of the machines whose time has come, clears just those timers, and unassigns nobody. With none due, it changes nothing.
-- Setting or stopping a timer is accepted exactly when the machine is assigned the product. Neither saves a quote whose timer was already due, or takes one whose timer wasn't.
-- A timer is set to run out the given seconds after the change's time, and the reply counts that machine's live quotes. Until it runs out, only that machine's setting or stopping it, or its unassignment, alters it.
-- A change asks the database for its time after it has asked for the product's lock. A screen is sent a book only from a snapshot in which the query for due timers found none. That the lock and those queries work is only tested.
+- Every change first deals with the timers that have run out. It withdraws just those machines' quotes, clears just those timers, and unassigns nobody.
+- Setting or stopping a timer is accepted exactly when the machine is assigned the product. Doing so late rescues no quote, and doing so in time withdraws none of that machine's.
+- A timer's seconds count from the call's turn, and not from its reply. The reply counts that machine's live quotes at that turn.
+- A running timer changes only if its machine sets it, stops it or is unassigned.
+- A change asks the database for the time only after asking for the product's lock. A screen is sent a book only after the database has said that none of its timers has run out. That the lock works, and that those answers are right, is only tested.
 
-**Changing a book,** starting from what the due timers have left:
+**Changing a book,** once the timers that have run out are dealt with:
 - A post is accepted exactly when its machine is assigned the product, its id is new, and the book stays within 1,000 quotes and 36 months. A withdrawal is accepted exactly when the quote is that machine's. Neither touches another quote, or anyone's right to post.
 - An update is accepted exactly when its machine is assigned the product, each id that it names is that machine's live quote, its new ids are unused, and the finished book is within both limits. It then withdraws, amends, keeps and posts just as described above, and its ids are those of its entries' quotes. It changes no other machine's quotes, nor their order among themselves.
 - A quote that's posted, or amended to a new price or a larger size, is younger than all that were there before. No other quote's age changes.
 - Assigning gives that machine the right to post, and changes no quote and no other machine's right. Unassigning takes away that machine's right and its quotes, and no other's. A book refuses neither.
 - A change that's refused leaves the book as it was.
-- When one of those five routes or a timer's two succeeds, and isn't a repeat, it has made just the change that was asked for, to the product in its path. A posted quote is as it was sent, under the id in the reply. On any route, a post, a withdrawal, an update, or the setting or stopping of a timer is in the name of the machine whose key was checked in that transaction.
+- The handler for each kind of change passes on just what it was sent, for the product that it was given. A posted quote has the id that's in the reply.
+- On any route, a feed's change is made in the name of the machine whose key was checked in that transaction.
 
-**Implied quotes.** A change that's only about timers may leave the real and the implied quotes just as they were. In any other book that a change hands to the database, for every implied quote:
+**Implied quotes.** A change that only deals with timers may leave all quotes, real and implied, as they were. Otherwise, in the book that a change hands to the database, these hold for every implied quote:
 - Its legs are an outright and then one or more spreads, each leading on to a new month. So no quote is a leg twice.
 - Its price is exactly the signed sum of its legs' prices, and trading those legs leaves a position in its month and no other.
 - It's no larger than any of its legs, and one side of a month never uses more of a quote than that quote's size.
@@ -126,12 +128,13 @@ That book also misses no chain of one spread. If an outright and a spread make a
 - Each side of a month has one level for each price that has a real or an implied quote, best first, and no other level. A level's size is its real size plus its implied size, and it's marked exactly when it has implied size. Its `real` has just the ids of the outrights at that price, oldest first.
 
 **Where the proofs stop**
-- They don't say that any chain of two or more spreads is found, or that the best-priced chain, or the older of two equal quotes, gets its lots first.
+- They don't say that each route calls the right handler, or that nothing else alters the book between a change and its saving. So that a request has just the effect above is only tested. The rules for implied quotes are proved of whatever is handed to the database.
+- They don't say that any chain of two or more spreads is found, even while `is_complete` is true, or that the best-priced chain, or the older of two equal quotes, gets its lots first.
 - They cover calls that finish. A panic or the time limit would fail the request and save nothing, and it isn't proved that neither happens.
 - They can't see what a SQL statement does, or the JSON that a reply is written as. The compiler refuses a statement outside src/book_store.stet that writes quotes or assignments, or updates implied quotes, but nothing keeps another program away from those tables.
 
 ## What's checked at run time
-Before a change commits, its book is read back, and has to equal the one that was proved. Each of its quotes also has to belong to an assigned machine. Otherwise the request gets 500 and nothing is saved. A screen's read checks only the timers, so if quotes are edited by hand, or a new release derives differently, the implied ones are stale until that product's book is next derived. Repeating one of its assignments does that.
+Before a change commits, its book is read back, and has to equal the one that was handed to the database. Each of its quotes also has to belong to an assigned machine. Otherwise the request gets 500 and nothing is saved. A screen's read checks only the timers, so if quotes are edited by hand, or a new release derives differently, the implied ones are stale until that product's book is next derived. Repeating one of its assignments does that.
 
 ## What's only tested
 - That longer chains are found, and in what order: each implied quote is the best one left and takes all the lots that it can, and none is missing while `is_complete` is true. That's compared with models that list every chain, including for searches that give up.
