@@ -1,5 +1,55 @@
 # Reviews
 
+## 2027-01-07, at c2dd923
+**One bug found.** This review looked where the one below didn't.
+
+### Bug: a book that's within the limits can be accepted, and then can't be changed or read
+One feed can do this to everyone in its product. It takes a contrived book, whose spreads cross in a loop, and quote ids of about eight digits.
+
+**Input,** all through the routes, on a new database:
+1. Use up 10 million ids. Sending one `replace` of 1,000 quotes 10,000 times does that, in any products, and took 52 s. To skip it, run `select setval('quote_id_seq', 10000000)`.
+2. Assign A and B to a new product. B posts a 2027-06 bid 1×1 as b, and sets a timer of 30 s.
+3. A replaces its quotes with these 999, in test/harness.py's terms. It gets 200, and a read gets 200 too, with 31 MB.
+   ```python
+   ([new_quote([1, 0], "bid", 10**9 - n, 10**6) for n in range(892)]
+    + [new_quote([(n + 1) % 36, n], "bid", 10**9, 10**9) for n in range(1, 36)]
+    + [new_quote([n], "bid", -(10**12), 10**9) for n in range(36)]
+    + [new_quote([n], "offer", 10**12, 10**9) for n in range(36)])
+   ```
+4. Make these calls in order.
+
+| Call | The right answer | What the program did |
+|-|-|-|
+| B sets its timer again, in time | 200 `{"quotes": 1}` | 500, and the old timer kept running |
+| B stops its timer | 204 | 500 |
+| B withdraws b | 204 | 500, and reads still listed b |
+| A withdraws its first quote | 204 | 500 |
+| Once B's 30 s are up, a read, with or without `?month=` | 200, without b | 507 each time, even after a restart |
+| The admin unassigns B | 204 | 500 |
+
+Each error says "this needs more than a request's memory limit of 268435456 bytes". The product came back only when A was unassigned, or in other runs when A replaced its quotes with none.
+
+**Why that's wrong:** the book has 1,000 quotes in 36 months, and every price and size is in range. README.md says that a machine's withdrawal of its own quote is accepted, that an assigned machine can set or stop its timer, and that a book never refuses an unassignment. Here a healthy feed can't pull its price, and then no screen can read the product.
+
+**How far it reaches,** with the ids set by `setval`:
+- With ids of up to four digits, every call that was tried worked. With seven, A's withdrawal got 500. With eleven, step 3 itself got 500.
+- Small numbers do it too. Make every spread's price 1, the bids 100 and the offers 200, with size 1 for the 892 and 1,000 for the rest. Renewals and withdrawals got 500 with eight digits, and reads got 507 with nine.
+- This book's implied quotes have 2.2 million legs. The ring in test/timers.py, which the tests call the largest book, still worked with 13 digits.
+
+### What else was tried
+All of it went through the built server on Postgres, and none of it found a bug.
+- **Large books:** 364 uncrossed books of 12 to 36 months and 100 to 1,000 quotes, full of ties, after amendments and a shuffled replacement. Four months of each were checked against a separate search. All 54,759 implied quotes, of up to 35 legs, had the best price, the fewest legs, the right size and the oldest of equal quotes, and none was missing.
+- **Keys:** revoking and replacing one while it wrote nonstop to eight products, 1,100 replacements followed by a retry, and one `Idempotency-Key` across machines and products.
+- **Bursts:** 900 calls at once from one feed or one screen. Another feed's renewal, and calls to another product, took under 0.05 s.
+- **Operations:** losing the database while a timer ran out, SIGTERM during 200 posts and then retrying them all, a dump and restore, and a database role with its own isolation level, time zone and date style.
+
+### For the owner to decide
+These are in addition to the nine below.
+
+10. **Should a dead feed's queued update outlive its timer?** A feed sets 1 s, sends a `replace` that waits behind a slow change, and dies. The timer runs out first, and then the update is posted with no timer over it. So the dead feed's price stays until the admin notices. NOTES.md allows that.
+11. **Should `/healthz` check the database?** README.md calls it readiness. With the database cut off, it said 200 while reads got 503. It also said 503 to 20 of 89 probes while one product's slow book was being derived, so a load balancer could drop a working copy.
+12. **Should a new `ADMIN_NAME` retire the old admin?** A restart with a new name and password adds a second admin. The first one's password and session still work, and no route removes an admin. README.md says only that the admin is added at the first start.
+
 ## 2027-01-07, at dfc201f
 **No bug found.** The cases at the end are for the owner to decide.
 
