@@ -78,6 +78,18 @@ class Feed:
         return book
 
 
+def set_timer(feed, seconds):
+    return call(feed.key, "PUT", f"{feed.path}/timer", 200, {"seconds": seconds}, feed.port)["quotes"]
+
+
+def stop_timer(feed):
+    call(feed.key, "DELETE", f"{feed.path}/timer", 204, port=feed.port)
+
+
+def live_ids(book):
+    return [quote["id"] for quote in book["quotes"]]
+
+
 def check_side(quotes, month, side, levels):
     """Checks the first five rules in NOTES.md, from what a screen is sent."""
     sign = 1 if side == "bid" else -1

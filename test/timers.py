@@ -6,18 +6,7 @@ import time
 from concurrent.futures import ThreadPoolExecutor
 
 from harness import MONTHS, PASSWORD, PORTS, SIDES, Feed, call, implied_count, new_quote, start, stop_all
-
-
-def set_timer(feed, seconds):
-    return call(feed.key, "PUT", f"{feed.path}/timer", 200, {"seconds": seconds}, feed.port)["quotes"]
-
-
-def stop_timer(feed):
-    call(feed.key, "DELETE", f"{feed.path}/timer", 204, port=feed.port)
-
-
-def live_ids(book):
-    return [quote["id"] for quote in book["quotes"]]
+from harness import live_ids, set_timer, stop_timer
 
 
 def timed(action):

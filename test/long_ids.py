@@ -1,0 +1,59 @@
+#!/usr/bin/env python3
+# Runs the books that take the most memory through the built server. Nearly all of that is the ids of
+# the implied quotes' legs, so the ids here are long.
+import os
+import subprocess
+import time
+
+from harness import MONTHS, PASSWORD, PORTS, Feed, call, live_ids, new_quote, set_timer, start, stop_all, stop_timer
+
+# Its implied quotes have 2.2 million legs.
+RING = (
+    [new_quote([1, 0], "bid", 10**9 - n, 10**6) for n in range(892)]
+    + [new_quote([(n + 1) % 36, n], "bid", 10**9, 10**9) for n in range(1, 36)]
+    + [new_quote([n], "bid", -(10**12), 10**9) for n in range(36)]
+    + [new_quote([n], "offer", 10**12, 10**9) for n in range(36)]
+)
+
+
+def two_feeds(admin, product, last_id):
+    """Adds a product whose quotes' ids come after `last_id`."""
+    statement = f"select setval('quote_id_seq', {last_id})"
+    subprocess.run(["psql", os.environ["DATABASE_URL"], "-c", statement], check=True, capture_output=True)
+    call(admin, "POST", "/products", 201, {"code": product})
+    return Feed(admin, f"A {product}", product), Feed(admin, f"B {product}", product)
+
+
+def read_ids(feed, query=""):
+    return live_ids(call(feed.key, "GET", f"{feed.path}/book{query}", 200))
+
+
+def feeds_can_leave(admin):
+    a, b = two_feeds(admin, "EIGHT", 10**7)
+    bid = b.post([5], "bid", 1, 1)
+    set_timer(b, 30)
+    ids = a.update(replace=RING)
+    assert set_timer(b, 30) == 1
+    stop_timer(b)
+    b.withdraw(bid)
+    a.withdraw(ids[0])
+    assert read_ids(a) == ids[1:]
+
+
+def screens_can_read_once_a_timer_runs_out(admin):
+    a, b = two_feeds(admin, "FIFTEEN", 10**14)
+    ids = a.update(replace=RING)
+    b.post([5], "bid", 1, 1)
+    set_timer(b, 1)
+    time.sleep(2)
+    assert read_ids(a) == ids and read_ids(a, f"?month={MONTHS[5]}") == ids
+    call(admin, "DELETE", f"{b.path}/feeds/{b.id}", 204)
+
+
+try:
+    start(PORTS[0])
+    token = call(None, "POST", "/login", 200, {"name": "admin", "password": PASSWORD})["token"]
+    feeds_can_leave(token)
+    screens_can_read_once_a_timer_runs_out(token)
+finally:
+    stop_all()
