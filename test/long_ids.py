@@ -5,7 +5,8 @@ import os
 import subprocess
 import time
 
-from harness import MONTHS, PASSWORD, PORTS, Feed, call, live_ids, new_quote, set_timer, start, stop_all, stop_timer
+from harness import MONTHS, PASSWORD, PORTS, Feed, call, levels_of, new_quote, start, stop_all
+from harness import live_ids, set_timer, stop_timer
 
 # Its implied quotes have 2.2 million legs.
 RING = (
@@ -50,10 +51,38 @@ def screens_can_read_once_a_timer_runs_out(admin):
     call(admin, "DELETE", f"{b.path}/feeds/{b.id}", 204)
 
 
+def every_call_works_with_the_longest_ids(admin):
+    """No book has much more than the ring's legs: a side of a month has under 1,000 chains of up to
+    36, which makes 2.6 million. And no id has more than 19 digits."""
+    a, b = two_feeds(admin, "NINETEEN", 2**63 - 10**6)
+    ids = a.update(replace=RING)
+    bid = b.post([5], "bid", 1, 1)
+    a.update(amend=[{"id": each, "size": quote["size"] - 1} for each, quote in zip(ids, RING)])
+    call(admin, "PUT", f"{b.path}/feeds/{b.id}", 204)
+    assert set_timer(a, 3600) == 999
+    stop_timer(a)
+
+    book = call(b.key, "GET", f"{b.path}/book", 200)
+    assert live_ids(book) == ids + [bid]
+    assert sum(len(implied["legs"]) for level in levels_of(book) for implied in level["implied"]) > 2_200_000
+
+    # Any call may be the first to find that a timer has run out, and then it derives the book.
+    for finds_it, answer in [(lambda: set_timer(b, 3600), 0), (lambda: read_ids(b), ids)]:
+        set_timer(b, 1)
+        time.sleep(1)
+        assert finds_it() == answer
+        bid = b.post([5], "bid", 1, 1)
+
+    b.withdraw(bid)
+    call(admin, "DELETE", f"{b.path}/feeds/{b.id}", 204)
+    assert a.update(replace=[]) == [] and read_ids(a) == []
+
+
 try:
     start(PORTS[0])
     token = call(None, "POST", "/login", 200, {"name": "admin", "password": PASSWORD})["token"]
     feeds_can_leave(token)
     screens_can_read_once_a_timer_runs_out(token)
+    every_call_works_with_the_longest_ids(token)
 finally:
     stop_all()
