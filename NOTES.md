@@ -16,6 +16,7 @@ There are none.
 10. After an update, every implied quote keeps these rules at its legs' new prices and sizes.
 11. Once a timer has run out, no read lists the quotes that it withdrew, and setting or stopping it late never brings them back.
 12. A timer withdraws nothing early, and nothing of another machine's or in another product.
+13. A book within the limits can always be read, and its feeds can always withdraw their quotes and set or stop their timers, once they get their turn.
 
 ## Other rules
 - Chains that share a leg share its lots. On one side of one month, the best-priced chain takes its lots first, and the next gets what's left. Different months each count a quote in full.

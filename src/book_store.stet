@@ -1,8 +1,10 @@
 // Loads and saves a product's book. Every write to a book goes through `change`.
 import error
 import sql { Row }
+import system
 import server/db { Tx }
 import server/db_group
+import server/http
 import server/row as sql_row
 import server/tables as sql_tables
 import ./book { Book, Change, Derived }
@@ -14,6 +16,10 @@ import ./rules
 // How long a change may compute. A usual book takes milliseconds, and the worst one known takes
 // about 2 s. This is well above that, since a book that ran out of time couldn't be changed again.
 pub const time_limit = 25s
+
+// For each route that loads a book. The book's own limits bound its memory, and a lower limit here
+// would lock up a book that had been accepted.
+pub const route_options = http.Options { cpu: time_limit, memory: system.no_limit }
 
 // No statement can name a table that has one of these lines, and only this module can use them.
 type QuoteRows {}

@@ -14,12 +14,12 @@ import ./turns
 import ./updates { Amendment, Changes, Entry, Update }
 
 pub fn add_routes(edit router: http.Router<Text>) {
-  router.with(http.Options { cpu: book_store.time_limit }, group => {
+  router.with(book_store.route_options, group => {
     group.write("PUT /products/:product/feeds/:machine", assign_in_turn)
     group.write("DELETE /products/:product/feeds/:machine", unassign_in_turn)
   })
 
-  router.with(http.Options { cpu: book_store.time_limit, caller_kinds: ["device"] }, group => {
+  router.with(http.Options { ..book_store.route_options, caller_kinds: ["device"] }, group => {
     group.write("POST /products/:product/quotes", post_in_turn)
     group.write("DELETE /products/:product/quotes/:id", withdraw_in_turn)
     group.write("PUT /products/:product/timer", set_timer_in_turn)

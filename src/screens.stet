@@ -11,8 +11,11 @@ import ./turns
 import ./view { BookView }
 
 pub fn add_routes(edit router: http.Router<Text>) {
-  options = http.Options { ..access.for_admin_and_machines, cpu: book_store.time_limit }
-  router.with(options, group => group.read("GET /products/:product/book", show_book))
+  router.with(access.for_admin_and_machines, callers => {
+    callers.with(book_store.route_options, group => {
+      group.read("GET /products/:product/book", show_book)
+    })
+  })
 }
 
 data Wanted is http.Query { month: YearMonth? = none }
