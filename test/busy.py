@@ -1,0 +1,59 @@
+#!/usr/bin/env python3
+# Runs timers in a book that's slow to derive, while its feeds' changes queue up.
+import time
+from concurrent.futures import ThreadPoolExecutor
+
+from harness import PASSWORD, PORTS, Feed, call, live_ids, new_quote, set_timer, start, stop_all
+
+
+def stale_strip():
+    """Its last spread crosses the rest, so a release takes about 0.3 s to derive it."""
+    quotes = []
+    for n in range(36):
+        for k in (1, 2, 3):
+            quotes += [new_quote([n], "bid", 6998 + 15 * n - k, 10), new_quote([n], "offer", 7002 + 15 * n + k, 10)]
+        for g in range(1, min(3, 35 - n) + 1):
+            for k in (1, 2, 3):
+                quotes += [new_quote([n, n + g], "bid", -15 * g - k, 20), new_quote([n, n + g], "offer", -15 * g + k, 20)]
+    return quotes + [new_quote([10, 11], "bid", -11, 500)]
+
+
+def slowdown(feed):
+    """Returns how many times slower than a release this build changes the strip, to scale times by."""
+    began = time.monotonic()
+    feed.update()
+    return max(1, int((time.monotonic() - began) / 0.3))
+
+
+def healthy_feeds_keep_their_quotes(admin):
+    call(admin, "POST", "/products", 201, {"code": "SHARED"})
+    feeds = [Feed(admin, f"healthy {n}", "SHARED") for n in range(8)]
+    ids = {feed: feed.update(replace=stale_strip()[n::8]) for n, feed in enumerate(feeds)}
+    second = slowdown(feeds[0])
+    began = time.monotonic()
+
+    def renew(feed):
+        counts = []
+        for n in range(16):
+            time.sleep(max(0, began + n / 2 * second - time.monotonic()))
+            counts.append(set_timer(feed, 2 * second))
+        return counts
+
+    def amend(feed):
+        time.sleep(1.2 * second)
+        feed.update(amend=[{"id": ids[feed][1], "size": 5}])
+
+    with ThreadPoolExecutor(16) as pool:
+        counts, amended = pool.map(renew, feeds), pool.map(amend, feeds)
+        assert list(counts) == [[104] * 16] * 5 + [[103] * 16] * 3
+        list(amended)
+
+    assert len(live_ids(call(admin, "GET", "/products/SHARED/book", 200))) == 829
+
+
+try:
+    start(PORTS[0])
+    token = call(None, "POST", "/login", 200, {"name": "admin", "password": PASSWORD})["token"]
+    healthy_feeds_keep_their_quotes(token)
+finally:
+    stop_all()
