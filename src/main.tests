@@ -1,6 +1,7 @@
 // These tests run the real server beside an empty database, on a simulated network and clock.
 import json
 import keys { FakeKeys }
+import net
 import sql
 import tasks
 import server/db { Schema }
@@ -1016,6 +1017,94 @@ test "however a renewal races with a read, quotes that the screen missed stay go
     }))
 
     expect counts.all(count => count == Int(feed.live_ids().has(a)))
+  })
+}
+
+// ## Timers in a busy book
+
+table Replica | port: net.Port {
+  first       | 8090
+  second      | 9090
+}
+
+// Starts a second copy of the server. The database then takes a moment to answer, so that the
+// replies to a book's calls come in the order of their turns.
+fn start_second_copy() {
+  scenarios.main_host().start_service("PORT={Replica.second.port}")
+  scenarios.set_peer("sql", :slow(1ms))
+}
+
+type FeedCall = post | withdraw | update | set_timer | stop_timer
+type Queue = List<(Replica, Feed, FeedCall)> where it.size <= 16
+
+fn FeedCall.is_about_timer(self) -> Bool { self is :set_timer | :stop_timer }
+
+// `id` is one of the machine's quotes.
+fn Machine.call(self, through: Replica, call: FeedCall, id: Int) {
+  feed = Machine { id: @id, client: @client.with_port(through.port) }
+  match call {
+    :post => _ = feed.post(june, "bid", 100, 1)
+    :withdraw => expect feed.withdraw(id) == 204
+    :update => _ = feed.update([("amend", [new_size(id, 2)])])
+    :set_timer => _ = feed.set_timer(60)
+    :stop_timer => feed.stop_timer()
+  }
+}
+
+// Sends the calls in order to a book that's locked.
+fn expect_timers_go_first(queue: Queue) {
+  with_feed((admin, feed) => {
+    machines = [feed, add_feed(admin, "other")]
+    bids = List.filled(queue.size, quote_body(march, "bid", 100, 1))
+    ids = machines.map(machine => machine.update([("post", bids)]))
+    start_second_copy()
+    while_book_is_locked(feed, 3s, () => {
+      answered = tasks.map_index(queue.size, at => {
+        (through, by, call) = queue[at]
+        wait(100ms * at)
+        machines[Int(by)].call(through, call, ids[Int(by)][at])
+        (Clock.monotonic(), through, call)
+      })
+
+      for (timer_at, _, _) in answered.filter(each => each.2.is_about_timer()) {
+        ahead = answered.filter(((at, _, call)) => at < timer_at and not call.is_about_timer())
+        expect Replica.all.all(through => ahead.count(each => each.1 == through) <= 1)
+      }
+    })
+  })
+}
+
+test "a timer's call waits for at most one other change in each copy" (queue: Queue) {
+  set_time_limit(2m)
+  expect_timers_go_first(queue)
+}
+
+test "so does the last of many, whichever copy the changes are waiting in" {
+  through = each(Replica.all)
+  expect_timers_go_first(List.filled_by(16, at => {
+    by = Feed.all[at % 2]
+    if at < 8 { (through, by, :update) } else { (:first, by, :set_timer) }
+  }))
+}
+
+test "renewals that never let up don't keep a change from its turn" {
+  (through, call) = (each(Replica.all), each(FeedCall.post, :withdraw, :update))
+  with_feed((admin, feed) => {
+    (machines, id) = ([feed, add_feed(admin, "other")], feed.post(march, "bid", 100, 1))
+    start_second_copy()
+    began = Clock.monotonic()
+    _ = tasks.map_index(7, index => {
+      if index == 6 {
+        wait(200ms)
+        feed.call(through, call, id)
+        expect Clock.monotonic() - began < 1s
+        return
+      }
+
+      while Clock.monotonic() - began < 1.2s {
+        machines[index % 2].call(Replica.all[index / 3], :set_timer, id)
+      }
+    })
   })
 }
 
