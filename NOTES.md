@@ -33,7 +33,8 @@ There are none.
 - A quote stays until it's withdrawn or left out of a replacement, its machine's timer runs out, or its machine is unassigned. It outlasts a replaced or revoked key. So after a key is stolen, unassign its machine too.
 - A machine has one timer in each product. When it runs out, all of the machine's quotes there go, even those posted after it was set. The machine stays assigned, and what it posts later stays until it sets another.
 - Only setting a timer restarts it, and only stopping it or unassigning its machine ends it early. It keeps running while the server is down.
-- A call counts from when it gets its turn at the book, and not from when it was sent. So a timer that runs out while its renewal waits behind other changes still withdraws the quotes.
+- Setting or stopping a timer goes ahead of the other changes that are waiting, even the same feed's and the admin's. It waits for at most one of those in each copy of the server. That one waits for the timers' calls that it found when it came to the front, so steady renewals never keep it from its turn.
+- A timer's call counts from when it gets its turn at the book, and not from when it was sent. So a timer that runs out while its renewal waits still withdraws the quotes.
 - A read that finds a timer run out, and its quotes still saved, waits for a turn at the book as a change does. So it too can get 503 from a busy book.
 - A retry of a timer's call under the same `Idempotency-Key` gets the first reply and does nothing, so each renewal needs a new key or none.
 - A machine has one key at a time, and the admin can't post quotes.

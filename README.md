@@ -82,7 +82,7 @@ A screen sees all of an update or none of it. Its body, of up to 256 KiB, has on
 - The reply is `{"quotes": 3}`, the number of the machine's live quotes there. A feed that was late gets fewer than it expects, and has to post again.
 - `DELETE` stops the timer, and gets 204 even if none is running. Unassigning the machine stops it too.
 - `seconds` is a whole number from 1 to 3,600, or the call gets 400. After that, a machine that isn't assigned gets 403 `not_assigned`.
-- These calls wait their turn with the product's other changes, so leave room for that in `seconds`. They don't derive the book unless a timer has run out, and take 0.3 s in the largest one.
+- These calls go ahead of the product's other changes, and wait for at most one of those in each copy of the server. Leave room for that in `seconds`. They don't derive the book unless a timer has run out, and take 0.3 s in the largest one.
 
 Timers go by the database's clock, and keep running while the server is down. If that clock jumps, running timers end that much sooner or later, but quotes that a read has found gone stay gone. Nothing runs in the background: the first read or accepted change after a timer has run out removes its quotes from the tables. Such a read waits its turn as a change does, and can get the same 503.
 

@@ -44,5 +44,15 @@ pub Migrations is db.Schema {
     db.step("add_implied", "alter table product add column implied text not null default '[]'"),
     db.step("add_place", "alter table quote add column place bigint not null default 0"),
     db.step("add_timer", "alter table assignment add column runs_out_at timestamptz"),
+    db.step(
+      "create_timer_call",
+      """
+        create unlogged table timer_call (
+          id bigserial primary key,
+          product text not null,
+          listed_at timestamptz not null default now(),
+          backend integer not null default pg_backend_pid())
+        """,
+    ),
   ]
 }

@@ -68,11 +68,11 @@ fn set_timer_in_turn(
   product: Code,
   new: NewTimer,
 ) -> Response {
-  turns.take_turn(request, caller, product, tx => set_timer(caller, edit tx, product, new))
+  turns.take_early_turn(request, caller, product, tx => set_timer(caller, edit tx, product, new))
 }
 
 fn stop_timer_in_turn(caller: SignedIn<Text>, request: Request, product: Code) -> Response {
-  turns.take_turn(request, caller, product, tx => stop_timer(caller, edit tx, product))
+  turns.take_early_turn(request, caller, product, tx => stop_timer(caller, edit tx, product))
 }
 
 // Whether the call has made this change to this product's book, and no other change to any.

@@ -19,6 +19,7 @@ import ./machines
 import ./products
 import ./quote { Quote }
 import ./screens
+import ./timer_calls
 
 // A book is saved only by `book_store.change`, which derives its implied quotes.
 claim never uses Db.write except [
@@ -26,6 +27,8 @@ claim never uses Db.write except [
   book_store.next_quote_ids,
   products.add_routes,
   machines.add_routes,
+  timer_calls.list,
+  timer_calls.unlist,
 ]
 
 // On any route, a quote is posted, amended or withdrawn, and a timer is set or stopped, only in the

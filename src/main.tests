@@ -5,7 +5,7 @@ import net
 import sql
 import tasks
 import server/db { Schema }
-import server/scenarios { Reply, TestClient, anonymous, as_user, becomes_true, wait }
+import server/scenarios { Reply, TestClient, anonymous, as_user, becomes_true, wait, wait_for }
 import server/test_db
 import ./book
 import ./implied
@@ -1029,9 +1029,14 @@ table Replica | port: net.Port {
 
 // Starts a second copy of the server. The database then takes a moment to answer, so that the
 // replies to a book's calls come in the order of their turns.
-fn start_second_copy() {
-  scenarios.main_host().start_service("PORT={Replica.second.port}")
+fn start_second_copy() -> ignorable scenarios.HostProcess {
+  started = scenarios.start_command("PORT={Replica.second.port}")
+  wait_for(
+    10s,
+    () => anonymous().with_port(Replica.second.port).get("/healthz").end is :status(200),
+  )
   scenarios.set_peer("sql", :slow(1ms))
+  started
 }
 
 type FeedCall = post | withdraw | update | set_timer | stop_timer
@@ -1039,9 +1044,13 @@ type Queue = List<(Replica, Feed, FeedCall)> where it.size <= 16
 
 fn FeedCall.is_about_timer(self) -> Bool { self is :set_timer | :stop_timer }
 
+fn Machine.through(self, replica: Replica) -> Machine {
+  Machine { id: @id, client: @client.with_port(replica.port) }
+}
+
 // `id` is one of the machine's quotes.
 fn Machine.call(self, through: Replica, call: FeedCall, id: Int) {
-  feed = Machine { id: @id, client: @client.with_port(through.port) }
+  feed = @through(through)
   match call {
     :post => _ = feed.post(june, "bid", 100, 1)
     :withdraw => expect feed.withdraw(id) == 204
@@ -1105,6 +1114,28 @@ test "renewals that never let up don't keep a change from its turn" {
         machines[index % 2].call(Replica.all[index / 3], :set_timer, id)
       }
     })
+  })
+}
+
+test "a timer's call that's refused, or whose copy has died, holds up no change" {
+  with_feed((admin, feed) => {
+    expect add_machine(admin, "screen").send_timer(60).status() == 403
+    expect is_prompt(() => feed.send(june, "bid", 100, 1), 201)
+
+    second = start_second_copy()
+    while_book_is_locked(feed, () => {
+      _ = tasks.map_index(4, index => {
+        if index < 3 {
+          expect feed.through(:second).send_timer(60).end is not :status(_)
+          return
+        }
+
+        wait(500ms)
+        second.signal(:kill)
+      })
+    })
+
+    expect is_prompt(() => feed.send(june, "bid", 100, 1), 201)
   })
 }
 

@@ -8,6 +8,7 @@ import server/marks
 import server/slots
 import ./book_store
 import ./products { Code }
+import ./timer_calls
 
 // A request has 30 s in all, and this leaves the rest for its change.
 const max_wait = 20s
@@ -21,9 +22,28 @@ pub fn take_turn<R: Reply>(
   product: Code,
   change: marks.Change<Tx, R>,
 ) -> Response {
-  in_turn(product, () => {
-    idempotency_sql.write(request, caller, tx => change(edit tx).respond().any_repeat())
-  })
+  in_turn(product, () => write(request, caller, change))
+}
+
+// Like `take_turn`, for setting or stopping a timer. It goes ahead of all the changes that are
+// waiting, apart from the one that's already at the front in each copy of the server.
+pub fn take_early_turn<R: Reply>(
+  request: Request,
+  caller: SignedIn<Text>,
+  product: Code,
+  change: marks.Change<Tx, R>,
+) -> Response {
+  deadline = Clock.monotonic() + max_wait
+  _listed_until_this_returns = timer_calls.list(product)
+  in_queue(product, deadline, () => write(request, caller, change))
+}
+
+fn write<R: Reply>(
+  request: Request,
+  caller: SignedIn<Text>,
+  change: marks.Change<Tx, R>,
+) -> Response {
+  idempotency_sql.write(request, caller, tx => change(edit tx).respond().any_repeat())
 }
 
 // Saves the book without the quotes of the timers that are due, for a read that has found one.
@@ -38,7 +58,20 @@ pub fn catch_up(product: Code) {
   }))))
 }
 
+// Changes come to the front one at a time. There each lets the timers' calls that it finds go
+// first, and then joins any later ones in the queue for the book itself.
 fn in_turn<R>(product: Code, work: fn() -> R fails error.Error) -> R {
-  slots.run_when_free(product, () => 1, max_wait, work)
-    else fail error.with_retry_after(error.unavailable("a book stayed busy", code: "busy"), 1s)
+  deadline = Clock.monotonic() + max_wait
+  in_queue("front of {product}", deadline, () => {
+    if not timer_calls.wait_for_listed(product, deadline) { fail busy() }
+    in_queue(product, deadline, work)
+  })
+}
+
+fn in_queue<R>(name: Str, deadline: MonotonicTime, work: fn() -> R fails error.Error) -> R {
+  slots.run_when_free(name, () => 1, deadline - Clock.monotonic(), work) else fail busy()
+}
+
+fn busy() -> error.Error {
+  error.with_retry_after(error.unavailable("a book stayed busy", code: "busy"), 1s)
 }

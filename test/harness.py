@@ -45,6 +45,10 @@ def call(token, method, path, status, body=None, port=PORTS[0]):
     return json.loads(text) if text else None
 
 
+def run_sql(statement):
+    subprocess.run(["psql", os.environ["DATABASE_URL"], "-c", statement], check=True, capture_output=True)
+
+
 def new_quote(months, side, price, size):
     return {"instrument": "/".join(MONTHS[n] for n in months), "side": side, "price": price, "size": size}
 

@@ -1,11 +1,9 @@
 #!/usr/bin/env python3
 # Runs the books that take the most memory through the built server. Nearly all of that is the ids of
 # the implied quotes' legs, so the ids here are long.
-import os
-import subprocess
 import time
 
-from harness import MONTHS, PASSWORD, PORTS, Feed, call, levels_of, new_quote, start, stop_all
+from harness import MONTHS, PASSWORD, PORTS, Feed, call, levels_of, new_quote, run_sql, start, stop_all
 from harness import live_ids, set_timer, stop_timer
 
 # Its implied quotes have 2.2 million legs.
@@ -19,8 +17,7 @@ RING = (
 
 def two_feeds(admin, product, last_id):
     """Adds a product whose quotes' ids come after `last_id`."""
-    statement = f"select setval('quote_id_seq', {last_id})"
-    subprocess.run(["psql", os.environ["DATABASE_URL"], "-c", statement], check=True, capture_output=True)
+    run_sql(f"select setval('quote_id_seq', {last_id})")
     call(admin, "POST", "/products", 201, {"code": product})
     return Feed(admin, f"A {product}", product), Feed(admin, f"B {product}", product)
 
