@@ -1,10 +1,8 @@
-// One product's book as a plain value, and the changes that can be made to it.
+// One product's feeds and real quotes as a plain value, and the changes that can be made to them.
 import error
-import json
 import maps
 import sql { Row }
 import time { YearMonth }
-import ./implied { ImpliedMonth }
 import ./quote { Instrument, Quote, Quotes }
 import ./rules
 import ./update_rules
@@ -22,16 +20,8 @@ pub Assignment is Row
 
 fn Assignment.has_run_out(self, now: Moment) -> Bool { @runs_out_at is some(end) and end <= now }
 
-// The implied quotes are saved as one value, since a change to one quote can move most of them.
-pub data Derived { implied: json.AsText<List<ImpliedMonth>> = json.AsText([]) }
-pub Derived is Row
-
 // The keys of `feeds` are the ids of the machines that are assigned the product.
-pub data Book {
-  feeds: Map<Int, Assignment> = Map(),
-  quotes: Quotes = Map(),
-  derived: Derived = Derived {},
-}
+pub data Book { feeds: Map<Int, Assignment> = Map(), quotes: Quotes = Map() }
 
 pub type Change =
   | assign(machine: Int)
@@ -42,8 +32,6 @@ pub type Change =
   | set_timer(machine: Int, seconds: TimerSeconds)
   | stop_timer(machine: Int)
   | catch_up  // Only lets the timers that are due run out, as every change does first.
-
-pub spec fn Book.is_sound(self) -> Bool { rules.is_sound_book(@quotes, @derived.implied.value) }
 
 // `months` has each month that the book quotes. The limits are README.md's, written out so that a
 // slip in the code's constants can't change the claim too. An update also has to leave the book
@@ -115,9 +103,9 @@ spec fn is_about_timers(change: Change) -> Bool {
   change is :set_timer(_, _) | :stop_timer(_) | :catch_up
 }
 
-// The change was only about timers, and left the real and the implied quotes as they were.
+// The change was only about timers, and left the quotes as they were.
 pub spec fn only_moves_timers(before: Book, change: Change, after: Book) -> Bool {
-  is_about_timers(change) and after.quotes == before.quotes and after.derived == before.derived
+  is_about_timers(change) and after.quotes == before.quotes
 }
 
 spec fn is_none_or_by(found: Quote?, machine: Int) -> Bool {
@@ -193,17 +181,6 @@ pub fn Book.apply(edit self, change: Change, now: Moment) -> ignorable List<Int>
     cases change
   }
 
-  // Whatever the change was, the months that are derived are those of the quotes that are left, and
-  // every implied quote keeps the rules against those quotes.
-  claim if succeeds { @is_sound() or only_moves_timers(old self, change, self) }
-
-  // However hard the book is to search, no chain of one spread is missed.
-  claim if succeeds {
-    rules.shows_every_pair(@quotes, @derived.implied.value)
-      or only_moves_timers(old self, change, self)
-  }
-
-  is_any_due = @feeds.any((_, feed) => feed.has_run_out(now))
   self = @as_of(now)
   prove identical(self, live)
   var ids = List<Int>()
@@ -221,17 +198,10 @@ pub fn Book.apply(edit self, change: Change, now: Moment) -> ignorable List<Int>
     :catch_up => {}
   }
 
-  // Feeds renew their timers all the time, and a slow book takes longer to derive than a short
-  // timer lasts.
-  if change is :set_timer(_, _) | :stop_timer(_) | :catch_up and not is_any_due { return ids }
-
-  // Starting afresh means that nothing built on a withdrawn quote can be left behind.
-  @derived = Derived { implied: json.AsText(implied.derive(@quotes)) }
   ids
 }
 
-// Returns the book without the timers that have run out, or their machines' quotes. Its implied
-// quotes are left for `apply` to derive.
+// Returns the book without the timers that have run out, or their machines' quotes.
 fn Book.as_of(take self, now: Moment) -> Book {
   claim every id: Int {
     result.quotes.get(id)

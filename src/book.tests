@@ -1,3 +1,4 @@
+import ./implied
 import ./samples { outright, spread, terms_of }
 import ./updates { Amendment, Changes, Entry }
 
@@ -161,9 +162,9 @@ fn timed_book() -> Book {
 test "a timer runs out at its moment, and takes just its machine's quotes" {
   var book = timed_book()
   book.apply(:catch_up, start + 2s - 1us)
-  expect book == timed_book() and book.derived.implied.value[0].bids.quotes.size == 1
+  expect book == timed_book() and implied.derive(book.quotes)[0].bids.quotes.size == 1
   book.apply(:catch_up, start + 2s)
-  expect book.quotes.keys() == [2] and book.derived.implied.value[0].bids.quotes.is_empty()
+  expect book.quotes.keys() == [2] and implied.derive(book.quotes)[0].bids.quotes.is_empty()
 }
 
 test "a timer that has run out is spent, and its machine stays assigned" {
@@ -222,7 +223,7 @@ test "timers that run out together all withdraw their quotes" {
   var book = timed_book()
   book.apply(:set_timer(2, 1), start + 1s)
   book.apply(:assign(3), start + 2s)
-  expect book.quotes.is_empty() and book.derived.implied.value.is_empty()
+  expect book.quotes.is_empty() and implied.derive(book.quotes).is_empty()
 }
 
 test "a timer's quotes leave room under both limits" {

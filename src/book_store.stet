@@ -1,13 +1,13 @@
 // Loads and saves a product's book. Every write to a book goes through `change`.
 import error
+import json
 import sql { Row }
 import system
 import server/db { Tx }
 import server/db_group
 import server/http
-import server/row as sql_row
 import server/tables as sql_tables
-import ./book { Book, Change, Derived }
+import ./book { Book, Change }
 import ./implied { ImpliedMonth }
 import ./products { Code }
 import ./quote { Quote, Quotes }
@@ -31,10 +31,11 @@ Assignments is sql_tables.Shared { name = "assignment" }
 pub fn assignments() -> sql.Rows<Assignments> { Assignments.rows().read_only() }
 
 fn book_tables(edit stored: Book, edit tables: db_group.Tables) {
-  tables.required_row("product (code)", edit stored.derived)
   tables.rows("assignment (product, machine)", edit stored.feeds)
   tables.rows("quote (product, id)", edit stored.quotes)
 }
+
+data Applied { ids: List<Int>, only_moves_timers: Bool }
 
 // Changes to one product take turns, so each starts from the book that the last one left.
 pub fn change(edit tx: Tx, product: Code, wanted: Change) -> ignorable List<Int> {
@@ -52,12 +53,23 @@ pub fn change(edit tx: Tx, product: Code, wanted: Change) -> ignorable List<Int>
     any Book.apply(_, _, _) returned ids { ids == result }
   }
 
+  // The implied quotes are derived from the real ones that were saved, unless those are as before.
+  claim if succeeds {
+    any db_group.update<Book, Applied>(_, _, _, _, _, _) returned (applied, saved) {
+      applied.only_moves_timers
+        or any save_implied(_, of, from) returned _ { of == product and from == saved.quotes }
+    }
+  }
+
   lock(edit tx, product)
 
   // All copies of the server share the database's clock.
-  now = sql_row.required(tx.one<Moment>("select clock_timestamp()"))
+  now = error.found(
+    tx.one<Moment>("select clock_timestamp() from {products.rows()} where code = {product}")
+  )
+
   key = db_group.key([product])
-  (listed, _) = db_group.update(
+  (applied, saved) = db_group.update(
     edit tx,
     key,
     Book {},
@@ -65,20 +77,45 @@ pub fn change(edit tx: Tx, product: Code, wanted: Change) -> ignorable List<Int>
     Book.has_only_assigned_feeds,
     stored => {
       // What this leaves is what's saved.
-      claim if succeeds {
-        stored.is_sound() or book.only_moves_timers(old stored, wanted, stored)
+      claim if succeeds and result.only_moves_timers {
+        book.only_moves_timers(old stored, wanted, stored)
       }
 
-      claim if succeeds {
-        rules.shows_every_pair(stored.quotes, stored.derived.implied.value)
-          or book.only_moves_timers(old stored, wanted, stored)
-      }
-
-      stored.apply(wanted, now)
+      before = copy stored.quotes
+      ids = stored.apply(wanted, now)
+      is_about_timers = wanted is :set_timer(_, _) | :stop_timer(_) | :catch_up
+      Applied { ids, only_moves_timers: is_about_timers and stored.quotes == before }
     },
   )
 
-  listed
+  // Feeds renew their timers all the time, and other changes wait for that. So it neither derives
+  // nor loads the implied quotes, which can take longer than a short timer lasts.
+  if not applied.only_moves_timers { save_implied(edit tx, product, saved.quotes) }
+  applied.ids
+}
+
+// The implied quotes are saved as one value, since a change to one quote can move most of them.
+// Starting afresh means that nothing built on a withdrawn quote can be left behind.
+fn save_implied(edit tx: Tx, product: Code, quotes: Quotes) {
+  claim if succeeds {
+    any implied_json(from) returned text {
+      from == quotes and products.set_implied(_, product, text) returned _
+    }
+  }
+
+  products.set_implied(edit tx, product, implied_json(quotes))
+}
+
+fn implied_json(quotes: Quotes) -> Text {
+  // The months are those of the quotes, and every implied quote keeps the rules against those
+  // quotes. However hard the book is to search, no chain of one spread is missed.
+  claim any derived: List<ImpliedMonth> {
+    json.spells(result, derived)
+      and rules.is_sound_book(quotes, derived)
+      and rules.shows_every_pair(quotes, derived)
+  }
+
+  json.encode(implied.derive(quotes))
 }
 
 // Waits for the product's other changes, and keeps later ones waiting until `tx` ends. The lock's
@@ -109,6 +146,7 @@ pub fn is_timer_due(edit tx: Tx, product: Code) -> Bool {
     is not none
 }
 
+data Derived is Row { implied: json.AsText<List<ImpliedMonth>> }
 data QuoteRow is Row { id: Int, quote: Quote }
 
 // Returns the real quotes in order of id, and what they imply. `tx` has to be a snapshot, or the

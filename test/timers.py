@@ -101,11 +101,11 @@ def slowest_book(admin):
 
 
 def largest_book(admin):
-    """As in serve.py, a ring has the most implied quotes."""
+    """As in serve.py, a ring has the most implied quotes. Setting a timer doesn't load them."""
     thin = [new_quote([1, 0], "bid", -(10**11) - n, 10**6) for n in range(962)]
     ring = [new_quote([(n + 1) % 36, n], "bid", -1, 10**9) for n in range(1, 36)]
     outrights = [new_quote([0], "bid", -(10**12), 10**9), new_quote([1], "offer", 10**12, 10**9)]
-    run_out_in(admin, "RING", thin + ring + outrights)
+    assert run_out_in(admin, "RING", thin + ring + outrights) < 0.5
 
 
 def restart(admin):
