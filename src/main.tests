@@ -1139,6 +1139,64 @@ test "a timer's call that's refused, or whose copy has died, holds up no change"
   })
 }
 
+// ## Posting as a timer runs out
+
+const january: Str = "2027-01"
+
+fn higher_bid() -> List<Text> { [quote_body(january, "bid", 101, 1)] }
+
+// Runs a scene in which the feed has a January bid at 100, whose id it's given, and a timer.
+fn with_bid_and_timer(seconds: Int, scene: fn(TestClient, Machine, Int)) {
+  with_feed((admin, feed) => {
+    id = feed.post(january, "bid", 100, 1)
+    _ = feed.set_timer(seconds)
+    scene(admin, feed, id)
+  })
+}
+
+fn is_too_late(reply: Reply) -> Bool {
+  reply.status() == 409 and reply.text_at("code") == "timer_ran_out"
+}
+
+test "a replacement that's still waiting when its timer runs out is refused, and a new one isn't" {
+  with_bid_and_timer(1, (admin, feed, _) => {
+    body = lists([("replace", higher_bid())])
+    while_book_is_locked(feed, () => { expect is_too_late(feed.send_update(body)) })
+    expect feed.live_ids().is_empty()
+    expect feed.send_update(body).status() == 200
+    wait(3s)
+    expect bids(admin, january) == ["101 x 1"]
+  })
+}
+
+test "so is a single post" {
+  with_bid_and_timer(1, (_, feed, _) => {
+    while_book_is_locked(feed, () => { expect is_too_late(feed.send(january, "bid", 101, 1)) })
+    expect feed.live_ids().is_empty()
+  })
+}
+
+test "an update that posts nothing isn't refused for its timer, and a 404 comes first" {
+  with_bid_and_timer(1, (_, feed, id) => {
+    (body, status) = each(
+      (lists([]), 200),
+      (lists([("post", [])]), 200),
+      (lists([("replace", [])]), 200),
+      (lists([("amend", [new_size(id, 2)]), ("post", higher_bid())]), 404),
+    )
+
+    while_book_is_locked(feed, () => { expect feed.send_update(body).status() == status })
+    expect feed.live_ids().is_empty()
+  })
+}
+
+test "a replacement that waits while its timer keeps running is accepted" {
+  with_bid_and_timer(60, (admin, feed, _) => {
+    while_book_is_locked(feed, () => { _ = feed.update([("replace", higher_bid())]) })
+    expect bids(admin, january) == ["101 x 1"]
+  })
+}
+
 // ## Reading as a timer runs out
 
 // Runs a scene in which the feed has one quote, whose id it's given, and a timer of 2 s.
