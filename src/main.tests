@@ -1197,6 +1197,82 @@ test "a replacement that waits while its timer keeps running is accepted" {
   })
 }
 
+type Posting = single | listed | replacement
+
+fn Machine.send_higher_bid(self, how: Posting) -> Reply {
+  match how {
+    :single => @send(january, "bid", 101, 1)
+    :listed => @send_update(lists([("post", higher_bid())]))
+    :replacement => @send_update(lists([("replace", higher_bid())]))
+  }
+}
+
+type Meanwhile = read | change | refused_change | set_timer | stop_timer | unassign | assign
+
+// Each is sent through one of the copies, either before the timer runs out or after.
+type Meanwhiles = List<(Replica, Meanwhile, Bool)> where it.size <= 4
+
+// The timer runs out after 2 s, and the book is locked for 4 s.
+fn expect_only_new_posts(how: Posting, is_new: Bool, others: Meanwhiles) {
+  with_feed((admin, feed) => {
+    other = add_feed(admin, "other")
+    start_second_copy()
+    _ = feed.set_timer(2)
+    while_book_is_locked(feed, 4s, () => {
+      _ = tasks.map_index(others.size + 1, at => {
+        if others.get(at) is some((through, what, is_early)) {
+          wait(100ms * at + if is_early { 0s } else { 2.2s })
+          (path, staff) = ("/products/CL/feeds/{feed.id}", admin.with_port(through.port))
+          _ = match what {
+            :read => staff.get("/products/CL/book")
+            :change => other.through(through).send_update(lists([]))
+            :refused_change => other.through(through).send_update(lists([("withdraw", ["0"])]))
+            :set_timer => feed.through(through).send_timer(60)
+            :stop_timer => feed.through(through).client.delete("/products/CL/timer")
+            :unassign => staff.delete(path)
+            :assign => staff.put(path, "")
+          }
+
+          return
+        }
+
+        wait(if is_new { 3s } else { 1s })
+        reply = feed.send_higher_bid(how)
+        if reply.status() == 403 {
+          expect others.any(each => each.1 is :unassign)
+        } else {
+          expect if is_new { reply.status() is 200 | 201 } else { is_too_late(reply) }
+        }
+      })
+    })
+
+    if not is_new { expect feed.live_ids().is_empty() }
+  })
+}
+
+test "whatever else happens, a post is refused just if its timer ran out while it waited" (
+  how: Posting,
+  is_new: Bool,
+  others: Meanwhiles,
+) {
+  set_time_limit(2m)
+  expect_only_new_posts(how, is_new, others)
+}
+
+test "that holds if its machine was unassigned and assigned again" {
+  expect_only_new_posts(each(Posting.all), false, [
+    (:first, :unassign, true),
+    (:second, :assign, true),
+  ])
+}
+
+test "a post has reached the server even while its key is being looked up" {
+  with_bid_and_timer(1, (_, feed, _) => {
+    scenarios.set_peer("sql", :slow(1.1s))
+    expect is_too_late(feed.send_higher_bid(each(Posting.all)))
+  })
+}
+
 // ## Reading as a timer runs out
 
 // Runs a scene in which the feed has one quote, whose id it's given, and a timer of 2 s.

@@ -1,5 +1,6 @@
 #!/usr/bin/env python3
 # Runs timers in a book that's slow to derive, while its feeds' changes queue up.
+import math
 import time
 from concurrent.futures import ThreadPoolExecutor
 
@@ -73,10 +74,35 @@ def renewal_passes_its_own_burst(admin):
             each.result()
 
 
+def dead_feeds_price_never_appears(admin):
+    """The feed's call reaches a copy with one core, which derives the strip until the timer is out."""
+    call(admin, "POST", "/products", 201, {"code": "DEAD"})
+    feed, dead, *others = (Feed(admin, f"dead or not {n}", "DEAD", PORTS[1]) for n in range(5))
+    ids = feed.update(replace=stale_strip())
+    dead.post([0], "bid", 100, 1)
+    began = time.monotonic()
+    feed.update()
+    change = time.monotonic() - began
+
+    seconds = math.ceil(change)
+    runs_out = time.monotonic() + seconds
+    set_timer(dead, seconds)
+    time.sleep(max(0, runs_out - change * 0.6 - time.monotonic()))
+    with ThreadPoolExecutor(len(others)) as pool:
+        changes = pool.map(Feed.update, others)
+        time.sleep(change * 0.2)
+        assert dead.update(409, replace=[new_quote([0], "bid", 101, 1)]) == "timer_ran_out"
+        list(changes)
+
+    assert live_ids(call(admin, "GET", f"{feed.path}/book", 200)) == ids
+
+
 try:
     start(PORTS[0])
+    start(PORTS[1], STET_CORES="1")
     token = call(None, "POST", "/login", 200, {"name": "admin", "password": PASSWORD})["token"]
     healthy_feeds_keep_their_quotes(token)
     renewal_passes_its_own_burst(token)
+    dead_feeds_price_never_appears(token)
 finally:
     stop_all()

@@ -14,8 +14,8 @@ SIDES = ["bid", "offer"]
 servers = []
 
 
-def start(port):
-    settings = {"PORT": str(port), "ADMIN_NAME": "admin", "ADMIN_PASSWORD": PASSWORD}
+def start(port, **more):
+    settings = {"PORT": str(port), "ADMIN_NAME": "admin", "ADMIN_PASSWORD": PASSWORD, **more}
     servers.append(subprocess.Popen([os.environ["PROGRAM"]], env={**os.environ, **settings}))
     while servers[-1].poll() is None:
         try:
