@@ -17,6 +17,7 @@ There are none.
 11. Once a timer has run out, no read lists the quotes that it withdrew, and setting or stopping it late never brings them back.
 12. A timer withdraws nothing early, and nothing of another machine's or in another product.
 13. A book within the limits can always be read, and its feeds can always withdraw their quotes and set or stop their timers, once they get their turn.
+14. A quote that was still waiting to be posted when its machine's timer ran out is never shown.
 
 ## Other rules
 - Chains that share a leg share its lots. On one side of one month, the best-priced chain takes its lots first, and the next gets what's left. Different months each count a quote in full.
@@ -31,10 +32,12 @@ There are none.
 - Only a chain's own month decides whether it's dropped. It may pass through a month in which it would have crossed.
 - A month is listed while any quote names it, even as one half of a spread. Any month can be quoted, including a past one.
 - A quote stays until it's withdrawn or left out of a replacement, its machine's timer runs out, or its machine is unassigned. It outlasts a replaced or revoked key. So after a key is stolen, unassign its machine too.
-- A machine has one timer in each product. When it runs out, all of the machine's quotes there go, even those posted after it was set. The machine stays assigned, and what it posts later stays until it sets another.
+- A machine has one timer in each product. When it runs out, all of the machine's quotes there go, even those posted after it was set. The machine stays assigned, and what it sends later stays until it sets another.
 - Only setting a timer restarts it, and only stopping it or unassigning its machine ends it early. It keeps running while the server is down.
 - Setting or stopping a timer goes ahead of the other changes that are waiting, even the same feed's and the admin's. It waits for at most one of those in each copy of the server. That one waits for the timers' calls that it found when it came to the front, so steady renewals never keep it from its turn.
 - A timer's call counts from when it gets its turn at the book, and not from when it was sent. So a timer that runs out while its renewal waits still withdraws the quotes.
+- A post, or an update with an entry in `post` or `replace`, gets 409 `timer_ran_out` if its machine's timer in that product ran out between the call's reaching the server and its turn. That holds even if the machine has since set another timer, or been unassigned and assigned again.
+- A call has reached the server once a copy has read all of it. That takes some milliseconds, or up to about half a second while the copy is sending or saving one of the very largest books.
 - A read that finds a timer run out, and its quotes still saved, waits for a turn at the book as a change does. So it too can get 503 from a busy book.
 - A retry of a timer's call under the same `Idempotency-Key` gets the first reply and does nothing, so each renewal needs a new key or none.
 - A machine has one key at a time, and the admin can't post quotes.

@@ -11,7 +11,7 @@ Build it with `stet release`, and run the program that it writes to out/. It nee
 | `ADMIN_NAME`, `ADMIN_PASSWORD` | The admin, who is added at the first start. |
 | `HOST`, `PORT`, `HOSTS` | Where it listens (127.0.0.1:8080 by default), and the names that it answers to. |
 
-A release from before updates can run on the same database, but it knows nothing of ages, and the quotes that it posts count as older than this release's. One from before timers ignores them, so it can list quotes whose timer has run out. So stop those copies when you upgrade.
+A release from before updates can run on the same database, but it knows nothing of ages, and the quotes that it posts count as older than this release's. One from before timers ignores them, so it can list quotes whose timer has run out. One from before `timer_ran_out` doesn't record the timers that it lets run out, or let their calls go first. So stop those copies when you upgrade.
 
 With `ADMIN_NAME=admin`, and `ADMIN_PASSWORD` set in your shell too, this sets up a feed and reads an implied bid:
 
@@ -74,12 +74,14 @@ A screen sees all of an update or none of it. Its body, of up to 256 KiB, has on
 | 400 | A bad entry, a `null`, an amendment with neither price nor size, an id named twice, or `replace` beside another list. |
 | 403 `not_assigned` | Even for an empty update. |
 | 404 | The id in the message isn't this machine's live quote in this product. |
+| 409 `timer_ran_out` | It has an entry in `post` or `replace`, and the machine's timer ran out while the call waited. |
 | 409 `too_many_quotes`, `too_many_months` | The finished book would be over a limit. |
 
 ## Pulling a dead feed's quotes
 `PUT /products/:product/timer` with `{"seconds": 5}` sets the machine's timer in that product to run out 5 s after the call is accepted, in place of any that's running. A healthy feed keeps setting it. When it runs out, all of the machine's quotes in the product are withdrawn, and the timer is spent.
 
 - The reply is `{"quotes": 3}`, the number of the machine's live quotes there. A feed that was late gets fewer than it expects, and has to post again.
+- If the timer runs out while a post is waiting for its turn, that gets 409 `timer_ran_out` and changes nothing. So does an update that has quotes to post. A feed that's alive can send it again.
 - `DELETE` stops the timer, and gets 204 even if none is running. Unassigning the machine stops it too.
 - `seconds` is a whole number from 1 to 3,600, or the call gets 400. After that, a machine that isn't assigned gets 403 `not_assigned`.
 - These calls go ahead of the product's other changes, and wait for at most one of those in each copy of the server. Leave room for that in `seconds`. They don't derive the book unless a timer has withdrawn quotes, and take about 10 ms in the largest one.

@@ -20,8 +20,17 @@ pub Assignment is Row
 
 fn Assignment.has_run_out(self, now: Moment) -> Bool { @runs_out_at is some(end) and end <= now }
 
-// The keys of `feeds` are the ids of the machines that are assigned the product.
-pub data Book { feeds: Map<Int, Assignment> = Map(), quotes: Quotes = Map() }
+// When a machine's timer in this product last ran out.
+pub data Lapse { ran_out_at: Moment }
+pub Lapse is Row
+
+// The keys of `feeds` are the ids of the machines that are assigned the product. `lapses` is by
+// machine too, and outlasts an assignment, since a call that's waiting may.
+pub data Book {
+  feeds: Map<Int, Assignment> = Map(),
+  quotes: Quotes = Map(),
+  lapses: Map<Int, Lapse> = Map(),
+}
 
 pub type Change =
   | assign(machine: Int)
@@ -87,6 +96,24 @@ spec fn is_feed_after(before: Book, change: Change, machine: Int) -> Bool {
 
 spec fn timer_of(book: Book, machine: Int) -> Moment? { (try book.feeds.get(machine)).runs_out_at }
 
+spec fn lapse_of(book: Book, machine: Int) -> Moment? { book.lapses.get(machine)?.ran_out_at }
+
+spec fn lapse_after(before: Book, machine: Int, now: Moment) -> Moment? {
+  if is_due(before, machine, now) { timer_of(before, machine) } else { lapse_of(before, machine) }
+}
+
+// The change has a quote to post, and its machine's timer ran out while the call was waiting.
+spec fn is_too_late(book: Book, change: Change, now: Moment, waited: Duration) -> Bool {
+  machine = match change {
+    :post(_, new) => new.machine
+    :update(by, :changes(changes)) if changes.post.size > 0 => by
+    :update(by, :replacement(entries)) if entries.size > 0 => by
+    else => return false
+  }
+
+  lapse_of(book, machine) is some(end) and end <= now and end > now - waited
+}
+
 spec fn is_due(book: Book, machine: Int, now: Moment) -> Bool {
   timer_of(book, machine) is some(end) and now >= end
 }
@@ -113,10 +140,17 @@ spec fn is_none_or_by(found: Quote?, machine: Int) -> Bool {
 }
 
 // Lets the timers that are due run out, and then makes the change. Returns the ids of the quotes
-// that an update lists, or that a timer is set over.
-pub fn Book.apply(edit self, change: Change, now: Moment) -> ignorable List<Int> {
+// that an update lists, or that a timer is set over. `waited` is how long before `now` the call
+// reached the server.
+pub fn Book.apply(
+  edit self,
+  change: Change,
+  now: Moment,
+  waited: Duration = 0s,
+) -> ignorable List<Int> {
   spec live = (old self).as_of(now)
   spec allowed = is_allowed(live, change, quote.months_of(live.quotes))
+    and not is_too_late(live, change, now, waited)
   claim if allowed and change is :update(machine, update) {
     finished = updates.carry_out(live.quotes, machine, update).quotes
     succeeds == (finished.size <= 1_000 and quote.months_of(finished).size <= 36)
@@ -158,6 +192,18 @@ pub fn Book.apply(edit self, change: Change, now: Moment) -> ignorable List<Int>
     every machine: Int { not is_due(self, machine, now) }
   }
 
+  // No change forgets when a timer last ran out, not even one that unassigns its machine.
+  claim every machine: Int {
+    lapse_of(self, machine) == lapse_after(old self, machine, now)
+  }
+
+  // A machine whose timer ran out while its call waited is left with no quote that it didn't have.
+  claim if change is :post(_, Quote { machine, .. }) | :update(machine, _)
+      and lapse_of(self, machine) is some(end)
+      and now - waited < end <= now {
+    every id, _ in @quotes { live.quotes.has(id) }
+  }
+
   // Whatever a feed sends, the other machines' quotes stay, and none is made in their names.
   claim if change is :post(_, Quote { machine, .. }) | :withdraw(_, machine) | :update(machine, _) {
     every id: Int {
@@ -187,9 +233,9 @@ pub fn Book.apply(edit self, change: Change, now: Moment) -> ignorable List<Int>
   match change {
     :assign(machine) => if not @feeds.has(machine) { @feeds[machine] = Assignment {} }
     :unassign(machine) => @unassign(machine)
-    :post(id, new) => @post(id, new)
+    :post(id, new) => @post(id, new, now, waited)
     :withdraw(id, machine) => @withdraw(id, machine)
-    :update(machine, update) => ids = @update(machine, update)
+    :update(machine, update) => ids = @update(machine, update, now, waited)
     :set_timer(machine, seconds) => {
       @set_timer(machine, now + Duration.from_seconds(seconds))
       ids = @ids_of(machine)
@@ -218,10 +264,24 @@ fn Book.as_of(take self, now: Moment) -> Book {
         == if is_due(self, machine, now) { none } else { timer_of(self, machine) }
   }
 
+  claim every machine: Int { lapse_of(result, machine) == lapse_after(self, machine, now) }
   claim if every machine: Int { not is_due(self, machine, now) } { result == self }
   claim if @has_only_assigned_feeds() { result.has_only_assigned_feeds() }
 
   @quotes.retain((_, each) => not (@feeds.get(each.machine)?.has_run_out(now) else false))
+  for machine, feed in @feeds {
+    invariant every other: Int {
+      lapse_of(self, other)
+        == if _rest.has(other) {
+          lapse_of(old self, other)
+        } else {
+          lapse_after(old self, other, now)
+        }
+    }
+
+    if feed.runs_out_at is some(end) and end <= now { @lapses[machine] = Lapse { ran_out_at: end } }
+  }
+
   for _, edit feed in @feeds {
     if feed.has_run_out(now) { feed.runs_out_at = none }
   }
@@ -242,6 +302,17 @@ fn Book.unassign(edit self, machine: Int) {
 fn Book.check_assigned(self, machine: Int) {
   if not @feeds.has(machine) {
     fail error.forbidden("This machine isn't assigned that product.", code: "not_assigned")
+  }
+}
+
+// The machine may have died since it sent these quotes, and no timer would be over them. A lapse
+// that's later than `now` is from before the clock was set back, and mustn't refuse every post.
+fn Book.check_no_lapse(self, machine: Int, now: Moment, waited: Duration) {
+  if @lapses.get(machine) is some(lapse) and now - waited < lapse.ran_out_at <= now {
+    fail error.conflict(
+      "This machine's timer ran out while the call waited.",
+      code: "timer_ran_out",
+    )
   }
 }
 
@@ -269,8 +340,9 @@ fn check_month_count(count: Int) {
   }
 }
 
-fn Book.post(edit self, id: Int, new: Quote) {
+fn Book.post(edit self, id: Int, new: Quote, now: Moment, waited: Duration) {
   @check_assigned(new.machine)
+  @check_no_lapse(new.machine, now, waited)
   check_quote_count(@quotes.size + 1)
   var months = quote.months_of(@quotes)
   new.instrument.add_months_to(edit months)
@@ -284,9 +356,17 @@ fn Book.withdraw(edit self, id: Int, machine: Int) {
 }
 
 // The limits are judged on the finished book alone, so a full one can swap quotes or roll a month.
-fn Book.update(edit self, machine: Int, update: Update) -> List<Int> {
+fn Book.update(
+  edit self,
+  machine: Int,
+  update: Update,
+  now: Moment,
+  waited: Duration,
+) -> List<Int> {
   claim if fails { identical(self, old self) }
-  claim if (old @feeds).has(machine) and update_rules.is_possible(old @quotes, machine, update) {
+  claim if (old @feeds).has(machine)
+      and update_rules.is_possible(old @quotes, machine, update)
+      and not is_too_late(old self, :update(machine, update), now, waited) {
     finished = updates.carry_out(old @quotes, machine, update).quotes
     succeeds == (finished.size <= 1_000 and quote.months_of(finished).size <= 36)
   } else {
@@ -313,6 +393,7 @@ fn Book.update(edit self, machine: Int, update: Update) -> List<Int> {
     }
   }
 
+  if not update.entries().is_empty() { @check_no_lapse(machine, now, waited) }
   if not updates.has_new_ids(@quotes, update.entries()) {
     fail error.conflict("A new quote's id is already in use.")
   }

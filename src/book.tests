@@ -232,3 +232,32 @@ test "a timer's quotes leave room under both limits" {
   book.apply(:post(1_001, Quote { ..outright(37, :bid, 100, 5), machine: 2 }), start + 2s)
   expect book.quotes.keys() == [2, 1_001]
 }
+
+// Returns the status and the code that the change is refused with.
+fn Book.refusal_at(self, change: Change, now: Moment, waited: Duration) -> Text {
+  var book = copy self
+  book.apply(change, now, waited) catch e { return "{e.status} {e.code}" }
+  "accepted"
+}
+
+test "a post is too late just if it arrived before its own timer ran out" {
+  var book = timed_book()
+  book.apply(each(Change.catch_up, :set_timer(1, 60), :withdraw(2, 2)), start + 3s)
+  expect book.refusal_at(:post(4, bid_by(1)), start + 5s, 3s + 1us) == "409 timer_ran_out"
+  expect book.refusal_at(:post(4, bid_by(1)), start + 5s, 3s) == "accepted"
+  expect book.refusal_at(:post(4, bid_by(2)), start + 5s, 5s) == "accepted"
+
+  // The clock has been set back.
+  expect book.refusal_at(:post(4, bid_by(1)), start - 1m, 1ms) == "accepted"
+}
+
+test "being too late comes after a 403, and before the limits" {
+  var book = full_book()
+  book.apply(:set_timer(2, 2), start)
+  book.apply(:post(1_001, bid_by(1)), start + 2s)
+  change = each(Change.post(1_002, bid_by(2)), :update(2, :replacement(bids_in([37]))))
+  expect book.refusal_at(change, start + 3s, 0s) == "409 too_many_quotes"
+  expect book.refusal_at(change, start + 3s, 2s) == "409 timer_ran_out"
+  book.apply(:unassign(2), start + 3s)
+  expect book.refusal_at(change, start + 3s, 2s) == "403 not_assigned"
+}

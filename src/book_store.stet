@@ -33,24 +33,31 @@ pub fn assignments() -> sql.Rows<Assignments> { Assignments.rows().read_only() }
 fn book_tables(edit stored: Book, edit tables: db_group.Tables) {
   tables.rows("assignment (product, machine)", edit stored.feeds)
   tables.rows("quote (product, id)", edit stored.quotes)
+  tables.rows("lapse (product, machine)", edit stored.lapses)
 }
 
 data Applied { ids: List<Int>, only_moves_timers: Bool }
 
-// Changes to one product take turns, so each starts from the book that the last one left.
-pub fn change(edit tx: Tx, product: Code, wanted: Change) -> ignorable List<Int> {
+// Changes to one product take turns, so each starts from the book that the last one left. One
+// that may post quotes has to say when its call reached the server.
+pub fn change(
+  edit tx: Tx,
+  product: Code,
+  wanted: Change,
+  arrived: MonotonicTime? = none,
+) -> ignorable List<Int> {
   // Just the wanted change is made, and to this product's book.
   claim before db_group.key(values) { values == [product] }
-  claim before Book.apply(_, applied, _) { applied == wanted }
+  claim before Book.apply(_, applied, _, _) { applied == wanted }
 
   // Its time is read under the lock, so a change that has waited can't act as of an earlier one.
   claim before Tx.one<Moment>(_, _) { lock(_, product) returned _ }
-  claim before Book.apply(_, _, at) {
+  claim before Book.apply(_, _, at, _) {
     any Tx.one<Moment>(_, _) returned some(time) { time == at }
   }
 
   claim if succeeds {
-    any Book.apply(_, _, _) returned ids { ids == result }
+    any Book.apply(_, _, _, _) returned ids { ids == result }
   }
 
   // The implied quotes are derived from the real ones that were saved, unless those are as before.
@@ -68,6 +75,8 @@ pub fn change(edit tx: Tx, product: Code, wanted: Change) -> ignorable List<Int>
     tx.one<Moment>("select clock_timestamp() from {products.rows()} where code = {product}")
   )
 
+  // This comes after the database's answer, so that the wait is never understated.
+  waited = arrived.map(at => Clock.monotonic() - at) else 0s
   key = db_group.key([product])
   (applied, saved) = db_group.update(
     edit tx,
@@ -82,7 +91,7 @@ pub fn change(edit tx: Tx, product: Code, wanted: Change) -> ignorable List<Int>
       }
 
       before = copy stored.quotes
-      ids = stored.apply(wanted, now)
+      ids = stored.apply(wanted, now, waited)
       is_about_timers = wanted is :set_timer(_, _) | :stop_timer(_) | :catch_up
       Applied { ids, only_moves_timers: is_about_timers and stored.quotes == before }
     },
@@ -98,24 +107,35 @@ pub fn change(edit tx: Tx, product: Code, wanted: Change) -> ignorable List<Int>
 // Starting afresh means that nothing built on a withdrawn quote can be left behind.
 fn save_implied(edit tx: Tx, product: Code, quotes: Quotes) {
   claim if succeeds {
-    any implied_json(from) returned text {
+    any implied_json(_, from) returned text {
       from == quotes and products.set_implied(_, product, text) returned _
     }
   }
 
-  products.set_implied(edit tx, product, implied_json(quotes))
+  text = implied_json(edit tx, quotes)
+  products.set_implied(edit tx, product, text)
 }
 
-fn implied_json(quotes: Quotes) -> Text {
+fn implied_json(edit tx: Tx, quotes: Quotes) -> Text {
   // The months are those of the quotes, and every implied quote keeps the rules against those
   // quotes. However hard the book is to search, no chain of one spread is missed.
-  claim any derived: List<ImpliedMonth> {
-    json.spells(result, derived)
-      and rules.is_sound_book(quotes, derived)
-      and rules.shows_every_pair(quotes, derived)
+  claim if succeeds {
+    any derived: List<ImpliedMonth> {
+      json.spells(result, derived)
+        and rules.is_sound_book(quotes, derived)
+        and rules.shows_every_pair(quotes, derived)
+    }
   }
 
-  json.encode(implied.derive(quotes))
+  // A core that's computing doesn't notice new calls, and a post is judged by when it arrived. The
+  // only wait that a transaction may make is for the database, so a slow book asks it for nothing.
+  var resumed = Clock.monotonic()
+  json.encode(implied.derive(quotes, () => {
+    if Clock.monotonic() - resumed >= 10ms {
+      _ = tx.one<Int>("select 1")
+      resumed = Clock.monotonic()
+    }
+  }))
 }
 
 // Waits for the product's other changes, and keeps later ones waiting until `tx` ends. The lock's

@@ -54,5 +54,15 @@ pub Migrations is db.Schema {
           backend integer not null default pg_backend_pid())
         """,
     ),
+    db.step(
+      "create_lapse",
+      """
+        create table lapse (
+          product text not null references product,
+          machine bigint not null references machine,
+          ran_out_at timestamptz not null,
+          primary key (product, machine))
+        """,
+    ),
   ]
 }

@@ -46,7 +46,8 @@ fn post_in_turn(
   product: Code,
   new: NewQuote,
 ) -> Response {
-  turns.take_turn(request, caller, product, tx => post(caller, edit tx, product, new))
+  arrived = turns.arrival_of(request)
+  turns.take_turn(request, caller, product, tx => post(caller, edit tx, product, new, arrived))
 }
 
 fn withdraw_in_turn(caller: SignedIn<Text>, request: Request, product: Code, id: Int) -> Response {
@@ -59,7 +60,8 @@ fn update_in_turn(
   product: Code,
   sent: SentUpdate,
 ) -> Response {
-  turns.take_turn(request, caller, product, tx => update(caller, edit tx, product, sent))
+  arrived = turns.arrival_of(request)
+  turns.take_turn(request, caller, product, tx => update(caller, edit tx, product, sent, arrived))
 }
 
 fn set_timer_in_turn(
@@ -77,7 +79,7 @@ fn stop_timer_in_turn(caller: SignedIn<Text>, request: Request, product: Code) -
 
 // Whether the call has made this change to this product's book, and no other change to any.
 spec fn has_made_only(product: Code, wanted: Change) -> Bool {
-  book_store.change returned _ and every book_store.change(_, changed, made) returned _ {
+  book_store.change returned _ and every book_store.change(_, changed, made, _) returned _ {
     changed == product and made == wanted
   }
 }
@@ -109,7 +111,13 @@ fn machine_of(edit tx: Tx, caller: SignedIn<Text>) -> Int {
 
 data Posted is Json { id: Int }
 
-fn post(caller: SignedIn<Text>, edit tx: Tx, product: Code, new: NewQuote) -> Created<Posted> {
+fn post(
+  caller: SignedIn<Text>,
+  edit tx: Tx,
+  product: Code,
+  new: NewQuote,
+  arrived: MonotonicTime,
+) -> Created<Posted> {
   // The quote is saved as it was sent, in the caller's name, under the id that's in the reply.
   claim if succeeds {
     any machine_of(_, _) returned machine {
@@ -126,7 +134,12 @@ fn post(caller: SignedIn<Text>, edit tx: Tx, product: Code, new: NewQuote) -> Cr
   machine = machine_of(edit tx, caller)
   id = book_store.next_quote_ids(edit tx, product, 1)[0]
   NewQuote { instrument, side, price, size } = new
-  book_store.change(edit tx, product, :post(id, Quote { machine, instrument, side, price, size }))
+  book_store.change(
+    edit tx,
+    product,
+    :post(id, Quote { machine, instrument, side, price, size }),
+    arrived,
+  )
   Created(Posted { id })
 }
 
@@ -164,11 +177,17 @@ spec fn is_as_sent(wanted: Update, sent: SentUpdate) -> Bool {
   }
 }
 
-fn update(caller: SignedIn<Text>, edit tx: Tx, product: Code, sent: SentUpdate) -> Updated {
+fn update(
+  caller: SignedIn<Text>,
+  edit tx: Tx,
+  product: Code,
+  sent: SentUpdate,
+  arrived: MonotonicTime,
+) -> Updated {
   // The update is made as it was sent, in the caller's name, and the reply has its ids.
   claim if succeeds {
     any machine_of(_, _) returned machine {
-      any book_store.change(_, _, made) returned ids {
+      any book_store.change(_, _, made, _) returned ids {
         made is :update(by, wanted)
           and by == machine
           and is_as_sent(wanted, sent)
@@ -186,7 +205,7 @@ fn update(caller: SignedIn<Text>, edit tx: Tx, product: Code, sent: SentUpdate) 
     :changes(Changes { withdraw: sent.withdraw else [], amend: sent.amend else [], post })
   }
 
-  Updated { ids: book_store.change(edit tx, product, :update(machine, wanted)) }
+  Updated { ids: book_store.change(edit tx, product, :update(machine, wanted), arrived) }
 }
 
 fn with_new_ids(edit tx: Tx, product: Code, sent: [NewQuote]) -> List<Entry> {
@@ -206,7 +225,7 @@ fn set_timer(caller: SignedIn<Text>, edit tx: Tx, product: Code, new: NewTimer) 
   }
 
   claim if succeeds {
-    any book_store.change(_, _, _) returned ids { result.quotes == ids.size }
+    any book_store.change(_, _, _, _) returned ids { result.quotes == ids.size }
   }
 
   machine = machine_of(edit tx, caller)

@@ -15,22 +15,27 @@ pub data ImpliedSide { quotes: List<Implied>, is_complete: Bool }
 pub data ImpliedMonth { month: YearMonth, bids: ImpliedSide, offers: ImpliedSide }
 pub ImpliedMonth is Json
 
-// Has an entry for each month that a quote names, earliest first.
-pub fn derive(quotes: Quotes) -> List<ImpliedMonth> {
-  claim rules.is_sound_book(quotes, result)
-  claim rules.shows_every_pair(quotes, result)
+// Has an entry for each month that a quote names, earliest first. `pause` is called after each side
+// of each month, so that the caller can let other work run.
+pub fn derive<E>(quotes: Quotes, pause: fn() fails E = carry_on) -> List<ImpliedMonth> fails E {
+  claim if succeeds { rules.is_sound_book(quotes, result) }
+  claim if succeeds { rules.shows_every_pair(quotes, result) }
 
   months = quote.months_of(quotes)
   (bid_links, offer_links) = (links_for(quotes, months, :bid), links_for(quotes, months, :offer))
   var derived = List<ImpliedMonth>()
   for target, month in months {
     bids = derive_side(quotes, months, target, :bid, bid_links)
+    pause()
     offers = derive_side(quotes, months, target, :offer, offer_links)
+    pause()
     derived.push(ImpliedMonth { month, bids, offers })
   }
 
   derived
 }
+
+pub fn carry_on() {}
 
 // The best chain takes its lots first, and each later one gets what's left. Each uses up at least
 // one quote, so there are fewer implied quotes here than real ones.

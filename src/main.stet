@@ -33,7 +33,7 @@ claim never uses Db.write except [
 
 // On any route, a quote is posted, amended or withdrawn, and a timer is set or stopped, only in the
 // name of the machine whose key is locked in that transaction.
-claim before book_store.change(_, _, change) inside db.change {
+claim before book_store.change(_, _, change, _) inside db.change {
   if change is :post(_, Quote { machine, .. })
       | :withdraw(_, machine)
       | :update(machine, _)
@@ -41,6 +41,11 @@ claim before book_store.change(_, _, change) inside db.change {
       | :stop_timer(machine) {
     feeds.machine_of returned machine
   }
+}
+
+// On any route, a change that may post quotes says when its call arrived.
+claim before book_store.change(_, _, change, arrived) inside db.change {
+  if change is :post(_, _) | :update(_, _) { arrived is not none }
 }
 
 // On any route, a book is read only in a snapshot that has found none of its timers due.
@@ -62,7 +67,10 @@ fn main() {
   system.private_file_modes()
   host = settings.host("HOST") else "127.0.0.1"
   port = settings.port("PORT") else 8080
-  http_config = http.Config { max_body: 65_536, staff_role: access.admin_role }
+
+  // A request that's over `max_running` waits unread, so nothing would know when it had arrived. A
+  // burst of changes has to wait in src/turns.stet instead.
+  http_config = http.Config { max_body: 65_536, staff_role: access.admin_role, max_running: 65_536 }
 
   // Check the settings first, since a migration can't be undone.
   http_config.validate(host)

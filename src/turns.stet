@@ -1,6 +1,7 @@
 // Changes to one product queue here, before they take a connection to the database. If they waited
 // on the book's lock instead, a burst at one product would hold every connection.
 import error
+import tasks
 import server/db { Tx }
 import server/http { Reply, Request, Response, SignedIn }
 import server/idempotency_sql
@@ -12,6 +13,12 @@ import ./timer_calls
 
 // A request has 30 s in all, and this leaves the rest for its change.
 const max_wait = 20s
+
+// Returns when the request reached the server, which is when its time limit began. Its handler can
+// start well after that, since the caller has to be looked up first.
+pub fn arrival_of(request: Request) -> MonotonicTime {
+  Clock.monotonic() + tasks.deadline_left() - Duration.from_ms(request.time_limit_ms())
+}
 
 // Runs `change` as one transaction, once this server has no other under way for the product.
 // Callers alternate, so one feed's burst doesn't keep the rest waiting. A repeat of the request

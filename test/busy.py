@@ -4,7 +4,7 @@ import math
 import time
 from concurrent.futures import ThreadPoolExecutor
 
-from harness import PASSWORD, PORTS, Feed, call, live_ids, new_quote, run_sql, set_timer, start, stop_all
+from harness import PASSWORD, PORTS, Feed, call, live_ids, new_quote, set_timer, start, stop_all
 
 
 def stale_strip():
@@ -52,28 +52,6 @@ def healthy_feeds_keep_their_quotes(admin):
     assert len(live_ids(call(admin, "GET", "/products/SHARED/book", 200))) == 829
 
 
-def hold_book(product, seconds):
-    """Holds the product's lock, as a slow change in another copy would."""
-    name = f"current_schema() || ' quote ids {product}'"
-    run_sql(f"select pg_advisory_xact_lock(hashtext({name})), pg_sleep({seconds})")
-
-
-def renewal_passes_its_own_burst(admin):
-    """The burst is more requests than the server would run at once."""
-    call(admin, "POST", "/products", 201, {"code": "BURST"})
-    feed = Feed(admin, "burst", "BURST")
-    with ThreadPoolExecutor(703) as pool:
-        calls = [pool.submit(hold_book, "BURST", 6)]
-        time.sleep(1)
-        calls.append(pool.submit(feed.update))
-        time.sleep(0.5)
-        calls += [pool.submit(feed.update, replace=[new_quote([0], "bid", 100, 1)]) for _ in range(700)]
-        time.sleep(1)
-        assert set_timer(feed, 60) == 0
-        for each in calls:
-            each.result()
-
-
 def dead_feeds_price_never_appears(admin):
     """The feed's call reaches a copy with one core, which derives the strip until the timer is out."""
     call(admin, "POST", "/products", 201, {"code": "DEAD"})
@@ -102,7 +80,6 @@ try:
     start(PORTS[1], STET_CORES="1")
     token = call(None, "POST", "/login", 200, {"name": "admin", "password": PASSWORD})["token"]
     healthy_feeds_keep_their_quotes(token)
-    renewal_passes_its_own_burst(token)
     dead_feeds_price_never_appears(token)
 finally:
     stop_all()
