@@ -24,8 +24,8 @@ fn with_server(scene: fn()) {
   test_db.run(main, database.Migrations.steps, settings: admin_settings, scene)
 }
 
-fn send_login(password: Str) -> Reply {
-  anonymous().post("/login", json.object().put("name", "admin").put("password", password).finish())
+fn send_login(password: Str, name: Str = "admin") -> Reply {
+  anonymous().post("/login", json.object().put("name", name).put("password", password).finish())
 }
 
 fn log_in() -> TestClient { as_user("admin").with_login(send_login(admin_password)) }
@@ -349,6 +349,49 @@ test "nor does a retry that's sent with the machine's next key" {
     }
 
     expect saved_quote_count() == 1
+  })
+}
+
+// ## Replacing the admin
+
+const second_password: Str = "the second admin's password"
+
+fn restart_as(name: Str, password: Str) {
+  scenarios.start(["ADMIN_NAME={name}", "ADMIN_PASSWORD={password}"])
+}
+
+test "a new admin shuts out the old one, and takes over the machines' keys" {
+  with_feed((admin, feed) => {
+    spare = add_machine(admin, "spare")
+    restart_as("second", second_password)
+    expect add_product(admin, "NG").status() == 401
+    expect admin.get("/products/CL/book").status() == 401
+    (right, wrong) = (send_login(admin_password), send_login("another password", "second"))
+    expect right.status() == 401 and right.body == wrong.body
+    expect feed.send(march, "bid", 100, 1).status() == 201
+
+    second = as_user("second").with_login(send_login(second_password, "second"))
+    renewed = with_key("renewed", request_key(second, feed.id, second_password))
+    expect feed.send(march, "bid", 100, 1).status() == 401
+    expect Machine { id: feed.id, client: renewed }.send(march, "bid", 100, 1).status() == 201
+    expect second.delete("/machines/{spare.id}/key").status() == 204
+    expect spare.client.get("/products").status() == 401
+  })
+}
+
+test "no name admits every admin, and an earlier name admits that one with its old password" {
+  with_server(() => {
+    restart_as("second", second_password)
+    restart_as("", "")
+    expect send_login(admin_password).status() == 200
+    second = as_user("second").with_login(send_login(second_password, "second"))
+    expect second.get("/machines").status() == 200
+
+    restart_as("admin", "a third password")
+    expect log_in().get("/machines").status() == 200
+    expect send_login("a third password").status() == 401
+    expect send_login(second_password, "second").status() == 401
+    expect second.get("/machines").status() == 401
   })
 }
 
