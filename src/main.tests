@@ -395,6 +395,37 @@ test "no name admits every admin, and an earlier name admits that one with its o
   })
 }
 
+// The last name has no account, since its password is too short to make one.
+test "on every route, an admin whom the copy doesn't name is treated as a stranger" {
+  (name, password) = each(("second", second_password), ("SECOND", second_password), ("third", "x"))
+  with_feed((former, _) => {
+    restart_as(name, password)
+    body = json.object().put("password", admin_password).finish()
+    for (method, pattern) in scenarios.served_routes() {
+      path = pattern.replace(":product", "CL").replace(":machine", "1").replace(":id", "1")
+      status = former.call(method, path, if method == "GET" { "" } else { body }).status()
+      expect status == 401 or pattern is "/login" | "/healthz"
+    }
+
+    for spelling in ["admin", "ADMIN", " admin", "admin ", "admin\u{0}"] {
+      (right, wrong) = (send_login(admin_password, spelling), send_login("not this one", spelling))
+      expect right.status() >= 400 and (right.status(), right.body) == (wrong.status(), wrong.body)
+    }
+
+    expect send_login(password, name.lower_ascii()).status()
+      == if name == "third" { 401 } else { 200 }
+  })
+}
+
+test "each copy goes by its own ADMIN_NAME" {
+  with_server(() => {
+    admin = log_in()
+    start_second_copy("ADMIN_NAME=second ADMIN_PASSWORD='not the same one'")
+    expect admin.get("/machines").status() == 200
+    expect admin.with_port(Replica.second.port).get("/machines").status() == 401
+  })
+}
+
 // ## Reading the book
 
 // Returns a month's bids, each written as "price x size", with a * if it has implied quotes.
@@ -1072,8 +1103,8 @@ table Replica | port: net.Port {
 
 // Starts a second copy of the server. The database then takes a moment to answer, so that the
 // replies to a book's calls come in the order of their turns.
-fn start_second_copy() -> ignorable scenarios.HostProcess {
-  started = scenarios.start_command("PORT={Replica.second.port}")
+fn start_second_copy(settings: Str = "") -> ignorable scenarios.HostProcess {
+  started = scenarios.start_command("PORT={Replica.second.port} {settings}")
   wait_for(
     10s,
     () => anonymous().with_port(Replica.second.port).get("/healthz").end is :status(200),
