@@ -18,6 +18,7 @@ There are none.
 12. A timer withdraws nothing early, and nothing of another machine's or in another product.
 13. A book within the limits can always be read, and its feeds can always withdraw their quotes and set or stop their timers, once they get their turn.
 14. A quote that was still waiting to be posted when its machine's timer ran out is never shown.
+15. Once I name an admin, no other can act as one.
 
 ## Other rules
 - Chains that share a leg share its lots. On one side of one month, the best-priced chain takes its lots first, and the next gets what's left. Different months each count a quote in full.
@@ -40,6 +41,7 @@ There are none.
 - A call has reached the server once a copy has read all of it. That takes some milliseconds, or up to about half a second while the copy is sending or saving one of the very largest books.
 - A read that finds a timer run out, and its quotes still saved, waits for a turn at the book as a change does. So it too can get 503 from a busy book.
 - A retry of a timer's call under the same `Idempotency-Key` gets the first reply and does nothing, so each renewal needs a new key or none.
+- A copy of the server admits only the admin that its `ADMIN_NAME` names, in any case of letters, or any admin if that's unset or empty. Another admin's session gets 401, and their password is answered as a wrong one is. Neither is deleted, so both work again in a copy that admits them.
 - A machine has one key at a time, and the admin can't post quotes.
 - A retry under the same `Idempotency-Key` is recognized for a day, even with a key that replaced the first. Revoking the key forgets them, so a feed that gets a key after that should read the book before it posts again.
 - A product's code is 1 to 32 capital letters or digits. A machine's name is 1 to 100 characters, and unique. Neither can be changed or deleted.

@@ -8,10 +8,10 @@ Build it with `stet release`, and run the program that it writes to out/. It nee
 | Setting | |
 |-|-|
 | `DATABASE_URL` | The database. The server creates its own tables. |
-| `ADMIN_NAME`, `ADMIN_PASSWORD` | The admin, who is added at the first start. |
+| `ADMIN_NAME`, `ADMIN_PASSWORD` | The admin, who is added at the first start under that name. A restart never resets a password. |
 | `HOST`, `PORT`, `HOSTS` | Where it listens (127.0.0.1:8080 by default), and the names that it answers to. |
 
-A release from before updates can run on the same database, but it knows nothing of ages, and the quotes that it posts count as older than this release's. One from before timers ignores them, so it can list quotes whose timer has run out. One from before `timer_ran_out` doesn't record the timers that it lets run out, or let their calls go first. So stop those copies when you upgrade.
+A release from before updates can run on the same database, but it knows nothing of ages, and the quotes that it posts count as older than this release's. One from before timers ignores them, so it can list quotes whose timer has run out. One from before `timer_ran_out` doesn't record the timers that it lets run out, or let their calls go first, and it admits any admin. So stop those copies when you upgrade.
 
 With `ADMIN_NAME=admin`, and `ADMIN_PASSWORD` set in your shell too, this sets up a feed and reads an implied bid:
 
@@ -38,6 +38,11 @@ send "$key" GET '/products/CL/book?month=2027-03'
  "quotes": [{"id": 1, "machine": 1, "instrument": "2027-06", "side": "bid", "price": 100, "size": 10},
             {"id": 2, "machine": 1, "instrument": "2027-03/2027-06", "side": "bid", "price": 4, "size": 5}]}
 ```
+
+### Replacing the admin
+1. Restart every copy with an `ADMIN_NAME` that has never been used here, and a new `ADMIN_PASSWORD` of at least 8 characters. Each copy admits only the admin that it names, so the old one's password and sessions then get 401. If the new one can't be added, the log says why, and no admin is admitted.
+2. Machines' keys go on working, whoever made them. If the old account was stolen, log in and go through `GET /machines`. Replace or revoke each key that the thief could have made, and unassign any machine that you don't know.
+3. Keep `ADMIN_NAME` set. The old account isn't deleted, so a copy with the old name or with none admits it again, along with its sessions.
 
 ## Routes
 | Route | Who | |

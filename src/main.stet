@@ -67,6 +67,7 @@ fn main() {
   system.private_file_modes()
   host = settings.host("HOST") else "127.0.0.1"
   port = settings.port("PORT") else 8080
+  admin = access.NamedAdmin { name: settings.text("ADMIN_NAME").map(name => "{name}") }
 
   // A request that's over `max_running` waits unread, so nothing would know when it had arrived. A
   // burst of changes has to wait in src/turns.stet instead.
@@ -87,7 +88,7 @@ fn main() {
   }
 
   // The cores share each product's queue of changes.
-  with slots.Slots = slots.SlotTable.new() {
+  with slots.Slots = slots.SlotTable.new(), settings.Given = settings.give(admin) {
     cores.each(config.core_count(port), _ => {
       with Db = opened, session.Sessions = session_sql.in_db() {
         http.serve(host, port, http_config, access.sign_in, http.json_errors, add_routes)
