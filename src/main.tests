@@ -1710,3 +1710,19 @@ test "timers take away just the quotes that a plain list loses" (actions: TimedA
     model.expect_same_books()
   })
 }
+
+// ## Readiness
+
+fn readiness() -> Int { anonymous().get("/healthz").status() }
+
+test "a copy is ready only while it has its database" {
+  with_feed((admin, _) => {
+    expect readiness() == 200
+    scenarios.set_peer("sql", :down)
+    wait(5s)
+    expect readiness() == 503
+    scenarios.set_peer("sql", :ok)
+    wait(10s)
+    expect readiness() == 200 and admin.get("/products/CL/book").status() == 200
+  })
+}
