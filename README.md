@@ -57,7 +57,7 @@ send "$key" GET '/products/CL/book?month=2027-03'
 | `POST /products/:product/updates` | Assigned machine | Withdraws, amends and posts quotes, or replaces them all, as one change. It takes an `Idempotency-Key` too. |
 | `PUT`, `DELETE /products/:product/timer` | Assigned machine | Sets or stops the timer that withdraws the machine's quotes there. |
 | `GET /products`, `GET /products/:product/book` | Admin or any machine | A page of products, or a book. `?month=` picks one month. A screen is a machine with no products. |
-| `GET /healthz` | Anyone | Readiness. |
+| `GET /healthz` | Anyone | Readiness. It gets 503 within 5 s of the database being cut off, and 200 within 10 s of its return. If the database is silent, the 503 takes 3 s. |
 
 ## Updating quotes
 A screen sees all of an update or none of it. Its body, of up to 256 KiB, has one of two forms:

@@ -1,4 +1,5 @@
-// The tables.
+// The tables, and whether they can be reached.
+import tasks
 import server/api_keys_sql
 import server/db
 import server/db_group
@@ -65,4 +66,13 @@ pub Migrations is db.Schema {
         """,
     ),
   ]
+}
+
+// After a failover, the first try can land on a dead connection. Once that has been silent for 2 s
+// the pool closes the others like it, so the second try gets a new one.
+pub fn is_reachable() -> Bool { answers_within(2s) or answers_within(1s) }
+
+fn answers_within(time: Duration) -> Bool {
+  _ = tasks.limit_waits(time, () => db.one<Int>("select 1")) catch _ { return false }
+  true
 }

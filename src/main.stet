@@ -59,7 +59,7 @@ fn add_routes(edit router: http.Router<Text>) {
   machines.add_routes(edit router)
   feeds.add_routes(edit router)
   screens.add_routes(edit router)
-  router.health("/healthz", () => true)
+  router.health("/healthz", database.is_reachable)
 }
 
 // HOSTS lists the names that the server answers to, and DATABASE_URL names the database.

@@ -1736,11 +1736,14 @@ test "however the database is cut off, that's known in 5 s, and its return in 10
     // This fills the pool with connections, which the cut then spoils.
     _ = tasks.map_index(32, _ => admin.get("/products/CL/book"))
     if cut is :failover { scenarios.silence_connections("sql") }
-    scenarios.set_peer("sql", match cut {
+    answer: scenarios.PeerResponse = match cut {
       :refused => :down
       :dropped => :drop
       :silent | :failover => :stall
-    })
+    }
+
+    // Behind silent connections, the server may not try a new one before the database is back.
+    scenarios.set_peer("sql", answer, optional: cut is :failover)
 
     began = Clock.monotonic()
     wait(1s)
