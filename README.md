@@ -138,10 +138,10 @@ That book also misses no chain of one spread. If an outright and a spread make a
 - They don't say that each route calls the right handler, or that nothing else alters the book between a change and its saving. So that a request has just the effect above is only tested. The rules for implied quotes are proved of whatever is handed to the database.
 - They don't say that any chain of two or more spreads is found, even while `is_complete` is true, or that the best-priced chain, or the older of two equal quotes, gets its lots first.
 - They cover calls that finish. A panic or the time limit would fail the request and save nothing, and it isn't proved that neither happens.
-- They can't see what a SQL statement does, or the JSON that a reply is written as. The compiler refuses a statement outside src/book_store.stet that writes quotes or assignments, or a call from elsewhere to the function that updates implied quotes, but nothing keeps another program away from those tables.
+- They can't see what a SQL statement does, or the JSON that a reply is written as. The compiler refuses a statement outside src/book_store.stet that writes quotes or assignments, or updates implied quotes, but nothing keeps another program away from those tables.
 
 ## What's checked at run time
-Before a change commits, its real quotes, assignments and timers are read back, and have to equal those that were handed to the database. Each of its quotes also has to belong to an assigned machine. Otherwise the request gets 500 and nothing is saved. A screen's read checks only the timers, so if quotes are edited by hand, or a new release derives differently, the implied ones are stale until that product's book is next derived. Repeating one of its assignments does that.
+Before a change commits, its book is read back, and has to equal the one that was handed to the database. Each of its quotes also has to belong to an assigned machine. Otherwise the request gets 500 and nothing is saved. A screen's read checks only the timers, so if quotes are edited by hand, or a new release derives differently, the implied ones are stale until that product's book is next derived. Repeating one of its assignments does that.
 
 ## What's only tested
 - That longer chains are found, and in what order: each implied quote is the best one left and takes all the lots that it can, and none is missing while `is_complete` is true. That's compared with models that list every chain, including for searches that give up.

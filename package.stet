@@ -7,6 +7,3 @@ limits src/main.stet
 
   // A group's key counts as unchecked SQL, since it can name any product.
   only src/book_store may use db.unchecked
-
-  // Only a change to a book may update its implied quotes.
-  only src/book_store may use src/products.set_implied

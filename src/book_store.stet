@@ -68,6 +68,8 @@ pub fn change(
     }
   }
 
+  claim replace_implied.calls.size <= 1
+
   lock(edit tx, product)
 
   // All copies of the server share the database's clock.
@@ -108,12 +110,35 @@ pub fn change(
 fn save_implied(edit tx: Tx, product: Code, quotes: Quotes) {
   claim if succeeds {
     any implied_json(_, from) returned text {
-      from == quotes and products.set_implied(_, product, text) returned _
+      from == quotes and replace_implied(_, product, text) returned _
     }
   }
 
   text = implied_json(edit tx, quotes)
-  products.set_implied(edit tx, product, text)
+  replace_implied(edit tx, product, text)
+}
+
+// The old value is only replaced, so it isn't parsed.
+data ImpliedText is Row { implied: Text = "" }
+
+fn implied_tables(edit stored: ImpliedText, edit tables: db_group.Tables) {
+  tables.required_row("product (code)", edit stored)
+}
+
+fn replace_implied(edit tx: Tx, product: Code, text: Text) {
+  key = db_group.key([product])
+  _ = db_group.update(
+    edit tx,
+    key,
+    ImpliedText {},
+    implied_tables,
+    _ => true,
+    stored => {
+      claim stored.implied == text
+
+      stored.implied = text
+    },
+  )
 }
 
 fn implied_json(edit tx: Tx, quotes: Quotes) -> Text {

@@ -16,15 +16,15 @@ pub type Code = Text
   where 1 <= it.size <= 32 and it.bytes.all(letter => code_letters.has(letter)),
     "must be 1 to 32 capital letters or digits"
 
+// A product's row also has its implied quotes, which only a change to its book may update.
 pub type Products {}
-Products is tables.Shared { name = "product" }
+
+Products is tables.Shared {
+  name = "product"
+  fixed = ["implied"]
+}
 
 pub fn rows() -> sql.Rows<Products> { Products.rows().read_only() }
-
-// A product's row also has its implied quotes. package.stet lets only the book's store call this.
-pub fn set_implied(edit tx: Tx, product: Code, implied: Str) {
-  tx.must_change("update {Products.rows()} set implied = {implied} where code = {product}")
-}
 
 pub fn add_routes(edit router: http.Router<Text>) {
   router.with(access.for_admin_and_machines, group => group.read("GET /products", list))
