@@ -163,8 +163,6 @@ pub fn Book.apply(
   // A change does what it says, and touches no other quote and no other machine's right to post.
   claim if succeeds {
     is_outcome(live.quotes, change, quote.next_place(live.quotes), @quotes, result)
-  } by {
-    cases change
   }
 
   claim if succeeds {
@@ -223,12 +221,9 @@ pub fn Book.apply(
     }
   }
 
-  claim if succeeds and (old self).has_only_assigned_feeds() { @has_only_assigned_feeds() } by {
-    cases change
-  }
+  claim if succeeds and (old self).has_only_assigned_feeds() { @has_only_assigned_feeds() }
 
   self = @as_of(now)
-  prove identical(self, live)
   var ids = List<Int>()
   match change {
     :assign(machine) => if not @feeds.has(machine) { @feeds[machine] = Assignment {} }
