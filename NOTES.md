@@ -38,7 +38,7 @@ There are none.
 - Setting or stopping a timer goes ahead of the other changes that are waiting, even the same feed's and the admin's. It waits for at most one of those in each copy of the server. That one waits for the timers' calls that it found when it came to the front, so steady renewals never keep it from its turn.
 - A timer's call counts from when it gets its turn at the book, and not from when it was sent. So a timer that runs out while its renewal waits still withdraws the quotes.
 - A post, or an update with an entry in `post` or `replace`, gets 409 `timer_ran_out` if its machine's timer in that product ran out between the call's reaching the server and its turn. That holds even if the machine has since set another timer, or been unassigned and assigned again.
-- A call has reached the server once a copy has read all of it. That takes some milliseconds, or up to about half a second while the copy is sending or saving one of the very largest books.
+- A call has reached the server once a copy has read all of it. That takes some milliseconds, or up to about a second while the copy is sending or saving one of the very largest books.
 - A read that finds a timer run out, and its quotes still saved, waits for a turn at the book as a change does. So it too can get 503 from a busy book.
 - A retry of a timer's call under the same `Idempotency-Key` gets the first reply and does nothing, so each renewal needs a new key or none.
 - A copy of the server admits only the admin that its `ADMIN_NAME` names, in any case of letters, or any admin if that's unset or empty. Another admin's session gets 401, and their password is answered as a wrong one is. Neither is deleted, so both work again in a copy that admits them.

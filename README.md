@@ -89,7 +89,7 @@ A screen sees all of an update or none of it. Its body, of up to 256 KiB, has on
 - If the timer runs out while a post is waiting for its turn, that gets 409 `timer_ran_out` and changes nothing. So does an update that has quotes to post. A feed that's alive can send it again.
 - `DELETE` stops the timer, and gets 204 even if none is running. Unassigning the machine stops it too.
 - `seconds` is a whole number from 1 to 3,600, or the call gets 400. After that, a machine that isn't assigned gets 403 `not_assigned`.
-- These calls go ahead of the product's other changes, and wait for at most one of those in each copy of the server. Leave room for that in `seconds`. They don't derive the book unless a timer has withdrawn quotes, and take about 10 ms in the largest one.
+- These calls go ahead of the product's other changes, and wait for at most one of those in each copy of the server. Leave room for that in `seconds`. They don't derive the book unless a timer has withdrawn quotes, and take about 20 ms in the largest one.
 
 Timers go by the database's clock, and keep running while the server is down. If that clock jumps, running timers end that much sooner or later, but quotes that a read has found gone stay gone. Nothing runs in the background: the first read or accepted change after a timer has run out removes its quotes from the tables. Such a read waits its turn as a change does, and can get the same 503.
 
@@ -101,6 +101,8 @@ Timers go by the database's clock, and keep running while the server is down. If
 
 A product holds up to 1,000 quotes in 36 months, and a post or an update beyond that gets 409. A price is within ±10¹² ticks, and a size is 1 to 10⁹. Changes to one product take turns, and each derives its whole book again, unless it only sets or stops a timer. One that has waited 20 s for its turn gets 503, and can be sent again. Deriving takes about 2 ms for 200 quotes, 50 ms for 1,000, and 2 s for the worst book that we could construct.
 
+Calls on a book have no memory limit but the process's. The largest that we could construct, with 2.2 million legs and ids of 19 digits, takes about 500 MB to change and 300 MB to read. Forty screens reading all of it at once took 1.4 GB, and needed a process limit of over 2 GB.
+
 ## What's proved
 `stet prove --list-claims` prints the claims behind these. A "change" is a post, a withdrawal, an update, an assignment or its removal, or the setting or stopping of a timer. The rules are about one that's well formed and has got its turn at the book.
 
@@ -109,18 +111,19 @@ A product holds up to 1,000 quotes in 36 months, and a post or an update beyond 
 - Setting or stopping a timer is accepted exactly when the machine is assigned the product. Doing so late rescues no quote, and doing so in time withdraws none of that machine's.
 - A timer's seconds count from the call's turn, and not from its reply. The reply counts that machine's live quotes at that turn.
 - A running timer changes only if its machine sets it, stops it or is unassigned.
+- A book remembers when each machine's timer last ran out, whatever changes follow, even an unassignment. If that was during a call's wait, the call posts no quote. On any route, a post or an update passes on a time of arrival. That this is the right time, and so that the wait is measured rightly, is only tested.
 - A change asks the database for the time only after asking for the product's lock. A screen is sent a book only after the database has said that none of its timers has run out. That the lock works, and that those answers are right, is only tested.
 
 **Changing a book,** once the timers that have run out are dealt with:
-- A post is accepted exactly when its machine is assigned the product, its id is new, and the book stays within 1,000 quotes and 36 months. A withdrawal is accepted exactly when the quote is that machine's. Neither touches another quote, or anyone's right to post.
-- An update is accepted exactly when its machine is assigned the product, each id that it names is that machine's live quote, its new ids are unused, and the finished book is within both limits. It then withdraws, amends, keeps and posts just as described above, and its ids are those of its entries' quotes. It changes no other machine's quotes, nor their order among themselves.
+- A post is accepted exactly when its machine is assigned the product, its timer didn't run out while it waited, its id is new, and the book stays within 1,000 quotes and 36 months. A withdrawal is accepted exactly when the quote is that machine's. Neither touches another quote, or anyone's right to post.
+- An update is accepted exactly when its machine is assigned the product, each id that it names is that machine's live quote, its new ids are unused, it has no entry to post or its timer didn't run out while it waited, and the finished book is within both limits. It then withdraws, amends, keeps and posts just as described above, and its ids are those of its entries' quotes. It changes no other machine's quotes, nor their order among themselves.
 - A quote that's posted, or amended to a new price or a larger size, is younger than all that were there before. No other quote's age changes.
 - Assigning gives that machine the right to post, and changes no quote and no other machine's right. Unassigning takes away that machine's right and its quotes, and no other's. A book refuses neither.
 - A change that's refused leaves the book as it was.
 - The handler for each kind of change passes on just what it was sent, for the product that it was given. A posted quote has the id that's in the reply.
 - On any route, a feed's change is made in the name of the machine whose key was checked in that transaction.
 
-**Implied quotes.** A change that only deals with timers may leave all quotes, real and implied, as they were. Otherwise, in the book that a change hands to the database, these hold for every implied quote:
+**Implied quotes.** A change that only deals with timers may leave all quotes, real and implied, as they were. Otherwise a change derives them from the real quotes that it saved. In the book that it hands to the database, these hold for every implied quote:
 - Its legs are an outright and then one or more spreads, each leading on to a new month. So no quote is a leg twice.
 - Its price is exactly the signed sum of its legs' prices, and trading those legs leaves a position in its month and no other.
 - It's no larger than any of its legs, and one side of a month never uses more of a quote than that quote's size.
@@ -135,7 +138,7 @@ That book also misses no chain of one spread. If an outright and a spread make a
 - Each side of a month has one level for each price that has a real or an implied quote, best first, and no other level. A level's size is its real size plus its implied size, and it's marked exactly when it has implied size. Its `real` has just the ids of the outrights at that price, oldest first.
 
 **Where the proofs stop**
-- They don't say that each route calls the right handler, or that nothing else alters the book between a change and its saving. So that a request has just the effect above is only tested. The rules for implied quotes are proved of whatever is handed to the database.
+- They don't say that each route calls the right handler, or that nothing else alters the book between a change and its saving. So that a request has just the effect above is only tested.
 - They don't say that any chain of two or more spreads is found, even while `is_complete` is true, or that the best-priced chain, or the older of two equal quotes, gets its lots first.
 - They cover calls that finish. A panic or the time limit would fail the request and save nothing, and it isn't proved that neither happens.
 - They can't see what a SQL statement does, or the JSON that a reply is written as. The compiler refuses a statement outside src/book_store.stet that writes quotes or assignments, or updates implied quotes, but nothing keeps another program away from those tables.
@@ -148,7 +151,9 @@ Before a change commits, its book is read back, and has to equal the one that wa
 - That the older of two equal quotes is used first, that ages survive a restart and an upgrade, and that racing posts line up in order of id.
 - Which refusal an update gets, and that moving the outrights of a 570-quote strip takes under a second. It takes about 40 ms.
 - That no read lists a timer's quotes once it has run out, or misses them before, even as a renewal races with it through another copy, and that timers outlast a restart and a change of key.
-- That the largest prices, the longest chains and the fullest books neither overflow nor run out of time.
-- Keys and passwords, and so which machine is calling, and that only the admin assigns and unassigns.
-- That a busy product's queue doesn't keep other callers from the database. A change still occupies one of the server's cores while it derives.
+- That a timer's call waits for at most one other change in each copy, and that renewals keep no change from its turn.
+- That the largest prices, the longest chains and ids, and the fullest books neither overflow nor run out of time or memory. slow/longest_ids.py has the largest, and is run by hand.
+- Keys and passwords, and so which machine is calling, that only the admin assigns and unassigns, and that no route admits an admin whom `ADMIN_NAME` doesn't name.
+- That `/healthz` follows the database, whether its connections are refused, dropped or silent.
+- That a busy product's queue doesn't keep other callers from the database. A change still shares one of the server's cores with them while it derives.
 - Locking, saving and loading a book, and so that a screen sees all of an update or none, and the JSON that's read and sent. Tests compare the server with a plain list of quotes, lose replies, crash the server, and race two real copies while checking each book that a screen reads.

@@ -1,4 +1,5 @@
 # Reviews
+The bug at c2dd923 has since been fixed, and the owner has settled cases 2, 10 and 12, and case 11 as to the database. The other cases stay as they are.
 
 ## 2027-01-07, at c2dd923
 **One bug found.** This review looked where the one below didn't.
