@@ -1,7 +1,6 @@
 // These tests run the real server beside an empty database, on a simulated network and clock.
 import json
 import keys { FakeKeys }
-import net
 import sql
 import tasks
 import server/db { Schema }
@@ -10,6 +9,14 @@ import server/test_db
 import ./book
 import ./implied
 import ./samples
+import ./scenes/calls {
+  Machine, Replica, add_feed, add_machine, add_product, admin_password, bids, january, june, lists,
+  log_in, march, march_june, new_price, new_size, quote_body, request_key, send_login, with_key,
+}
+import ./scenes/stage {
+  is_prompt, saved_quote_count, start_second_copy, while_book_is_locked, while_change_is_slow,
+  with_feed,
+}
 import ./view
 
 with scenarios
@@ -17,21 +24,10 @@ with scenarios
 // The test database accepts any client, so its password is empty.
 with Keys, KeyChecks = FakeKeys.with_keys([("DATABASE_URL", "".bytes)])
 
-const admin_password: Str = "the admin's password"
 const admin_settings: [Str] = ["ADMIN_NAME=admin", "ADMIN_PASSWORD={admin_password}"]
 
-fn with_server(scene: fn()) {
+pub fn with_server(scene: fn()) {
   test_db.run(main, database.Migrations.steps, settings: admin_settings, scene)
-}
-
-fn send_login(password: Str, name: Str = "admin") -> Reply {
-  anonymous().post("/login", json.object().put("name", name).put("password", password).finish())
-}
-
-fn log_in() -> TestClient { as_user("admin").with_login(send_login(admin_password)) }
-
-fn add_product(client: TestClient, code: Str) -> Reply {
-  client.post("/products", json.object().put("code", code).finish())
 }
 
 test "only the admin adds a product, while logged in" {
@@ -57,21 +53,6 @@ test "a product's code has one spelling, and is used once" {
 }
 
 // ## Machines and their keys
-
-data Machine { id: Int, client: TestClient }
-
-fn request_key(admin: TestClient, id: Int, password: Str = admin_password) -> Reply {
-  admin.post("/machines/{id}/key", json.object().put("password", password).finish())
-}
-
-fn with_key(name: Str, reply: Reply) -> TestClient {
-  as_user(name).with_header("authorization", "Bearer {reply.text_at("key")}")
-}
-
-fn add_machine(admin: TestClient, name: Str) -> Machine {
-  id = admin.post("/machines", json.object().put("name", name).finish()).int_at("id")
-  Machine { id, client: with_key(name, request_key(admin, id)) }
-}
 
 test "a machine's key works until it's replaced or revoked" {
   with_server(() => {
@@ -179,42 +160,6 @@ test "of two first keys that are made at once, only one works" {
 }
 
 // ## Posting and withdrawing
-
-fn add_feed(admin: TestClient, name: Str, product: Str = "CL") -> Machine {
-  feed = add_machine(admin, name)
-  expect admin.put("/products/{product}/feeds/{feed.id}", "").status() == 204
-  feed
-}
-
-// Runs a scene with the admin, the product CL and one of its feeds.
-fn with_feed(scene: fn(TestClient, Machine)) {
-  with_server(() => {
-    admin = log_in()
-    _ = add_product(admin, "CL")
-    scene(admin, add_feed(admin, "feed"))
-  })
-}
-
-fn quote_body(instrument: Str, side: Str, price: Int, size: Int) -> Text {
-  json.object()
-    .put("instrument", instrument)
-    .put("side", side)
-    .put("price", price)
-    .put("size", size)
-    .finish()
-}
-
-fn Machine.send(self, instrument: Str, side: Str, price: Int, size: Int) -> Reply {
-  @client.post("/products/CL/quotes", quote_body(instrument, side, price, size))
-}
-
-fn Machine.post(self, instrument: Str, side: Str, price: Int, size: Int) -> Int {
-  @send(instrument, side, price, size).int_at("id")
-}
-
-fn Machine.withdraw(self, id: Int) -> Int { @client.delete("/products/CL/quotes/{id}").status() }
-
-fn saved_quote_count() -> Int { test_db.rows("select id from quote").size }
 
 test "a feed posts only for its own products" {
   with_feed((admin, feed) => {
@@ -428,17 +373,6 @@ test "each copy goes by its own ADMIN_NAME" {
 
 // ## Reading the book
 
-// Returns a month's bids, each written as "price x size", with a * if it has implied quotes.
-fn bids(client: TestClient, month: Str) -> List<Text> {
-  reply = client.get("/products/CL/book?month={month}")
-  if reply.int_at("months.size") == 0 { return [] }
-  List.filled_by(reply.int_at("months.0.bids.size"), index => {
-    level = "months.0.bids.{index}"
-    mark = if reply.json_at("{level}.has_implied") == "true" { "*" } else { "" }
-    "{reply.int_at("{level}.price")} x {reply.int_at("{level}.size")}{mark}"
-  })
-}
-
 test "a screen sees an implied level, and the quotes that it came from" {
   with_feed((admin, feed) => {
     screen = add_machine(admin, "screen")
@@ -560,52 +494,6 @@ test "quotes that were saved before they had places keep their order" {
 }
 
 // ## Updates
-
-const march: Str = "2027-03"
-const june: Str = "2027-06"
-const march_june: Str = "2027-03/2027-06"
-
-// Writes an update's body. Each item is JSON already.
-fn lists(named: [(Str, List<Text>)]) -> Text {
-  "\{" + named.map(((name, items)) => "\"{name}\":[{items.join(",")}]").join(",") + "}"
-}
-
-fn new_price(id: Int, price: Int) -> Text {
-  json.object().put("id", id).put("price", price).finish()
-}
-
-fn new_size(id: Int, size: Int) -> Text { json.object().put("id", id).put("size", size).finish() }
-
-fn Machine.send_update(self, body: Str) -> Reply { @client.post("/products/CL/updates", body) }
-
-fn Machine.update(self, named: [(Str, List<Text>)]) -> List<Int> {
-  reply = @send_update(lists(named))
-  expect reply.status() == 200
-  json.decode<List<Int>>(reply.json_at("ids"))
-}
-
-fn Machine.book(self) -> Text { copy @client.get("/products/CL/book").body }
-
-data SeenLevel is json.Json {
-  price: Int,
-  size: Int,
-  real: List<Int>,
-  implied: List<implied.Implied>,
-}
-
-// Writes each level with its real quotes, and then the size and legs of each implied one.
-fn Machine.levels(self, month: Str, side: Str) -> List<Text> {
-  reply = @client.get("/products/CL/book?month={month}")
-  json.decode<List<SeenLevel>>(reply.json_at("months.0.{side}")).map(level => {
-    chains = level.implied.map(each => ", {each.size} on {each.legs}").join("")
-    "{level.price} x {level.size} from {level.real}{chains}"
-  })
-}
-
-fn Machine.live_ids(self) -> List<Int> {
-  reply = @client.get("/products/CL/book")
-  List.filled_by(reply.int_at("quotes.size"), at => reply.int_at("quotes.{at}.id"))
-}
 
 // Posts a June bid, a spread bid and a March offer.
 fn Machine.post_three(self) -> (Int, Int, Int) {
@@ -771,35 +659,6 @@ test "replacements that race leave one whole list of each feed's" {
 
 // ## A busy product
 
-// Runs `scene` while a change to CL is under way, as a slow one on another replica would be.
-fn while_book_is_locked(feed: Machine, time: Duration = 2s, scene: fn()) {
-  while_change_is_slow(:assign(feed.id), time, scene)
-}
-
-// The change is accepted at once, and commits after `time`.
-fn while_change_is_slow(change: book.Change, time: Duration, scene: fn()) {
-  _ = tasks.map_index(2, index => {
-    if index == 1 {
-      wait(100ms)
-      return scene()
-    }
-
-    var replica = test_db.of_scene()
-    replica.idle_transaction_timeout = none
-    with db.Pool = db.new_pool(), Db = replica {
-      db.transaction_no_retry(tx => {
-        book_store.change(edit tx, "CL", change)
-        _ = tasks.sleep(time)
-      })
-    }
-  })
-}
-
-fn is_prompt(call: fn() -> Reply, status: Int) -> Bool {
-  began = Clock.monotonic()
-  call().status() == status and Clock.monotonic() - began < 500ms
-}
-
 test "a burst of posts to a busy product doesn't hold up another product" {
   with_feed((admin, feed) => {
     _ = add_product(admin, "NG")
@@ -895,19 +754,6 @@ test "a caller who loses access while queued changes nothing" {
 }
 
 // ## Setting and stopping a timer
-
-fn Machine.send_timer(self, seconds: Int) -> Reply {
-  @client.put("/products/CL/timer", json.object().put("seconds", seconds).finish())
-}
-
-// Returns how many quotes the machine is told that it has.
-fn Machine.set_timer(self, seconds: Int) -> Int {
-  reply = @send_timer(seconds)
-  expect reply.status() == 200
-  reply.int_at("quotes")
-}
-
-fn Machine.stop_timer(self) { expect @client.delete("/products/CL/timer").status() == 204 }
 
 // Runs a scene in which the feed has a March bid in CL and another in NG, and another machine has
 // one in CL. It's given the ids of those in CL.
@@ -1096,31 +942,10 @@ test "however a renewal races with a read, quotes that the screen missed stay go
 
 // ## Timers in a busy book
 
-table Replica | port: net.Port {
-  first       | 8090
-  second      | 9090
-}
-
-// Starts a second copy of the server. The database then takes a moment to answer, so that the
-// replies to a book's calls come in the order of their turns.
-fn start_second_copy(settings: Str = "") -> ignorable scenarios.HostProcess {
-  started = scenarios.start_command("PORT={Replica.second.port} {settings}")
-  wait_for(
-    10s,
-    () => anonymous().with_port(Replica.second.port).get("/healthz").end is :status(200),
-  )
-  scenarios.set_peer("sql", :slow(1ms))
-  started
-}
-
 type FeedCall = post | withdraw | update | set_timer | stop_timer
 type Queue = List<(Replica, Feed, FeedCall)> where it.size <= 16
 
 fn FeedCall.is_about_timer(self) -> Bool { self is :set_timer | :stop_timer }
-
-fn Machine.through(self, replica: Replica) -> Machine {
-  Machine { id: @id, client: @client.with_port(replica.port) }
-}
 
 // `id` is one of the machine's quotes.
 fn Machine.call(self, through: Replica, call: FeedCall, id: Int) {
@@ -1214,8 +1039,6 @@ test "a timer's call that's refused, or whose copy has died, holds up no change"
 }
 
 // ## Posting as a timer runs out
-
-const january: Str = "2027-01"
 
 fn higher_bid() -> List<Text> { [quote_body(january, "bid", 101, 1)] }
 

@@ -1,0 +1,149 @@
+// The calls that scenes make, as the admin and as a machine.
+import json
+import net
+import server/scenarios { Reply, TestClient, anonymous, as_user }
+import ../implied
+
+pub const admin_password: Str = "the admin's password"
+
+pub const january: Str = "2027-01"
+pub const march: Str = "2027-03"
+pub const june: Str = "2027-06"
+pub const march_june: Str = "2027-03/2027-06"
+
+pub table Replica | port: net.Port {
+  first           | 8090
+  second          | 9090
+}
+
+// ## The admin
+
+pub fn send_login(password: Str, name: Str = "admin") -> Reply {
+  anonymous().post("/login", json.object().put("name", name).put("password", password).finish())
+}
+
+pub fn log_in() -> TestClient { as_user("admin").with_login(send_login(admin_password)) }
+
+pub fn add_product(client: TestClient, code: Str) -> Reply {
+  client.post("/products", json.object().put("code", code).finish())
+}
+
+pub fn request_key(admin: TestClient, id: Int, password: Str = admin_password) -> Reply {
+  admin.post("/machines/{id}/key", json.object().put("password", password).finish())
+}
+
+pub fn with_key(name: Str, reply: Reply) -> TestClient {
+  as_user(name).with_header("authorization", "Bearer {reply.text_at("key")}")
+}
+
+pub fn add_machine(admin: TestClient, name: Str) -> Machine {
+  id = admin.post("/machines", json.object().put("name", name).finish()).int_at("id")
+  Machine { id, client: with_key(name, request_key(admin, id)) }
+}
+
+pub fn add_feed(admin: TestClient, name: Str, product: Str = "CL") -> Machine {
+  feed = add_machine(admin, name)
+  expect admin.put("/products/{product}/feeds/{feed.id}", "").status() == 204
+  feed
+}
+
+// ## Bodies
+
+pub fn quote_body(instrument: Str, side: Str, price: Int, size: Int) -> Text {
+  json.object()
+    .put("instrument", instrument)
+    .put("side", side)
+    .put("price", price)
+    .put("size", size)
+    .finish()
+}
+
+// Writes an update's body. Each item is JSON already.
+pub fn lists(named: [(Str, List<Text>)]) -> Text {
+  "\{" + named.map(((name, items)) => "\"{name}\":[{items.join(",")}]").join(",") + "}"
+}
+
+pub fn new_price(id: Int, price: Int) -> Text {
+  json.object().put("id", id).put("price", price).finish()
+}
+
+pub fn new_size(id: Int, size: Int) -> Text {
+  json.object().put("id", id).put("size", size).finish()
+}
+
+// ## A machine
+
+pub data Machine { id: Int, client: TestClient }
+
+pub fn Machine.through(self, replica: Replica) -> Machine {
+  Machine { id: @id, client: @client.with_port(replica.port) }
+}
+
+pub fn Machine.send(self, instrument: Str, side: Str, price: Int, size: Int) -> Reply {
+  @client.post("/products/CL/quotes", quote_body(instrument, side, price, size))
+}
+
+pub fn Machine.post(self, instrument: Str, side: Str, price: Int, size: Int) -> Int {
+  @send(instrument, side, price, size).int_at("id")
+}
+
+pub fn Machine.withdraw(self, id: Int) -> Int {
+  @client.delete("/products/CL/quotes/{id}").status()
+}
+
+pub fn Machine.send_update(self, body: Str) -> Reply { @client.post("/products/CL/updates", body) }
+
+pub fn Machine.update(self, named: [(Str, List<Text>)]) -> List<Int> {
+  reply = @send_update(lists(named))
+  expect reply.status() == 200
+  json.decode<List<Int>>(reply.json_at("ids"))
+}
+
+pub fn Machine.send_timer(self, seconds: Int) -> Reply {
+  @client.put("/products/CL/timer", json.object().put("seconds", seconds).finish())
+}
+
+// Returns how many quotes the machine is told that it has.
+pub fn Machine.set_timer(self, seconds: Int) -> Int {
+  reply = @send_timer(seconds)
+  expect reply.status() == 200
+  reply.int_at("quotes")
+}
+
+pub fn Machine.stop_timer(self) { expect @client.delete("/products/CL/timer").status() == 204 }
+
+// ## Reading a book
+
+pub fn Machine.book(self) -> Text { copy @client.get("/products/CL/book").body }
+
+pub fn Machine.live_ids(self) -> List<Int> {
+  reply = @client.get("/products/CL/book")
+  List.filled_by(reply.int_at("quotes.size"), at => reply.int_at("quotes.{at}.id"))
+}
+
+// Returns a month's bids, each written as "price x size", with a * if it has implied quotes.
+pub fn bids(client: TestClient, month: Str) -> List<Text> {
+  reply = client.get("/products/CL/book?month={month}")
+  if reply.int_at("months.size") == 0 { return [] }
+  List.filled_by(reply.int_at("months.0.bids.size"), index => {
+    level = "months.0.bids.{index}"
+    mark = if reply.json_at("{level}.has_implied") == "true" { "*" } else { "" }
+    "{reply.int_at("{level}.price")} x {reply.int_at("{level}.size")}{mark}"
+  })
+}
+
+data SeenLevel is json.Json {
+  price: Int,
+  size: Int,
+  real: List<Int>,
+  implied: List<implied.Implied>,
+}
+
+// Writes each level with its real quotes, and then the size and legs of each implied one.
+pub fn Machine.levels(self, month: Str, side: Str) -> List<Text> {
+  reply = @client.get("/products/CL/book?month={month}")
+  json.decode<List<SeenLevel>>(reply.json_at("months.0.{side}")).map(level => {
+    chains = level.implied.map(each => ", {each.size} on {each.legs}").join("")
+    "{level.price} x {level.size} from {level.real}{chains}"
+  })
+}
