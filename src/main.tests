@@ -10,8 +10,9 @@ import ./book
 import ./implied
 import ./samples
 import ./scenes/calls {
-  Machine, Replica, add_feed, add_machine, add_product, admin_password, bids, january, june, lists,
-  log_in, march, march_june, new_price, new_size, quote_body, request_key, send_login, with_key,
+  Machine, Replica, add_feed, add_machine, add_product, admin_password, assign, bids, january, june,
+  lists, log_in, machine_with_key, march, march_june, new_price, new_size, quote_body, request_key,
+  send_login, unassign,
 }
 import ./scenes/stage {
   is_prompt, saved_quote_count, start_second_copy, while_book_is_locked, while_change_is_slow,
@@ -54,6 +55,8 @@ test "a product's code has one spelling, and is used once" {
 
 // ## Machines and their keys
 
+fn has_working_key(machine: Machine) -> Bool { machine.client.get("/products").status() == 200 }
+
 test "a machine's key works until it's replaced or revoked" {
   with_server(() => {
     admin = log_in()
@@ -62,12 +65,12 @@ test "a machine's key works until it's replaced or revoked" {
     expect admin.get("/machines").text_at("items.1.name") == "other"
     expect first.client.get("/products").text_at("items.0.code") == "CL"
 
-    renewed = with_key("renewed", request_key(admin, first.id))
+    renewed = first.with_new_key(admin)
     expect first.client.get("/products").status() == 401
-    expect renewed.get("/products").status() == 200
+    expect renewed.client.get("/products").status() == 200
 
     expect admin.delete("/machines/{first.id}/key").status() == 204
-    expect renewed.get("/products").status() == 401
+    expect renewed.client.get("/products").status() == 401
     expect other.client.get("/products").status() == 200
   })
 }
@@ -124,8 +127,8 @@ test "of two keys that are made at once, only one works" {
   with_server(() => {
     admin = log_in()
     feed = add_machine(admin, "feed")
-    clients = tasks.map_index(2, index => with_key("key {index}", request_key(admin, feed.id)))
-    expect clients.count(client => client.get("/products").status() == 200) == 1
+    renewed = tasks.map_index(2, _ => feed.with_new_key(admin))
+    expect renewed.count(has_working_key) == 1
   })
 }
 
@@ -144,8 +147,8 @@ test "however new keys race with a revocation, the old key ends and just one wor
       reply
     }))
 
-    clients = made.filter(reply => reply.status() == 201).map(reply => with_key("new", reply))
-    expect clients.count(client => client.get("/products").status() == 200) == 1
+    accepted = made.filter(reply => reply.status() == 201)
+    expect accepted.count(reply => has_working_key(machine_with_key(feed.id, "new", reply))) == 1
     expect feed.client.get("/products").status() == 401
   })
 }
@@ -154,8 +157,8 @@ test "of two first keys that are made at once, only one works" {
   with_server(() => {
     admin = log_in()
     id = admin.post("/machines", `{"name":"feed"}`).int_at("id")
-    clients = tasks.map_index(2, index => with_key("key {index}", request_key(admin, id)))
-    expect clients.count(client => client.get("/products").status() == 200) == 1
+    keyed = tasks.map_index(2, index => machine_with_key(id, "key {index}", request_key(admin, id)))
+    expect keyed.count(has_working_key) == 1
   })
 }
 
@@ -164,7 +167,7 @@ test "of two first keys that are made at once, only one works" {
 test "a feed posts only for its own products" {
   with_feed((admin, feed) => {
     _ = add_product(admin, "NG")
-    body = quote_body("2027-03", "bid", 100, 5)
+    body = quote_body(march, "bid", 100, 5)
     expect feed.client.post("/products/NG/quotes", body).status() == 403
     expect feed.client.post("/products/ZZ/quotes", body).status() == 404
     expect feed.client.put("/products/NG/feeds/{feed.id}", "").status() == 401
@@ -177,10 +180,10 @@ test "a feed posts only for its own products" {
 
 test "an assignment needs a product and a machine, and can be repeated" {
   with_feed((admin, feed) => {
-    expect admin.put("/products/ZZ/feeds/{feed.id}", "").status() == 404
+    expect assign(admin, feed.in_product("ZZ")).status() == 404
     expect admin.put("/products/CL/feeds/{feed.id + 1}", "").status() == 404
     expect admin.delete("/products/CL/feeds/{feed.id + 1}").status() == 404
-    expect admin.put("/products/CL/feeds/{feed.id}", "").status() == 204
+    expect assign(admin, feed).status() == 204
   })
 }
 
@@ -195,10 +198,10 @@ test "the admin sees each machine's products" {
 test "a quote is withdrawn only by its own feed, under its own product" {
   with_feed((admin, feed) => {
     _ = add_product(admin, "NG")
-    _ = admin.put("/products/NG/feeds/{feed.id}", "")
-    id = feed.post("2027-03", "bid", 100, 5)
+    _ = assign(admin, feed.in_product("NG"))
+    id = feed.post(march, "bid", 100, 5)
     expect add_feed(admin, "other").withdraw(id) == 404
-    expect feed.client.delete("/products/NG/quotes/{id}").status() == 404
+    expect feed.in_product("NG").withdraw(id) == 404
     expect feed.withdraw(id) == 204
     expect feed.withdraw(id) == 404
   })
@@ -206,7 +209,7 @@ test "a quote is withdrawn only by its own feed, under its own product" {
 
 test "no machine can unassign another, and the admin can't withdraw a quote" {
   with_feed((admin, feed) => {
-    id = feed.post("2027-03", "bid", 100, 5)
+    id = feed.post(march, "bid", 100, 5)
     for client in [add_feed(admin, "other").client, anonymous()] {
       expect client.delete("/products/CL/feeds/{feed.id}").status() == 401
     }
@@ -218,12 +221,12 @@ test "no machine can unassign another, and the admin can't withdraw a quote" {
 
 test "a quote outlasts its key, and the machine's next key can withdraw it" {
   with_feed((admin, feed) => {
-    id = feed.post("2027-03", "bid", 100, 5)
+    id = feed.post(march, "bid", 100, 5)
     expect admin.delete("/machines/{feed.id}/key").status() == 204
-    expect feed.withdraw(id) == 401 and feed.send("2027-03", "bid", 99, 5).status() == 401
+    expect feed.withdraw(id) == 401 and feed.send(march, "bid", 99, 5).status() == 401
 
-    renewed = Machine { id: feed.id, client: with_key("renewed", request_key(admin, feed.id)) }
-    expect bids(renewed.client, "2027-03") == ["100 x 5"]
+    renewed = feed.with_new_key(admin)
+    expect bids(renewed.client, march) == ["100 x 5"]
     expect renewed.withdraw(id) == 204
   })
 }
@@ -231,29 +234,27 @@ test "a quote outlasts its key, and the machine's next key can withdraw it" {
 test "a quote has to make sense" {
   with_feed((_, feed) => {
     expect feed.send("2027-03/2027-03", "bid", 1, 1).status() == 400
-    expect feed.send("2027-03", "buy", 1, 1).status() == 400
-    for size in [-1, 0, 1_000_000_001] {
-      expect feed.send("2027-03", "bid", 1, size).status() == 400
-    }
+    expect feed.send(march, "buy", 1, 1).status() == 400
+    for size in [-1, 0, 1_000_000_001] { expect feed.send(march, "bid", 1, size).status() == 400 }
 
     for sign in [-1, 1] {
-      expect feed.send("2027-03", "bid", sign * 1_000_000_000_001, 1).status() == 400
-      expect feed.send("2027-03", "bid", sign * 1_000_000_000_000, 1_000_000_000).status() == 201
+      expect feed.send(march, "bid", sign * 1_000_000_000_001, 1).status() == 400
+      expect feed.send(march, "bid", sign * 1_000_000_000_000, 1_000_000_000).status() == 201
     }
   })
 }
 
 test "a feed that's unassigned as it posts leaves no quote behind" {
   with_feed((admin, feed) => {
-    _ = feed.post("2027-03", "bid", 100, 5)
+    _ = feed.post(march, "bid", 100, 5)
     statuses = tasks.map_index(4, index => {
-      if index == 2 { return admin.delete("/products/CL/feeds/{feed.id}").status() }
-      feed.send("2027-03", "bid", index, 5).status()
+      if index == 2 { return unassign(admin, feed).status() }
+      feed.send(march, "bid", index, 5).status()
     })
 
     expect statuses[2] == 204 and statuses.count(status => status is 201 | 403) == 3
     expect saved_quote_count() == 0
-    expect feed.send("2027-03", "bid", 100, 5).status() == 403
+    expect feed.send(march, "bid", 100, 5).status() == 403
   })
 }
 
@@ -262,7 +263,7 @@ test "once a key's revocation is answered, a post that was under way saves nothi
   with_feed((admin, feed) => {
     counts = simulate(only: [], () => tasks.map_index(2, index => {
       if index == 0 {
-        status = feed.send("2027-03", "bid", 100, 5).status()
+        status = feed.send(march, "bid", 100, 5).status()
         expect status is 201 | 401
         return Int(status == 201)
       }
@@ -277,20 +278,19 @@ test "once a key's revocation is answered, a post that was under way saves nothi
 
 test "a retry doesn't post twice, even if a reply is lost" {
   with_feed((_, feed) => {
-    retrying = Machine { id: feed.id, client: feed.client.with_header("idempotency-key", "k") }
-    _ = simulate(only: [:lost_reply], () => retrying.send("2027-03", "bid", 100, 5))
-    expect retrying.send("2027-03", "bid", 100, 5).status() == 201
+    retrying = feed.with_idempotency_key("k")
+    _ = simulate(only: [:lost_reply], () => retrying.send(march, "bid", 100, 5))
+    expect retrying.send(march, "bid", 100, 5).status() == 201
     expect saved_quote_count() == 1
   })
 }
 
 test "nor does a retry that's sent with the machine's next key" {
   with_feed((admin, feed) => {
-    var client = copy feed.client
+    var latest = copy feed
     for _ in 0..3 {
-      retrying = Machine { id: feed.id, client: client.with_header("idempotency-key", "k") }
-      expect retrying.post("2027-03", "bid", 100, 5) == 1
-      client = with_key("renewed", request_key(admin, feed.id))
+      expect latest.with_idempotency_key("k").post(march, "bid", 100, 5) == 1
+      latest = feed.with_new_key(admin)
     }
 
     expect saved_quote_count() == 1
@@ -316,9 +316,9 @@ test "a new admin shuts out the old one, and takes over the machines' keys" {
     expect feed.send(march, "bid", 100, 1).status() == 201
 
     second = as_user("second").with_login(send_login(second_password, "second"))
-    renewed = with_key("renewed", request_key(second, feed.id, second_password))
+    renewed = feed.with_new_key(second, second_password)
     expect feed.send(march, "bid", 100, 1).status() == 401
-    expect Machine { id: feed.id, client: renewed }.send(march, "bid", 100, 1).status() == 201
+    expect renewed.send(march, "bid", 100, 1).status() == 201
     expect second.delete("/machines/{spare.id}/key").status() == 204
     expect spare.client.get("/products").status() == 401
   })
@@ -377,8 +377,8 @@ test "a screen sees an implied level, and the quotes that it came from" {
   with_feed((admin, feed) => {
     screen = add_machine(admin, "screen")
     expect screen.client.get("/products/CL/book").body == `{"months":[],"quotes":[]}`
-    _ = feed.post("2027-06", "offer", 100, 10)
-    _ = feed.post("2027-03/2027-06", "offer", 4, 5)
+    _ = feed.post(june, "offer", 100, 10)
+    _ = feed.post(march_june, "offer", 4, 5)
 
     reply = screen.client.get("/products/CL/book")
     expect reply.int_at("months.size") == 2 and reply.text_at("months.1.month") == "2027-06"
@@ -389,7 +389,7 @@ test "a screen sees an implied level, and the quotes that it came from" {
     expect reply.json_at("quotes.1")
       == `{"id":2,"machine":1,"instrument":"2027-03/2027-06","side":"offer","price":4,"size":5}`
 
-    expect screen.send("2027-03", "bid", 1, 1).status() == 403
+    expect screen.send(march, "bid", 1, 1).status() == 403
     expect screen.client.get("/products/ZZ/book").status() == 404
     expect screen.client.get("/products/CL/book?month=March").status() == 400
     expect anonymous().get("/products/CL/book").status() == 401
@@ -398,27 +398,27 @@ test "a screen sees an implied level, and the quotes that it came from" {
 
 test "withdrawing any leg removes what was built on it" {
   with_feed((admin, feed) => {
-    _ = feed.post("2027-03", "bid", 107, 1)
+    _ = feed.post(march, "bid", 107, 1)
     legs = [
       feed.post("2027-09", "bid", 100, 10),
       feed.post("2027-06/2027-09", "bid", 3, 5),
-      feed.post("2027-03/2027-06", "bid", 4, 8),
+      feed.post(march_june, "bid", 4, 8),
     ]
 
-    expect bids(admin, "2027-03") == ["107 x 6*"]
+    expect bids(admin, march) == ["107 x 6*"]
     expect feed.withdraw(legs[each(0..3)]) == 204
-    expect bids(admin, "2027-03") == ["107 x 1"]
+    expect bids(admin, march) == ["107 x 1"]
   })
 }
 
 test "an implied bid goes while a real offer touches it, and then comes back" {
   with_feed((admin, feed) => {
-    _ = feed.post("2027-06", "bid", 100, 10)
-    _ = feed.post("2027-03/2027-06", "bid", 4, 5)
-    offer = feed.post("2027-03", "offer", 104, 1)
-    expect bids(admin, "2027-03").is_empty()
+    _ = feed.post(june, "bid", 100, 10)
+    _ = feed.post(march_june, "bid", 4, 5)
+    offer = feed.post(march, "offer", 104, 1)
+    expect bids(admin, march).is_empty()
     _ = feed.withdraw(offer)
-    expect bids(admin, "2027-03") == ["104 x 5*"]
+    expect bids(admin, march) == ["104 x 5*"]
   })
 }
 
@@ -426,15 +426,14 @@ test "chains join quotes of different feeds, but not of different products" {
   with_feed((admin, feed) => {
     _ = add_product(admin, "NG")
     (other, gas) = (add_feed(admin, "other"), add_feed(admin, "gas", "NG"))
-    expect gas.client.post("/products/NG/quotes", quote_body("2027-06", "bid", 7, 1)).status()
-      == 201
-    _ = feed.post("2027-03/2027-06", "bid", 4, 5)
-    _ = other.post("2027-06", "bid", 100, 1)
-    expect bids(admin, "2027-03") == ["104 x 1*"]
+    expect gas.send(june, "bid", 7, 1).status() == 201
+    _ = feed.post(march_june, "bid", 4, 5)
+    _ = other.post(june, "bid", 100, 1)
+    expect bids(admin, march) == ["104 x 1*"]
     expect admin.get("/products/CL/book").int_at("quotes.size") == 2
 
-    _ = admin.delete("/products/CL/feeds/{other.id}")
-    expect bids(admin, "2027-03").is_empty()
+    _ = unassign(admin, other)
+    expect bids(admin, march).is_empty()
   })
 }
 
@@ -443,14 +442,14 @@ test "legs that are posted at once all join up" {
     machines = [feed, add_feed(admin, "second"), add_feed(admin, "third")]
     instruments = ["2027-09", "2027-06/2027-09", "2027-03/2027-06"]
     _ = tasks.map_index(3, index => machines[index].post(instruments[index], "bid", 10, 5))
-    expect bids(admin, "2027-03") == ["30 x 5*"]
+    expect bids(admin, march) == ["30 x 5*"]
   })
 }
 
 test "a screen that reads during a withdrawal sees the book before it or after it" {
   with_feed((admin, feed) => {
-    _ = feed.post("2027-03/2027-06", "bid", 4, 5)
-    id = feed.post("2027-06", "bid", 100, 10)
+    _ = feed.post(march_june, "bid", 4, 5)
+    id = feed.post(june, "bid", 100, 10)
     before = admin.get("/products/CL/book").body
     seen = simulate(only: [], () => tasks.map_index(3, index => {
       if index == 0 { expect feed.withdraw(id) == 204 }
@@ -464,14 +463,14 @@ test "a screen that reads during a withdrawal sees the book before it or after i
 test "whatever fails during a withdrawal, the real and implied quotes go together" {
   set_time_limit(2m)
   with_feed((admin, feed) => {
-    _ = feed.post("2027-03/2027-06", "bid", 4, 5)
-    id = feed.post("2027-06", "bid", 100, 10)
+    _ = feed.post(march_june, "bid", 4, 5)
+    id = feed.post(june, "bid", 100, 10)
     reply = simulate(() => feed.client.delete("/products/CL/quotes/{id}"))
     expect becomes_true(2m, () => admin.get("/products/CL/book").end is :status(200))
 
     is_live = saved_quote_count() == 2
     expect not (is_live and reply.end is :status(204))
-    expect bids(admin, "2027-03").size == if is_live { 1 } else { 0 }
+    expect bids(admin, march).size == if is_live { 1 } else { 0 }
   })
 }
 
@@ -488,7 +487,7 @@ test "quotes that were saved before they had places keep their order" {
 
   test_db.run(main, steps[..10], settings: admin_settings, inserts: [saved], () => {
     admin = log_in()
-    _ = add_feed(admin, "feed").post("2027-06", "bid", 100, 1)
+    _ = add_feed(admin, "feed").post(june, "bid", 100, 1)
     expect admin.get("/products/CL/book").json_at("months.0.bids.0.real") == "[1,2,3,4]"
   })
 }
@@ -551,7 +550,7 @@ test "a feed replaces its quotes, and retries an update" {
     before = feed.book()
     expect feed.update([("replace", wanted)]) == [b, e, f] and feed.book() == before
 
-    retrying = Machine { id: feed.id, client: feed.client.with_header("idempotency-key", "k") }
+    retrying = feed.with_idempotency_key("k")
     swap: List<(Str, List<Text>)> = [
       ("withdraw", ["{e}"]),
       ("post", [quote_body(march, "bid", 114, 1)]),
@@ -606,7 +605,7 @@ test "a refused update leaves the book as it was" {
 test "an update needs a machine's key, and stays within its product" {
   with_feed((admin, feed) => {
     _ = add_product(admin, "NG")
-    _ = admin.put("/products/NG/feeds/{feed.id}", "")
+    _ = assign(admin, feed.in_product("NG"))
     body = lists([("withdraw", ["{feed.post(june, "bid", 100, 5)}"])])
     for client in [copy admin, anonymous()] {
       expect client.post("/products/CL/updates", body).status() == 401
@@ -666,15 +665,12 @@ test "a burst of posts to a busy product doesn't hold up another product" {
     while_book_is_locked(feed, () => {
       _ = tasks.map_index(33, index => {
         if index < 32 {
-          expect feed.send("2027-03", "bid", index, 5).status() == 201
+          expect feed.send(march, "bid", index, 5).status() == 201
           return
         }
 
         wait(100ms)
-        expect is_prompt(
-          () => gas.client.post("/products/NG/quotes", quote_body("2027-06", "bid", 7, 1)),
-          201,
-        )
+        expect is_prompt(() => gas.send(june, "bid", 7, 1), 201)
       })
     })
   })
@@ -687,12 +683,12 @@ test "whatever is queued for a book, callers who don't change it are answered at
   with_feed((admin, feed) => {
     _ = add_product(admin, "NG")
     (gas, spare) = (add_feed(admin, "gas", "NG"), add_feed(admin, "spare"))
-    ids = List.filled_by(32, price => feed.post("2027-03", "bid", price, 5))
+    ids = List.filled_by(32, price => feed.post(march, "bid", price, 5))
     while_book_is_locked(feed, () => {
       _ = tasks.map_index(33, index => {
         if index < 32 {
           reply = match queued {
-            :post => feed.send("2027-03", "bid", index, 5)
+            :post => feed.send(march, "bid", index, 5)
             :withdraw => feed.client.delete("/products/CL/quotes/{ids[index]}")
             :update => feed.send_update(lists([("amend", [new_size(ids[index], 6)])]))
             :assign => admin.put("/products/CL/feeds/{spare.id}", "")
@@ -711,8 +707,7 @@ test "whatever is queued for a book, callers who don't change it are answered at
         }
 
         wait(100ms)
-        body = quote_body("2027-06", "bid", 7, 1)
-        expect is_prompt(() => gas.client.post("/products/NG/quotes", body), 201)
+        expect is_prompt(() => gas.send(june, "bid", 7, 1), 201)
         expect is_prompt(() => gas.client.get("/products/CL/book"), 200)
         expect is_prompt(() => admin.delete("/machines/{gas.id}/key"), 204)
       })
@@ -723,7 +718,7 @@ test "whatever is queued for a book, callers who don't change it are answered at
 test "a change that can't get its turn in 20 s is refused, and isn't made later" {
   with_feed((_, feed) => {
     while_book_is_locked(feed, 21s, () => {
-      statuses = tasks.map_index(2, index => feed.send("2027-03", "bid", index, 5).status())
+      statuses = tasks.map_index(2, index => feed.send(march, "bid", index, 5).status())
       expect statuses.sorted() == [201, 503]
     })
 
@@ -738,9 +733,9 @@ test "a caller who loses access while queued changes nothing" {
       statuses = tasks.map_index(5, index => {
         wait(100ms * index)
         match index {
-          0 => feed.send("2027-03", "bid", 100, 5).status()
-          1 => other.send("2027-03", "bid", 101, 5).status()
-          2 => admin.delete("/products/CL/feeds/{feed.id}").status()
+          0 => feed.send(march, "bid", 100, 5).status()
+          1 => other.send(march, "bid", 101, 5).status()
+          2 => unassign(admin, feed).status()
           3 => admin.delete("/machines/{other.id}/key").status()
           else => admin.post("/logout", "").status()
         }
@@ -749,7 +744,7 @@ test "a caller who loses access while queued changes nothing" {
       expect statuses == [201, 401, 401, 204, 204]
     })
 
-    expect bids(feed.client, "2027-03") == ["100 x 5"]
+    expect bids(feed.client, march) == ["100 x 5"]
   })
 }
 
@@ -760,10 +755,10 @@ test "a caller who loses access while queued changes nothing" {
 fn with_two_bids(scene: fn(TestClient, Machine, Int, Int)) {
   with_feed((admin, feed) => {
     _ = add_product(admin, "NG")
-    _ = admin.put("/products/NG/feeds/{feed.id}", "")
+    _ = assign(admin, feed.in_product("NG"))
     a = feed.post(march, "bid", 100, 10)
     b = add_feed(admin, "other").post(march, "bid", 100, 4)
-    expect feed.client.post("/products/NG/quotes", quote_body(march, "bid", 50, 1)).status() == 201
+    expect feed.in_product("NG").send(march, "bid", 50, 1).status() == 201
     scene(admin, feed, a, b)
   })
 }
@@ -836,8 +831,8 @@ test "a timer keeps running while the server is down" {
 test "unassigning a machine stops its timer for good" {
   with_two_bids((admin, feed, _, b) => {
     _ = feed.set_timer(2)
-    expect admin.delete("/products/CL/feeds/{feed.id}").status() == 204
-    expect admin.put("/products/CL/feeds/{feed.id}", "").status() == 204
+    expect unassign(admin, feed).status() == 204
+    expect assign(admin, feed).status() == 204
     f = feed.post(march, "bid", 98, 1)
     wait(3s)
     expect feed.live_ids() == [b, f]
@@ -848,7 +843,7 @@ test "a timer outlasts a repeated assignment, and a replaced or revoked key" {
   with_two_bids((admin, feed, _, _) => {
     _ = feed.set_timer(60)
     wait(30s)
-    expect admin.put("/products/CL/feeds/{feed.id}", "").status() == 204
+    expect assign(admin, feed).status() == 204
     expect request_key(admin, feed.id).status() == 201
     expect admin.delete("/machines/{feed.id}/key").status() == 204
     expect feed.send_timer(60).status() == 401 and bids(admin, march) == ["100 x 14"]
@@ -905,7 +900,7 @@ test "a timer needs 1 to 3,600 whole seconds, and then an assigned machine" {
 
 test "a retry under the same idempotency key doesn't restart a timer" {
   with_two_bids((_, feed, _, b) => {
-    retrying = Machine { id: feed.id, client: feed.client.with_header("idempotency-key", "k") }
+    retrying = feed.with_idempotency_key("k")
     for _ in 0..2 {
       expect retrying.set_timer(2) == 1
       wait(1s)
@@ -1611,7 +1606,7 @@ test "a copy whose connections are all waiting for books is still ready" {
         return
       }
 
-      expect admin.put("/products/P{index}/feeds/{feed.id}", "").status() == 204
+      expect assign(admin, feed.in_product("P{index}")).status() == 204
     })
   })
 }

@@ -32,18 +32,27 @@ pub fn request_key(admin: TestClient, id: Int, password: Str = admin_password) -
   admin.post("/machines/{id}/key", json.object().put("password", password).finish())
 }
 
-pub fn with_key(name: Str, reply: Reply) -> TestClient {
-  as_user(name).with_header("authorization", "Bearer {reply.text_at("key")}")
+// The machine signs in with the key that's in `made`.
+pub fn machine_with_key(id: Int, name: Str, made: Reply) -> Machine {
+  Machine { id, client: as_user(name).with_header("authorization", "Bearer {made.text_at("key")}") }
 }
 
 pub fn add_machine(admin: TestClient, name: Str) -> Machine {
   id = admin.post("/machines", json.object().put("name", name).finish()).int_at("id")
-  Machine { id, client: with_key(name, request_key(admin, id)) }
+  machine_with_key(id, name, request_key(admin, id))
+}
+
+pub fn assign(admin: TestClient, machine: Machine) -> Reply {
+  admin.put("{machine.path()}/feeds/{machine.id}", "")
+}
+
+pub fn unassign(admin: TestClient, machine: Machine) -> Reply {
+  admin.delete("{machine.path()}/feeds/{machine.id}")
 }
 
 pub fn add_feed(admin: TestClient, name: Str, product: Str = "CL") -> Machine {
-  feed = add_machine(admin, name)
-  expect admin.put("/products/{product}/feeds/{feed.id}", "").status() == 204
+  feed = add_machine(admin, name).in_product(product)
+  expect assign(admin, feed).status() == 204
   feed
 }
 
@@ -73,25 +82,37 @@ pub fn new_size(id: Int, size: Int) -> Text {
 
 // ## A machine
 
-pub data Machine { id: Int, client: TestClient }
+// Its calls are to `product`, whether or not it's assigned that.
+pub data Machine { id: Int, client: TestClient, product: Text = "CL" }
+
+fn Machine.path(self) -> Text { "/products/{@product}" }
+
+pub fn Machine.in_product(self, product: Str) -> Machine { Machine { ..self, product } }
 
 pub fn Machine.through(self, replica: Replica) -> Machine {
-  Machine { id: @id, client: @client.with_port(replica.port) }
+  Machine { ..self, client: @client.with_port(replica.port) }
+}
+
+pub fn Machine.with_idempotency_key(self, key: Str) -> Machine {
+  Machine { ..self, client: @client.with_header("idempotency-key", key) }
+}
+
+// Has the admin replace the machine's key. `self` keeps the old one.
+pub fn Machine.with_new_key(self, admin: TestClient, password: Str = admin_password) -> Machine {
+  machine_with_key(@id, "renewed", request_key(admin, @id, password)).in_product(@product)
 }
 
 pub fn Machine.send(self, instrument: Str, side: Str, price: Int, size: Int) -> Reply {
-  @client.post("/products/CL/quotes", quote_body(instrument, side, price, size))
+  @client.post("{@path()}/quotes", quote_body(instrument, side, price, size))
 }
 
 pub fn Machine.post(self, instrument: Str, side: Str, price: Int, size: Int) -> Int {
   @send(instrument, side, price, size).int_at("id")
 }
 
-pub fn Machine.withdraw(self, id: Int) -> Int {
-  @client.delete("/products/CL/quotes/{id}").status()
-}
+pub fn Machine.withdraw(self, id: Int) -> Int { @client.delete("{@path()}/quotes/{id}").status() }
 
-pub fn Machine.send_update(self, body: Str) -> Reply { @client.post("/products/CL/updates", body) }
+pub fn Machine.send_update(self, body: Str) -> Reply { @client.post("{@path()}/updates", body) }
 
 pub fn Machine.update(self, named: [(Str, List<Text>)]) -> List<Int> {
   reply = @send_update(lists(named))
@@ -100,7 +121,7 @@ pub fn Machine.update(self, named: [(Str, List<Text>)]) -> List<Int> {
 }
 
 pub fn Machine.send_timer(self, seconds: Int) -> Reply {
-  @client.put("/products/CL/timer", json.object().put("seconds", seconds).finish())
+  @client.put("{@path()}/timer", json.object().put("seconds", seconds).finish())
 }
 
 // Returns how many quotes the machine is told that it has.
@@ -110,14 +131,14 @@ pub fn Machine.set_timer(self, seconds: Int) -> Int {
   reply.int_at("quotes")
 }
 
-pub fn Machine.stop_timer(self) { expect @client.delete("/products/CL/timer").status() == 204 }
+pub fn Machine.stop_timer(self) { expect @client.delete("{@path()}/timer").status() == 204 }
 
 // ## Reading a book
 
-pub fn Machine.book(self) -> Text { copy @client.get("/products/CL/book").body }
+pub fn Machine.book(self) -> Text { copy @client.get("{@path()}/book").body }
 
 pub fn Machine.live_ids(self) -> List<Int> {
-  reply = @client.get("/products/CL/book")
+  reply = @client.get("{@path()}/book")
   List.filled_by(reply.int_at("quotes.size"), at => reply.int_at("quotes.{at}.id"))
 }
 
@@ -141,7 +162,7 @@ data SeenLevel is json.Json {
 
 // Writes each level with its real quotes, and then the size and legs of each implied one.
 pub fn Machine.levels(self, month: Str, side: Str) -> List<Text> {
-  reply = @client.get("/products/CL/book?month={month}")
+  reply = @client.get("{@path()}/book?month={month}")
   json.decode<List<SeenLevel>>(reply.json_at("months.0.{side}")).map(level => {
     chains = level.implied.map(each => ", {each.size} on {each.legs}").join("")
     "{level.price} x {level.size} from {level.real}{chains}"
