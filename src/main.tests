@@ -10,13 +10,13 @@ import ./book
 import ./implied
 import ./samples
 import ./scenes/calls {
-  Machine, Replica, add_feed, add_machine, add_product, admin_password, assign, bids, january, june,
-  lists, log_in, machine_with_key, march, march_june, new_price, new_size, quote_body, request_key,
+  Machine, Replica, add_feed, add_machine, add_product, admin_password, assign, bids, june, lists,
+  log_in, machine_with_key, march, march_june, new_price, new_size, quote_body, request_key,
   send_login, unassign,
 }
 import ./scenes/stage {
   is_prompt, saved_quote_count, start_second_copy, while_book_is_locked, while_change_is_slow,
-  with_feed,
+  with_bid_and_timer, with_feed,
 }
 import ./view
 
@@ -1035,16 +1035,7 @@ test "a timer's call that's refused, or whose copy has died, holds up no change"
 
 // ## Posting as a timer runs out
 
-fn higher_bid() -> List<Text> { [quote_body(january, "bid", 101, 1)] }
-
-// Runs a scene in which the feed has a January bid at 100, whose id it's given, and a timer.
-fn with_bid_and_timer(seconds: Int, scene: fn(TestClient, Machine, Int)) {
-  with_feed((admin, feed) => {
-    id = feed.post(january, "bid", 100, 1)
-    _ = feed.set_timer(seconds)
-    scene(admin, feed, id)
-  })
-}
+fn higher_bid() -> List<Text> { [quote_body(june, "bid", 101, 1)] }
 
 fn is_too_late(reply: Reply) -> Bool {
   reply.status() == 409 and reply.text_at("code") == "timer_ran_out"
@@ -1057,13 +1048,13 @@ test "a replacement that's still waiting when its timer runs out is refused, and
     expect feed.live_ids().is_empty()
     expect feed.send_update(body).status() == 200
     wait(3s)
-    expect bids(admin, january) == ["101 x 1"]
+    expect bids(admin, june) == ["101 x 1"]
   })
 }
 
 test "so is a single post" {
   with_bid_and_timer(1, (_, feed, _) => {
-    while_book_is_locked(feed, () => { expect is_too_late(feed.send(january, "bid", 101, 1)) })
+    while_book_is_locked(feed, () => { expect is_too_late(feed.send(june, "bid", 101, 1)) })
     expect feed.live_ids().is_empty()
   })
 }
@@ -1085,7 +1076,7 @@ test "an update that posts nothing isn't refused for its timer, and a 404 comes 
 test "a replacement that waits while its timer keeps running is accepted" {
   with_bid_and_timer(60, (admin, feed, _) => {
     while_book_is_locked(feed, () => { _ = feed.update([("replace", higher_bid())]) })
-    expect bids(admin, january) == ["101 x 1"]
+    expect bids(admin, june) == ["101 x 1"]
   })
 }
 
@@ -1093,7 +1084,7 @@ type Posting = single | listed | replacement
 
 fn Machine.send_higher_bid(self, how: Posting) -> Reply {
   match how {
-    :single => @send(january, "bid", 101, 1)
+    :single => @send(june, "bid", 101, 1)
     :listed => @send_update(lists([("post", higher_bid())]))
     :replacement => @send_update(lists([("replace", higher_bid())]))
   }
@@ -1167,17 +1158,8 @@ test "a post has reached the server even while its key is being looked up" {
 
 // ## Reading as a timer runs out
 
-// Runs a scene in which the feed has one quote, whose id it's given, and a timer of 2 s.
-fn with_timer(scene: fn(TestClient, Machine, Int)) {
-  with_feed((admin, feed) => {
-    id = feed.post(june, "bid", 100, 10)
-    _ = feed.set_timer(2)
-    scene(admin, feed, id)
-  })
-}
-
 test "a read lists a timer's quotes until it runs out, and then nothing that was built on them" {
-  with_timer((admin, feed, id) => {
+  with_bid_and_timer(2, (admin, feed, id) => {
     spread = add_feed(admin, "other").post(march_june, "bid", 4, 5)
     wait(1s)
     expect feed.live_ids() == [id, spread] and bids(admin, march) == ["104 x 5*"]
@@ -1187,7 +1169,7 @@ test "a read lists a timer's quotes until it runs out, and then nothing that was
 }
 
 test "a read doesn't miss quotes whose timer was renewed in time, however slowly that's saved" {
-  with_timer((_, feed, id) => {
+  with_bid_and_timer(2, (_, feed, id) => {
     wait(1s)
     while_change_is_slow(each(book.Change.set_timer(feed.id, 60), :stop_timer(feed.id)), 3s, () => {
       wait(2s)
@@ -1199,7 +1181,7 @@ test "a read doesn't miss quotes whose timer was renewed in time, however slowly
 }
 
 test "screens that read a busy book wait only once a timer is due, and hold up no other product" {
-  with_timer((admin, feed, _) => {
+  with_bid_and_timer(2, (admin, feed, _) => {
     _ = add_product(admin, "NG")
     while_book_is_locked(feed, 4s, () => {
       expect is_prompt(() => admin.get("/products/CL/book"), 200)
@@ -1218,7 +1200,7 @@ test "screens that read a busy book wait only once a timer is due, and hold up n
 }
 
 test "a read that can't get its turn in 20 s is refused, and isn't sent the timer's quotes" {
-  with_timer((_, feed, _) => {
+  with_bid_and_timer(2, (_, feed, _) => {
     while_book_is_locked(feed, 24s, () => {
       wait(2s)
       replies = tasks.map_index(2, _ => feed.client.get("/products/CL/book"))
@@ -1229,7 +1211,7 @@ test "a read that can't get its turn in 20 s is refused, and isn't sent the time
 }
 
 test "a screen that hangs up doesn't leave the timer's work for the next" {
-  with_timer((_, feed, _) => {
+  with_bid_and_timer(2, (_, feed, _) => {
     while_book_is_locked(feed, 4s, () => {
       wait(2s)
       expect feed.client.with_timeout(500ms).get("/products/CL/book").end is not :status(_)
@@ -1241,7 +1223,7 @@ test "a screen that hangs up doesn't leave the timer's work for the next" {
 
 test "whatever fails as a timer runs out, no read lists its quotes" {
   set_time_limit(2m)
-  with_timer((admin, feed, _) => {
+  with_bid_and_timer(2, (admin, feed, _) => {
     wait(2s)
 
     // To the server, a date that's set back before it looks is just a timer that isn't due yet.
@@ -1253,7 +1235,7 @@ test "whatever fails as a timer runs out, no read lists its quotes" {
 }
 
 test "once a read has missed a timer's quotes, setting the clock back doesn't bring them back" {
-  with_timer((_, feed, _) => {
+  with_bid_and_timer(2, (_, feed, _) => {
     wait(2s)
     expect feed.live_ids().is_empty()
     scenarios.move_clock(-1m)

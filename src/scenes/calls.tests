@@ -6,7 +6,6 @@ import ../implied
 
 pub const admin_password: Str = "the admin's password"
 
-pub const january: Str = "2027-01"
 pub const march: Str = "2027-03"
 pub const june: Str = "2027-06"
 pub const march_june: Str = "2027-03/2027-06"

@@ -6,7 +6,7 @@ import server/test_db
 import ../book
 import ../book_store
 import ../main { with_server }
-import ./calls { Machine, Replica, add_feed, add_product, log_in }
+import ./calls { Machine, Replica, add_feed, add_product, june, log_in }
 
 // Runs a scene with the admin, the product CL and one of its feeds.
 pub fn with_feed(scene: fn(TestClient, Machine)) {
@@ -14,6 +14,15 @@ pub fn with_feed(scene: fn(TestClient, Machine)) {
     admin = log_in()
     _ = add_product(admin, "CL")
     scene(admin, add_feed(admin, "feed"))
+  })
+}
+
+// Runs a scene in which the feed has a June bid at 100 for 10, whose id it's given, and a timer.
+pub fn with_bid_and_timer(seconds: Int, scene: fn(TestClient, Machine, Int)) {
+  with_feed((admin, feed) => {
+    id = feed.post(june, "bid", 100, 10)
+    _ = feed.set_timer(seconds)
+    scene(admin, feed, id)
   })
 }
 
