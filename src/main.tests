@@ -10,8 +10,8 @@ import ./book
 import ./implied
 import ./samples
 import ./scenes/calls {
-  Machine, Replica, add_feed, add_machine, add_product, admin_password, assign, bids, june, lists,
-  log_in, machine_with_key, march, march_june, new_price, new_size, quote_body, request_key,
+  Call, Machine, Replica, add_feed, add_machine, add_product, admin_password, assign, bids, june,
+  lists, log_in, machine_with_key, march, march_june, new_price, new_size, quote_body, request_key,
   send_login, unassign,
 }
 import ./scenes/stage {
@@ -676,10 +676,8 @@ test "a burst of posts to a busy product doesn't hold up another product" {
   })
 }
 
-type BookChange = post | withdraw | update | assign | unassign | set_timer | stop_timer
-
 test "whatever is queued for a book, callers who don't change it are answered at once" {
-  queued = each(BookChange.all)
+  queued = each(Call.post, :withdraw, :amend, :assign, :unassign, :set_timer, :stop_timer)
   with_feed((admin, feed) => {
     _ = add_product(admin, "NG")
     (gas, spare) = (add_feed(admin, "gas", "NG"), add_feed(admin, "spare"))
@@ -687,22 +685,7 @@ test "whatever is queued for a book, callers who don't change it are answered at
     while_book_is_locked(feed, () => {
       _ = tasks.map_index(33, index => {
         if index < 32 {
-          reply = match queued {
-            :post => feed.send(march, "bid", index, 5)
-            :withdraw => feed.client.delete("/products/CL/quotes/{ids[index]}")
-            :update => feed.send_update(lists([("amend", [new_size(ids[index], 6)])]))
-            :assign => admin.put("/products/CL/feeds/{spare.id}", "")
-            :unassign => admin.delete("/products/CL/feeds/{spare.id}")
-            :set_timer => feed.send_timer(60)
-            :stop_timer => feed.client.delete("/products/CL/timer")
-          }
-
-          expect reply.status() == match queued {
-            :post => 201
-            :update | :set_timer => 200
-            else => 204
-          }
-
+          queued.make(admin, if queued is :assign | :unassign { spare } else { feed }, ids[index])
           return
         }
 
@@ -937,22 +920,10 @@ test "however a renewal races with a read, quotes that the screen missed stay go
 
 // ## Timers in a busy book
 
-type FeedCall = post | withdraw | update | set_timer | stop_timer
+type FeedCall = Call where it is :post | :withdraw | :amend | :set_timer | :stop_timer
 type Queue = List<(Replica, Feed, FeedCall)> where it.size <= 16
 
-fn FeedCall.is_about_timer(self) -> Bool { self is :set_timer | :stop_timer }
-
-// `id` is one of the machine's quotes.
-fn Machine.call(self, through: Replica, call: FeedCall, id: Int) {
-  feed = @through(through)
-  match call {
-    :post => _ = feed.post(june, "bid", 100, 1)
-    :withdraw => expect feed.withdraw(id) == 204
-    :update => _ = feed.update([("amend", [new_size(id, 2)])])
-    :set_timer => _ = feed.set_timer(60)
-    :stop_timer => feed.stop_timer()
-  }
-}
+fn is_about_timer(call: Call) -> Bool { call is :set_timer | :stop_timer }
 
 // Sends the calls in order to a book that's locked.
 fn expect_timers_go_first(queue: Queue) {
@@ -965,12 +936,12 @@ fn expect_timers_go_first(queue: Queue) {
       answered = tasks.map_index(queue.size, at => {
         (through, by, call) = queue[at]
         wait(100ms * at)
-        machines[Int(by)].call(through, call, ids[Int(by)][at])
+        call.make(admin, machines[Int(by)], ids[Int(by)][at], through)
         (Clock.monotonic(), through, call)
       })
 
-      for (timer_at, _, _) in answered.filter(each => each.2.is_about_timer()) {
-        ahead = answered.filter(((at, _, call)) => at < timer_at and not call.is_about_timer())
+      for (timer_at, _, _) in answered.filter(each => is_about_timer(each.2)) {
+        ahead = answered.filter(((at, _, call)) => at < timer_at and not is_about_timer(call))
         expect Replica.all.all(through => ahead.count(each => each.1 == through) <= 1)
       }
     })
@@ -986,12 +957,12 @@ test "so does the last of many, whichever copy the changes are waiting in" {
   through = each(Replica.all)
   expect_timers_go_first(List.filled_by(16, at => {
     by = Feed.all[at % 2]
-    if at < 8 { (through, by, :update) } else { (:first, by, :set_timer) }
+    if at < 8 { (through, by, :amend) } else { (:first, by, :set_timer) }
   }))
 }
 
 test "renewals that never let up don't keep a change from its turn" {
-  (through, call) = (each(Replica.all), each(FeedCall.post, :withdraw, :update))
+  (through, call) = (each(Replica.all), each(Call.post, :withdraw, :amend))
   with_feed((admin, feed) => {
     (machines, id) = ([feed, add_feed(admin, "other")], feed.post(march, "bid", 100, 1))
     start_second_copy()
@@ -999,13 +970,13 @@ test "renewals that never let up don't keep a change from its turn" {
     _ = tasks.map_index(7, index => {
       if index == 6 {
         wait(200ms)
-        feed.call(through, call, id)
+        call.make(admin, feed, id, through)
         expect Clock.monotonic() - began < 1s
         return
       }
 
       while Clock.monotonic() - began < 1.2s {
-        machines[index % 2].call(Replica.all[index / 3], :set_timer, id)
+        _ = machines[index % 2].through(Replica.all[index / 3]).set_timer(60)
       }
     })
   })
@@ -1090,7 +1061,8 @@ fn Machine.send_higher_bid(self, how: Posting) -> Reply {
   }
 }
 
-type Meanwhile = read | change | refused_change | set_timer | stop_timer | unassign | assign
+// These leave the feed with no quotes.
+type Meanwhile = Call where it is not :post | :withdraw | :amend
 
 // Each is sent through one of the copies, either before the timer runs out or after.
 type Meanwhiles = List<(Replica, Meanwhile, Bool)> where it.size <= 4
@@ -1105,17 +1077,8 @@ fn expect_only_new_posts(how: Posting, is_new: Bool, others: Meanwhiles) {
       _ = tasks.map_index(others.size + 1, at => {
         if others.get(at) is some((through, what, is_early)) {
           wait(100ms * at + if is_early { 0s } else { 2.2s })
-          (path, staff) = ("/products/CL/feeds/{feed.id}", admin.with_port(through.port))
-          _ = match what {
-            :read => staff.get("/products/CL/book")
-            :change => other.through(through).send_update(lists([]))
-            :refused_change => other.through(through).send_update(lists([("withdraw", ["0"])]))
-            :set_timer => feed.through(through).send_timer(60)
-            :stop_timer => feed.through(through).client.delete("/products/CL/timer")
-            :unassign => staff.delete(path)
-            :assign => staff.put(path, "")
-          }
-
+          by = if what is :empty_update | :refused_update { other } else { feed }
+          _ = what.send(admin, by, through: through)
           return
         }
 

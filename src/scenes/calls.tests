@@ -109,7 +109,9 @@ pub fn Machine.post(self, instrument: Str, side: Str, price: Int, size: Int) -> 
   @send(instrument, side, price, size).int_at("id")
 }
 
-pub fn Machine.withdraw(self, id: Int) -> Int { @client.delete("{@path()}/quotes/{id}").status() }
+fn Machine.send_withdrawal(self, id: Int) -> Reply { @client.delete("{@path()}/quotes/{id}") }
+
+pub fn Machine.withdraw(self, id: Int) -> Int { @send_withdrawal(id).status() }
 
 pub fn Machine.send_update(self, body: Str) -> Reply { @client.post("{@path()}/updates", body) }
 
@@ -130,7 +132,9 @@ pub fn Machine.set_timer(self, seconds: Int) -> Int {
   reply.int_at("quotes")
 }
 
-pub fn Machine.stop_timer(self) { expect @client.delete("{@path()}/timer").status() == 204 }
+fn Machine.send_stop(self) -> Reply { @client.delete("{@path()}/timer") }
+
+pub fn Machine.stop_timer(self) { expect @send_stop().status() == 204 }
 
 // ## Reading a book
 
@@ -166,4 +170,57 @@ pub fn Machine.levels(self, month: Str, side: Str) -> List<Text> {
     chains = level.implied.map(each => ", {each.size} on {each.legs}").join("")
     "{level.price} x {level.size} from {level.real}{chains}"
   })
+}
+
+// ## Any call on a book
+
+// For scenes that try each kind of call, or a mix. `status` is what it gets when nothing is amiss.
+pub table Call   | status: Int {
+  read           | 200
+  post           | 201
+  withdraw       | 204
+  amend          | 200
+  empty_update   | 200
+  refused_update | 404
+  set_timer      | 200
+  stop_timer     | 204
+  assign         | 204
+  unassign       | 204
+}
+
+// The admin reads, and assigns or unassigns `machine`, which makes the other calls itself. `quote`
+// is the id to withdraw or amend.
+pub fn Call.send(
+  self,
+  admin: TestClient,
+  machine: Machine,
+  quote: Int? = none,
+  through: Replica = :first,
+) -> Reply {
+  (staff, feed) = (admin.with_port(through.port), machine.through(through))
+  match self {
+    :read => staff.get("{feed.path()}/book")
+    :post => feed.send(june, "bid", 100, 1)
+    :withdraw => feed.send_withdrawal(quote else panic("a withdrawal needs a quote"))
+    :amend => {
+      amendment = new_size(quote else panic("an amendment needs a quote"), 6)
+      feed.send_update(lists([("amend", [amendment])]))
+    }
+    :empty_update => feed.send_update(lists([]))
+    :refused_update => feed.send_update(lists([("withdraw", ["0"])]))
+    :set_timer => feed.send_timer(60)
+    :stop_timer => feed.send_stop()
+    :assign => assign(staff, feed)
+    :unassign => unassign(staff, feed)
+  }
+}
+
+pub fn Call.make(
+  self,
+  admin: TestClient,
+  machine: Machine,
+  quote: Int? = none,
+  through: Replica = :first,
+) {
+  expect @send(admin, machine, quote, through).status() == @status
 }
