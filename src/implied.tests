@@ -223,7 +223,7 @@ test "every month agrees with the model" (seed: u32) {
 type FewMonths = Int where 0 <= it <= 3
 type AnyQuotes = List<(FewMonths, FewMonths, Side, Ticks, Lots)> where it.size <= 16
 
-test "so does a book of any prices and sizes, up to the largest" (drawn: AnyQuotes) {
+test "a book of any prices and sizes agrees with the model" (drawn: AnyQuotes) {
   list =
     drawn.map(((first, second, side, price, size)) => quote_in(first, second, side, price, size))
   expect_book_as_model(numbered(list))

@@ -285,7 +285,7 @@ test "a retry doesn't post twice, even if a reply is lost" {
   })
 }
 
-test "nor does a retry that's sent with the machine's next key" {
+test "a retry doesn't post twice, even with the machine's next key" {
   with_feed((admin, feed) => {
     var latest = copy feed
     for _ in 0..3 {
@@ -324,7 +324,7 @@ test "a new admin shuts out the old one, and takes over the machines' keys" {
   })
 }
 
-test "no name admits every admin, and an earlier name admits that one with its old password" {
+test "an empty ADMIN_NAME admits every admin, and an earlier one admits its admin's old password" {
   with_server(() => {
     restart_as("second", second_password)
     restart_as("", "")
@@ -619,7 +619,7 @@ test "an update needs a machine's key, and stays within its product" {
   })
 }
 
-test "an update's body may have 256 KiB, and a single post's still can't" {
+test "an update's body may have 256 KiB, and a single post's only 64 KiB" {
   with_feed((_, feed) => {
     expect feed.send_update(`{}`.pad_end(262_144)).status() == 200
     expect feed.send_update(`{}`.pad_end(262_145)).status() == 413
@@ -953,7 +953,7 @@ test "a timer's call waits for at most one other change in each copy" (queue: Qu
   expect_timers_go_first(queue)
 }
 
-test "so does the last of many, whichever copy the changes are waiting in" {
+test "eight timers' calls all go ahead of the updates that are waiting in either copy" {
   through = each(Replica.all)
   expect_timers_go_first(List.filled_by(16, at => {
     by = Feed.all[at % 2]
@@ -1023,7 +1023,7 @@ test "a replacement that's still waiting when its timer runs out is refused, and
   })
 }
 
-test "so is a single post" {
+test "a single post that's still waiting when its timer runs out is refused" {
   with_bid_and_timer(1, (_, feed, _) => {
     while_book_is_locked(feed, () => { expect is_too_late(feed.send(june, "bid", 101, 1)) })
     expect feed.live_ids().is_empty()
@@ -1105,7 +1105,7 @@ test "whatever else happens, a post is refused just if its timer ran out while i
   expect_only_new_posts(how, is_new, others)
 }
 
-test "that holds if its machine was unassigned and assigned again" {
+test "a post that arrived before its timer ran out is refused, even after a new assignment" {
   expect_only_new_posts(each(Posting.all), false, [
     (:first, :unassign, true),
     (:second, :assign, true),

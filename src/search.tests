@@ -31,7 +31,7 @@ test "a loop that gains isn't taken" {
   expect gains([link(none, 0, 100), link(0, 1, 9), link(1, 0, 9), link(0, 2, 1)], 5, 2) == [100, 1]
 }
 
-test "nor is a link from a month to itself" {
+test "a link from a month to itself isn't taken" {
   expect gains([link(none, 0, 100), link(0, 0, 9), link(0, 1, 1)], 3, 1) == [100, 1]
 }
 

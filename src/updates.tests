@@ -28,7 +28,7 @@ test "a new price or a larger size makes a quote the youngest" {
     == terms_of(outright(6, :bid, amendment.price else 100, amendment.size else 5))
 }
 
-test "a smaller size, or no change, keeps its age" {
+test "a quote keeps its age if it's amended to a smaller size, or to no change" {
   (price, size): (Ticks?, Lots) = (each(none, some(100)), each(4, 5))
   quotes = change_three_bids(Changes { amend: [Amendment { id: 1, price, size }] }).quotes
   expect by_age(quotes) == [1, 2, 3] and quotes[1] == outright(6, :bid, 100, size)
