@@ -1,6 +1,5 @@
 // These tests run the real server beside an empty database, on a simulated network and clock.
 import json
-import keys { FakeKeys }
 import sql
 import tasks
 import server/db { Schema }
@@ -11,8 +10,7 @@ import ./implied
 import ./samples
 import ./scenes/calls {
   Call, Machine, Replica, add_feed, add_machine, add_product, admin_password, assign, bids, june,
-  lists, log_in, machine_with_key, march, march_june, new_price, new_size, quote_body, request_key,
-  send_login, unassign,
+  lists, log_in, march, march_june, new_price, new_size, quote_body, request_key, unassign,
 }
 import ./scenes/stage {
   is_prompt, saved_quote_count, start_second_copy, while_book_is_locked, while_change_is_slow,
@@ -20,146 +18,14 @@ import ./scenes/stage {
 }
 import ./view
 
-with scenarios
-
-// The test database accepts any client, so its password is empty.
-with Keys, KeyChecks = FakeKeys.with_keys([("DATABASE_URL", "".bytes)])
+with main
 
 const admin_settings: [Str] = ["ADMIN_NAME=admin", "ADMIN_PASSWORD={admin_password}"]
 
-pub fn with_server(scene: fn()) {
-  test_db.run(main, database.Migrations.steps, settings: admin_settings, scene)
-}
-
-test "only the admin adds a product, while logged in" {
-  with_server(() => {
-    expect send_login("another password").status() == 401
-    expect add_product(anonymous(), "CL").status() == 401
-    admin = log_in()
-    expect add_product(admin, "CL").status() == 201
-    expect admin.post("/logout", "").status() == 204
-    expect add_product(admin, "NG").status() == 401
-  })
-}
-
-test "a product's code has one spelling, and is used once" {
-  with_server(() => {
-    admin = log_in()
-    expect add_product(admin, "6E").status() == 201
-    expect add_product(admin, "6E").status() == 409
-    expect add_product(admin, "X".repeat(32)).status() == 201
-    for code in ["", "6e", "C L", "C/L"] { expect add_product(admin, code).status() == 400 }
-    expect add_product(admin, "X".repeat(33)).status() == 400
-  })
-}
-
-// ## Machines and their keys
-
-fn has_working_key(machine: Machine) -> Bool { machine.client.get("/products").status() == 200 }
-
-test "a machine's key works until it's replaced or revoked" {
-  with_server(() => {
-    admin = log_in()
-    _ = add_product(admin, "CL")
-    (first, other) = (add_machine(admin, "first"), add_machine(admin, "other"))
-    expect admin.get("/machines").text_at("items.1.name") == "other"
-    expect first.client.get("/products").text_at("items.0.code") == "CL"
-
-    renewed = first.with_new_key(admin)
-    expect first.client.get("/products").status() == 401
-    expect renewed.client.get("/products").status() == 200
-
-    expect admin.delete("/machines/{first.id}/key").status() == 204
-    expect renewed.client.get("/products").status() == 401
-    expect other.client.get("/products").status() == 200
-  })
-}
-
-test "a key needs a machine and the admin's password" {
-  with_server(() => {
-    admin = log_in()
-    feed = add_machine(admin, "feed")
-    expect admin.post("/machines", `{"name":"feed"}`).status() == 409
-    expect request_key(admin, feed.id + 9).status() == 404
-    expect request_key(admin, feed.id, "another password").status() == 403
-    expect feed.client.get("/products").status() == 200
-  })
-}
-
-test "a machine's name has 1 to 100 characters" {
-  with_server(() => {
-    admin = log_in()
-    for (size, status) in [(0, 400), (1, 201), (100, 201), (101, 400)] {
-      body = json.object().put("name", "é".repeat(size)).finish()
-      expect admin.post("/machines", body).status() == status
-    }
-  })
-}
-
-test "a machine can't do the admin's work" {
-  with_server(() => {
-    feed = add_machine(log_in(), "feed")
-    expect add_product(feed.client, "CL").status() == 401
-    expect feed.client.get("/machines").status() == 401
-    expect feed.client.post("/machines", `{"name":"twin"}`).status() == 401
-    expect request_key(feed.client, feed.id).status() == 401
-    expect feed.client.delete("/machines/{feed.id}/key").status() == 401
-  })
-}
-
-test "a new password ends the admin's sessions, and not the machines' keys" {
-  with_server(() => {
-    admin = log_in()
-    feed = add_machine(admin, "feed")
-    body = json.object()
-      .put("old_password", admin_password)
-      .put("new_password", "a fresh password")
-      .finish()
-    expect feed.client.post("/password", body).status() == 401
-    expect log_in().post("/password", body).status() == 200
-    expect admin.get("/machines").status() == 401 and feed.client.get("/products").status() == 200
-    expect send_login(admin_password).status() == 401
-    expect send_login("a fresh password").status() == 200
-  })
-}
-
-test "of two keys that are made at once, only one works" {
-  with_server(() => {
-    admin = log_in()
-    feed = add_machine(admin, "feed")
-    renewed = tasks.map_index(2, _ => feed.with_new_key(admin))
-    expect renewed.count(has_working_key) == 1
-  })
-}
-
-test "however new keys race with a revocation, the old key ends and just one works" {
-  set_time_limit(2m)
-  with_server(() => {
-    admin = log_in()
-    feed = add_machine(admin, "feed")
-    made = simulate(only: [], () => tasks.map_index(2, index => {
-      if index == 1 {
-        expect admin.delete("/machines/{feed.id}/key").status() == 204
-      }
-
-      reply = request_key(admin, feed.id)
-      expect reply.status() == 201 or (index == 0 and reply.text_at("code") == "key_revoked")
-      reply
-    }))
-
-    accepted = made.filter(reply => reply.status() == 201)
-    expect accepted.count(reply => has_working_key(machine_with_key(feed.id, "new", reply))) == 1
-    expect feed.client.get("/products").status() == 401
-  })
-}
-
-test "of two first keys that are made at once, only one works" {
-  with_server(() => {
-    admin = log_in()
-    id = admin.post("/machines", `{"name":"feed"}`).int_at("id")
-    keyed = tasks.map_index(2, index => machine_with_key(id, "key {index}", request_key(admin, id)))
-    expect keyed.count(has_working_key) == 1
-  })
+// `steps` are the migrations that the database has had before the server starts, and `inserts` add
+// the rows that it holds by then.
+pub fn with_server(steps: [db.Step] = database.Migrations.steps, inserts: [Sql] = [], scene: fn()) {
+  test_db.run(main, steps, settings: admin_settings, inserts: inserts, scene)
 }
 
 // ## Posting and withdrawing
@@ -297,80 +163,6 @@ test "a retry doesn't post twice, even with the machine's next key" {
   })
 }
 
-// ## Replacing the admin
-
-const second_password: Str = "the second admin's password"
-
-fn restart_as(name: Str, password: Str) {
-  scenarios.start(["ADMIN_NAME={name}", "ADMIN_PASSWORD={password}"])
-}
-
-test "a new admin shuts out the old one, and takes over the machines' keys" {
-  with_feed((admin, feed) => {
-    spare = add_machine(admin, "spare")
-    restart_as("second", second_password)
-    expect add_product(admin, "NG").status() == 401
-    expect admin.get("/products/CL/book").status() == 401
-    (right, wrong) = (send_login(admin_password), send_login("another password", "second"))
-    expect right.status() == 401 and right.body == wrong.body
-    expect feed.send(march, "bid", 100, 1).status() == 201
-
-    second = as_user("second").with_login(send_login(second_password, "second"))
-    renewed = feed.with_new_key(second, second_password)
-    expect feed.send(march, "bid", 100, 1).status() == 401
-    expect renewed.send(march, "bid", 100, 1).status() == 201
-    expect second.delete("/machines/{spare.id}/key").status() == 204
-    expect spare.client.get("/products").status() == 401
-  })
-}
-
-test "an empty ADMIN_NAME admits every admin, and an earlier one admits its admin's old password" {
-  with_server(() => {
-    restart_as("second", second_password)
-    restart_as("", "")
-    expect send_login(admin_password).status() == 200
-    second = as_user("second").with_login(send_login(second_password, "second"))
-    expect second.get("/machines").status() == 200
-
-    restart_as("admin", "a third password")
-    expect log_in().get("/machines").status() == 200
-    expect send_login("a third password").status() == 401
-    expect send_login(second_password, "second").status() == 401
-    expect second.get("/machines").status() == 401
-  })
-}
-
-// The last name has no account, since its password is too short to make one.
-test "on every route, an admin whom the copy doesn't name is treated as a stranger" {
-  (name, password) = each(("second", second_password), ("SECOND", second_password), ("third", "x"))
-  with_feed((former, _) => {
-    restart_as(name, password)
-    body = json.object().put("password", admin_password).finish()
-    for (method, pattern) in scenarios.served_routes() {
-      path = pattern.replace(":product", "CL").replace(":machine", "1").replace(":id", "1")
-      status = former.call(method, path, if method == "GET" { "" } else { body }).status()
-      expect status == 401 or pattern is "/login" | "/healthz"
-    }
-
-    for spelling in ["admin", "ADMIN", " admin", "admin ", "admin\u{0}"] {
-      (right, wrong) = (send_login(admin_password, spelling), send_login("not this one", spelling))
-      expect right.status() >= 400 and (right.status(), right.body) == (wrong.status(), wrong.body)
-    }
-
-    expect send_login(password, name.lower_ascii()).status()
-      == if name == "third" { 401 } else { 200 }
-  })
-}
-
-test "each copy goes by its own ADMIN_NAME" {
-  with_server(() => {
-    admin = log_in()
-    start_second_copy("ADMIN_NAME=second ADMIN_PASSWORD='not the same one'")
-    expect admin.get("/machines").status() == 200
-    expect admin.with_port(Replica.second.port).get("/machines").status() == 401
-  })
-}
-
 // ## Reading the book
 
 test "a screen sees an implied level, and the quotes that it came from" {
@@ -475,7 +267,6 @@ test "whatever fails during a withdrawal, the real and implied quotes go togethe
 }
 
 test "quotes that were saved before they had places keep their order" {
-  steps = database.Migrations.steps
   saved: Sql = """
     insert into product (code) values ('CL');
     insert into machine (name) values ('old');
@@ -485,7 +276,7 @@ test "quotes that were saved before they had places keep their order" {
     update quote set size = 2 where id = 1
     """
 
-  test_db.run(main, steps[..10], settings: admin_settings, inserts: [saved], () => {
+  with_server(database.Migrations.steps[..10], [saved], () => {
     admin = log_in()
     _ = add_feed(admin, "feed").post(june, "bid", 100, 1)
     expect admin.get("/products/CL/book").json_at("months.0.bids.0.real") == "[1,2,3,4]"

@@ -1,0 +1,8 @@
+// The simulated world that the server runs in. A file of scenes asks for it by `with main`.
+import keys { FakeKeys }
+import server/scenarios
+
+with scenarios
+
+// The test database accepts any client, so its password is empty.
+with Keys, KeyChecks = FakeKeys.with_keys([("DATABASE_URL", "".bytes)])
