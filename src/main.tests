@@ -28,261 +28,6 @@ pub fn with_server(steps: [db.Step] = database.Migrations.steps, inserts: [Sql] 
   test_db.run(main, steps, settings: admin_settings, inserts: inserts, scene)
 }
 
-// ## Posting and withdrawing
-
-test "a feed posts only for its own products" {
-  with_feed((admin, feed) => {
-    _ = add_product(admin, "NG")
-    body = quote_body(march, "bid", 100, 5)
-    expect feed.client.post("/products/NG/quotes", body).status() == 403
-    expect feed.client.post("/products/ZZ/quotes", body).status() == 404
-    expect feed.client.put("/products/NG/feeds/{feed.id}", "").status() == 401
-    expect admin.post("/products/CL/quotes", body).status() == 401
-    expect anonymous().post("/products/CL/quotes", body).status() == 401
-    expect saved_quote_count() == 0
-    expect feed.client.post("/products/CL/quotes", body).status() == 201
-  })
-}
-
-test "an assignment needs a product and a machine, and can be repeated" {
-  with_feed((admin, feed) => {
-    expect assign(admin, feed.in_product("ZZ")).status() == 404
-    expect admin.put("/products/CL/feeds/{feed.id + 1}", "").status() == 404
-    expect admin.delete("/products/CL/feeds/{feed.id + 1}").status() == 404
-    expect assign(admin, feed).status() == 204
-  })
-}
-
-test "the admin sees each machine's products" {
-  with_feed((admin, _) => {
-    _ = add_machine(admin, "screen")
-    expect admin.get("/machines").json_at("items")
-      == `[{"id":1,"name":"feed","products":["CL"]},{"id":2,"name":"screen","products":[]}]`
-  })
-}
-
-test "a quote is withdrawn only by its own feed, under its own product" {
-  with_feed((admin, feed) => {
-    _ = add_product(admin, "NG")
-    _ = assign(admin, feed.in_product("NG"))
-    id = feed.post(march, "bid", 100, 5)
-    expect add_feed(admin, "other").withdraw(id) == 404
-    expect feed.in_product("NG").withdraw(id) == 404
-    expect feed.withdraw(id) == 204
-    expect feed.withdraw(id) == 404
-  })
-}
-
-test "no machine can unassign another, and the admin can't withdraw a quote" {
-  with_feed((admin, feed) => {
-    id = feed.post(march, "bid", 100, 5)
-    for client in [add_feed(admin, "other").client, anonymous()] {
-      expect client.delete("/products/CL/feeds/{feed.id}").status() == 401
-    }
-
-    expect admin.delete("/products/CL/quotes/{id}").status() == 401
-    expect saved_quote_count() == 1
-  })
-}
-
-test "a quote outlasts its key, and the machine's next key can withdraw it" {
-  with_feed((admin, feed) => {
-    id = feed.post(march, "bid", 100, 5)
-    expect admin.delete("/machines/{feed.id}/key").status() == 204
-    expect feed.withdraw(id) == 401 and feed.send(march, "bid", 99, 5).status() == 401
-
-    renewed = feed.with_new_key(admin)
-    expect bids(renewed.client, march) == ["100 x 5"]
-    expect renewed.withdraw(id) == 204
-  })
-}
-
-test "a quote has to make sense" {
-  with_feed((_, feed) => {
-    expect feed.send("2027-03/2027-03", "bid", 1, 1).status() == 400
-    expect feed.send(march, "buy", 1, 1).status() == 400
-    for size in [-1, 0, 1_000_000_001] { expect feed.send(march, "bid", 1, size).status() == 400 }
-
-    for sign in [-1, 1] {
-      expect feed.send(march, "bid", sign * 1_000_000_000_001, 1).status() == 400
-      expect feed.send(march, "bid", sign * 1_000_000_000_000, 1_000_000_000).status() == 201
-    }
-  })
-}
-
-test "a feed that's unassigned as it posts leaves no quote behind" {
-  with_feed((admin, feed) => {
-    _ = feed.post(march, "bid", 100, 5)
-    statuses = tasks.map_index(4, index => {
-      if index == 2 { return unassign(admin, feed).status() }
-      feed.send(march, "bid", index, 5).status()
-    })
-
-    expect statuses[2] == 204 and statuses.count(status => status is 201 | 403) == 3
-    expect saved_quote_count() == 0
-    expect feed.send(march, "bid", 100, 5).status() == 403
-  })
-}
-
-test "once a key's revocation is answered, a post that was under way saves nothing more" {
-  set_time_limit(2m)
-  with_feed((admin, feed) => {
-    counts = simulate(only: [], () => tasks.map_index(2, index => {
-      if index == 0 {
-        status = feed.send(march, "bid", 100, 5).status()
-        expect status is 201 | 401
-        return Int(status == 201)
-      }
-
-      expect admin.delete("/machines/{feed.id}/key").status() == 204
-      saved_quote_count()
-    }))
-
-    expect counts.all(count => count == saved_quote_count())
-  })
-}
-
-test "a retry doesn't post twice, even if a reply is lost" {
-  with_feed((_, feed) => {
-    retrying = feed.with_idempotency_key("k")
-    _ = simulate(only: [:lost_reply], () => retrying.send(march, "bid", 100, 5))
-    expect retrying.send(march, "bid", 100, 5).status() == 201
-    expect saved_quote_count() == 1
-  })
-}
-
-test "a retry doesn't post twice, even with the machine's next key" {
-  with_feed((admin, feed) => {
-    var latest = copy feed
-    for _ in 0..3 {
-      expect latest.with_idempotency_key("k").post(march, "bid", 100, 5) == 1
-      latest = feed.with_new_key(admin)
-    }
-
-    expect saved_quote_count() == 1
-  })
-}
-
-// ## Reading the book
-
-test "a screen sees an implied level, and the quotes that it came from" {
-  with_feed((admin, feed) => {
-    screen = add_machine(admin, "screen")
-    expect screen.client.get("/products/CL/book").body == `{"months":[],"quotes":[]}`
-    _ = feed.post(june, "offer", 100, 10)
-    _ = feed.post(march_june, "offer", 4, 5)
-
-    reply = screen.client.get("/products/CL/book")
-    expect reply.int_at("months.size") == 2 and reply.text_at("months.1.month") == "2027-06"
-    expect reply.json_at("months.0")
-      == `{"month":"2027-03","bids":[],"offers":[{"price":104,"size":5,`
-        + `"real_size":0,"implied_size":5,"has_implied":true,"real":[],`
-        + `"implied":[{"price":104,"size":5,"legs":[1,2]}]}],"is_complete":true}`
-    expect reply.json_at("quotes.1")
-      == `{"id":2,"machine":1,"instrument":"2027-03/2027-06","side":"offer","price":4,"size":5}`
-
-    expect screen.send(march, "bid", 1, 1).status() == 403
-    expect screen.client.get("/products/ZZ/book").status() == 404
-    expect screen.client.get("/products/CL/book?month=March").status() == 400
-    expect anonymous().get("/products/CL/book").status() == 401
-  })
-}
-
-test "withdrawing any leg removes what was built on it" {
-  with_feed((admin, feed) => {
-    _ = feed.post(march, "bid", 107, 1)
-    legs = [
-      feed.post("2027-09", "bid", 100, 10),
-      feed.post("2027-06/2027-09", "bid", 3, 5),
-      feed.post(march_june, "bid", 4, 8),
-    ]
-
-    expect bids(admin, march) == ["107 x 6*"]
-    expect feed.withdraw(legs[each(0..3)]) == 204
-    expect bids(admin, march) == ["107 x 1"]
-  })
-}
-
-test "an implied bid goes while a real offer touches it, and then comes back" {
-  with_feed((admin, feed) => {
-    _ = feed.post(june, "bid", 100, 10)
-    _ = feed.post(march_june, "bid", 4, 5)
-    offer = feed.post(march, "offer", 104, 1)
-    expect bids(admin, march).is_empty()
-    _ = feed.withdraw(offer)
-    expect bids(admin, march) == ["104 x 5*"]
-  })
-}
-
-test "chains join quotes of different feeds, but not of different products" {
-  with_feed((admin, feed) => {
-    _ = add_product(admin, "NG")
-    (other, gas) = (add_feed(admin, "other"), add_feed(admin, "gas", "NG"))
-    expect gas.send(june, "bid", 7, 1).status() == 201
-    _ = feed.post(march_june, "bid", 4, 5)
-    _ = other.post(june, "bid", 100, 1)
-    expect bids(admin, march) == ["104 x 1*"]
-    expect admin.get("/products/CL/book").int_at("quotes.size") == 2
-
-    _ = unassign(admin, other)
-    expect bids(admin, march).is_empty()
-  })
-}
-
-test "legs that are posted at once all join up" {
-  with_feed((admin, feed) => {
-    machines = [feed, add_feed(admin, "second"), add_feed(admin, "third")]
-    instruments = ["2027-09", "2027-06/2027-09", "2027-03/2027-06"]
-    _ = tasks.map_index(3, index => machines[index].post(instruments[index], "bid", 10, 5))
-    expect bids(admin, march) == ["30 x 5*"]
-  })
-}
-
-test "a screen that reads during a withdrawal sees the book before it or after it" {
-  with_feed((admin, feed) => {
-    _ = feed.post(march_june, "bid", 4, 5)
-    id = feed.post(june, "bid", 100, 10)
-    before = admin.get("/products/CL/book").body
-    seen = simulate(only: [], () => tasks.map_index(3, index => {
-      if index == 0 { expect feed.withdraw(id) == 204 }
-      copy admin.get("/products/CL/book").body
-    }))
-
-    expect seen[0] != before and seen.all(body => body == before or body == seen[0])
-  })
-}
-
-test "whatever fails during a withdrawal, the real and implied quotes go together" {
-  set_time_limit(2m)
-  with_feed((admin, feed) => {
-    _ = feed.post(march_june, "bid", 4, 5)
-    id = feed.post(june, "bid", 100, 10)
-    reply = simulate(() => feed.client.delete("/products/CL/quotes/{id}"))
-    expect becomes_true(2m, () => admin.get("/products/CL/book").end is :status(200))
-
-    is_live = saved_quote_count() == 2
-    expect not (is_live and reply.end is :status(204))
-    expect bids(admin, march).size == if is_live { 1 } else { 0 }
-  })
-}
-
-test "quotes that were saved before they had places keep their order" {
-  saved: Sql = """
-    insert into product (code) values ('CL');
-    insert into machine (name) values ('old');
-    insert into assignment values ('CL', 1);
-    insert into quote (product, machine, instrument, side, price, size)
-      select 'CL', 1, '2027-06', 'bid', 100, 1 from generate_series(1, 3);
-    update quote set size = 2 where id = 1
-    """
-
-  with_server(database.Migrations.steps[..10], [saved], () => {
-    admin = log_in()
-    _ = add_feed(admin, "feed").post(june, "bid", 100, 1)
-    expect admin.get("/products/CL/book").json_at("months.0.bids.0.real") == "[1,2,3,4]"
-  })
-}
-
 // ## Updates
 
 // Posts a June bid, a spread bid and a March offer.

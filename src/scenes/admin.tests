@@ -1,17 +1,8 @@
 // Logging in, adding products, and replacing the admin.
 import json
-import sql
 import tasks
-import server/db { Db, Schema }
 import server/scenarios { Reply, TestClient, anonymous, as_user, becomes_true, wait }
-import server/test_db
-import ../book
-import ../book_store
-import ../implied
 import ../main { with_server }
-import ../quote { Quote }
-import ../samples
-import ../view
 import ./calls { Replica, add_machine, add_product, admin_password, log_in, march, send_login }
 import ./stage { start_second_copy, with_feed }
 

@@ -1,17 +1,8 @@
 // Machines and their keys.
 import json
-import sql
 import tasks
-import server/db { Db, Schema }
 import server/scenarios { Reply, TestClient, anonymous, as_user, becomes_true, wait }
-import server/test_db
-import ../book
-import ../book_store
-import ../implied
 import ../main { with_server }
-import ../quote { Quote }
-import ../samples
-import ../view
 import ./calls { Machine, add_machine, add_product, log_in, machine_with_key, request_key }
 
 with main
