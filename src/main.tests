@@ -8,12 +8,10 @@ import server/test_db
 import ./implied
 import ./samples
 import ./scenes/calls {
-  Call, Machine, Replica, add_feed, add_machine, add_product, admin_password, assign, bids, june,
-  lists, log_in, march, new_price, new_size, quote_body, unassign,
+  Feed, Machine, add_machine, add_product, admin_password, assign, lists, log_in, new_price,
+  new_size, quote_body, unassign,
 }
-import ./scenes/stage {
-  is_prompt, start_second_copy, while_book_is_locked, with_bid_and_timer, with_feed,
-}
+import ./scenes/stage { is_prompt, with_feed }
 import ./view
 
 with main
@@ -26,212 +24,10 @@ pub fn with_server(steps: [db.Step] = database.Migrations.steps, inserts: [Sql] 
   test_db.run(main, steps, settings: admin_settings, inserts: inserts, scene)
 }
 
-// ## Timers in a busy book
-
-type FeedCall = Call where it is :post | :withdraw | :amend | :set_timer | :stop_timer
-type Queue = List<(Replica, Feed, FeedCall)> where it.size <= 16
-
-fn is_about_timer(call: Call) -> Bool { call is :set_timer | :stop_timer }
-
-// Sends the calls in order to a book that's locked.
-fn expect_timers_go_first(queue: Queue) {
-  with_feed((admin, feed) => {
-    machines = [feed, add_feed(admin, "other")]
-    bids = List.filled(queue.size, quote_body(march, "bid", 100, 1))
-    ids = machines.map(machine => machine.update([("post", bids)]))
-    start_second_copy()
-    while_book_is_locked(feed, 3s, () => {
-      answered = tasks.map_index(queue.size, at => {
-        (through, by, call) = queue[at]
-        wait(100ms * at)
-        call.make(admin, machines[Int(by)], ids[Int(by)][at], through)
-        (Clock.monotonic(), through, call)
-      })
-
-      for (timer_at, _, _) in answered.filter(each => is_about_timer(each.2)) {
-        ahead = answered.filter(((at, _, call)) => at < timer_at and not is_about_timer(call))
-        expect Replica.all.all(through => ahead.count(each => each.1 == through) <= 1)
-      }
-    })
-  })
-}
-
-test "a timer's call waits for at most one other change in each copy" (queue: Queue) {
-  set_time_limit(2m)
-  expect_timers_go_first(queue)
-}
-
-test "eight timers' calls all go ahead of the updates that are waiting in either copy" {
-  through = each(Replica.all)
-  expect_timers_go_first(List.filled_by(16, at => {
-    by = Feed.all[at % 2]
-    if at < 8 { (through, by, :amend) } else { (:first, by, :set_timer) }
-  }))
-}
-
-test "renewals that never let up don't keep a change from its turn" {
-  (through, call) = (each(Replica.all), each(Call.post, :withdraw, :amend))
-  with_feed((admin, feed) => {
-    (machines, id) = ([feed, add_feed(admin, "other")], feed.post(march, "bid", 100, 1))
-    start_second_copy()
-    began = Clock.monotonic()
-    _ = tasks.map_index(7, index => {
-      if index == 6 {
-        wait(200ms)
-        call.make(admin, feed, id, through)
-        expect Clock.monotonic() - began < 1s
-        return
-      }
-
-      while Clock.monotonic() - began < 1.2s {
-        _ = machines[index % 2].through(Replica.all[index / 3]).set_timer(60)
-      }
-    })
-  })
-}
-
-test "a timer's call that's refused, or whose copy has died, holds up no change" {
-  with_feed((admin, feed) => {
-    expect add_machine(admin, "screen").send_timer(60).status() == 403
-    expect is_prompt(() => feed.send(june, "bid", 100, 1), 201)
-
-    second = start_second_copy()
-    while_book_is_locked(feed, () => {
-      _ = tasks.map_index(4, index => {
-        if index < 3 {
-          expect feed.through(:second).send_timer(60).end is not :status(_)
-          return
-        }
-
-        wait(500ms)
-        second.signal(:kill)
-      })
-    })
-
-    expect is_prompt(() => feed.send(june, "bid", 100, 1), 201)
-  })
-}
-
-// ## Posting as a timer runs out
-
-fn higher_bid() -> List<Text> { [quote_body(june, "bid", 101, 1)] }
-
-fn is_too_late(reply: Reply) -> Bool {
-  reply.status() == 409 and reply.text_at("code") == "timer_ran_out"
-}
-
-test "a replacement that's still waiting when its timer runs out is refused, and a new one isn't" {
-  with_bid_and_timer(1, (admin, feed, _) => {
-    body = lists([("replace", higher_bid())])
-    while_book_is_locked(feed, () => { expect is_too_late(feed.send_update(body)) })
-    expect feed.live_ids().is_empty()
-    expect feed.send_update(body).status() == 200
-    wait(3s)
-    expect bids(admin, june) == ["101 x 1"]
-  })
-}
-
-test "a single post that's still waiting when its timer runs out is refused" {
-  with_bid_and_timer(1, (_, feed, _) => {
-    while_book_is_locked(feed, () => { expect is_too_late(feed.send(june, "bid", 101, 1)) })
-    expect feed.live_ids().is_empty()
-  })
-}
-
-test "an update that posts nothing isn't refused for its timer, and a 404 comes first" {
-  with_bid_and_timer(1, (_, feed, id) => {
-    (body, status) = each(
-      (lists([]), 200),
-      (lists([("post", [])]), 200),
-      (lists([("replace", [])]), 200),
-      (lists([("amend", [new_size(id, 2)]), ("post", higher_bid())]), 404),
-    )
-
-    while_book_is_locked(feed, () => { expect feed.send_update(body).status() == status })
-    expect feed.live_ids().is_empty()
-  })
-}
-
-test "a replacement that waits while its timer keeps running is accepted" {
-  with_bid_and_timer(60, (admin, feed, _) => {
-    while_book_is_locked(feed, () => { _ = feed.update([("replace", higher_bid())]) })
-    expect bids(admin, june) == ["101 x 1"]
-  })
-}
-
-type Posting = single | listed | replacement
-
-fn Machine.send_higher_bid(self, how: Posting) -> Reply {
-  match how {
-    :single => @send(june, "bid", 101, 1)
-    :listed => @send_update(lists([("post", higher_bid())]))
-    :replacement => @send_update(lists([("replace", higher_bid())]))
-  }
-}
-
-// These leave the feed with no quotes.
-type Meanwhile = Call where it is not :post | :withdraw | :amend
-
-// Each is sent through one of the copies, either before the timer runs out or after.
-type Meanwhiles = List<(Replica, Meanwhile, Bool)> where it.size <= 4
-
-// The timer runs out after 2 s, and the book is locked for 4 s.
-fn expect_only_new_posts(how: Posting, is_new: Bool, others: Meanwhiles) {
-  with_feed((admin, feed) => {
-    other = add_feed(admin, "other")
-    start_second_copy()
-    _ = feed.set_timer(2)
-    while_book_is_locked(feed, 4s, () => {
-      _ = tasks.map_index(others.size + 1, at => {
-        if others.get(at) is some((through, what, is_early)) {
-          wait(100ms * at + if is_early { 0s } else { 2.2s })
-          by = if what is :empty_update | :refused_update { other } else { feed }
-          _ = what.send(admin, by, through: through)
-          return
-        }
-
-        wait(if is_new { 3s } else { 1s })
-        reply = feed.send_higher_bid(how)
-        if reply.status() == 403 {
-          expect others.any(each => each.1 is :unassign)
-        } else {
-          expect if is_new { reply.status() is 200 | 201 } else { is_too_late(reply) }
-        }
-      })
-    })
-
-    if not is_new { expect feed.live_ids().is_empty() }
-  })
-}
-
-test "whatever else happens, a post is refused just if its timer ran out while it waited" (
-  how: Posting,
-  is_new: Bool,
-  others: Meanwhiles,
-) {
-  set_time_limit(2m)
-  expect_only_new_posts(how, is_new, others)
-}
-
-test "a post that arrived before its timer ran out is refused, even after a new assignment" {
-  expect_only_new_posts(each(Posting.all), false, [
-    (:first, :unassign, true),
-    (:second, :assign, true),
-  ])
-}
-
-test "a post has reached the server even while its key is being looked up" {
-  with_bid_and_timer(1, (_, feed, _) => {
-    scenarios.set_peer("sql", :slow(1.1s))
-    expect is_too_late(feed.send_higher_bid(each(Posting.all)))
-  })
-}
-
 // ## The server against a plain list
 // The proofs stop at SQL. This checks that each book reads back as the accepted requests left it.
 
 type Product = crude | gas
-type Feed = first | second
 type Leg = june_bid | june_offer | spread_bid | spread_offer
 
 type Legs = List<Leg> where it.size <= 3

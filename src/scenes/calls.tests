@@ -10,6 +10,9 @@ pub const march: Str = "2027-03"
 pub const june: Str = "2027-06"
 pub const march_june: Str = "2027-03/2027-06"
 
+// These let a generated input pick one of two feeds, or one of two copies of the server.
+pub type Feed = first | second
+
 pub table Replica | port: net.Port {
   first           | 8090
   second          | 9090
