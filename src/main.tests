@@ -1,20 +1,9 @@
-// These tests run the real server beside an empty database, on a simulated network and clock.
-import json
+// Runs the real server beside a database of its own, on a simulated network and clock. The tests
+// that do so are in src/scenes/, a file for each subject.
 import sql
-import tasks
 import server/db { Schema }
-import server/scenarios { Reply, TestClient, anonymous, as_user, becomes_true, wait, wait_for }
 import server/test_db
-import ./implied
-import ./samples
-import ./scenes/calls {
-  Feed, Machine, add_machine, add_product, admin_password, assign, lists, log_in, new_price,
-  new_size, quote_body, unassign,
-}
-import ./scenes/stage { is_prompt, with_feed }
-import ./view
-
-with main
+import ./scenes/calls { admin_password }
 
 const admin_settings: [Str] = ["ADMIN_NAME=admin", "ADMIN_PASSWORD={admin_password}"]
 
@@ -22,353 +11,4 @@ const admin_settings: [Str] = ["ADMIN_NAME=admin", "ADMIN_PASSWORD={admin_passwo
 // the rows that it holds by then.
 pub fn with_server(steps: [db.Step] = database.Migrations.steps, inserts: [Sql] = [], scene: fn()) {
   test_db.run(main, steps, settings: admin_settings, inserts: inserts, scene)
-}
-
-// ## The server against a plain list
-// The proofs stop at SQL. This checks that each book reads back as the accepted requests left it.
-
-type Product = crude | gas
-type Leg = june_bid | june_offer | spread_bid | spread_offer
-
-type Legs = List<Leg> where it.size <= 3
-type Edit = withdraw | reprice | grow | shrink | leave
-type Edits = List<(u8, Edit)> where it.size <= 3
-
-type Action =
-  | post(Product, Feed, Leg)
-  | withdraw(Product, Feed, which: u8)
-  | update(Product, Feed, Edits, Legs)
-  | replace(Product, Feed, Legs)
-  | assign(Product, Feed)
-  | unassign(Product, Feed)
-  | restart
-
-type Actions = List<Action> where it.size <= 16
-
-table Product.path(self) -> Str {
-  :crude => "/products/CL"
-  :gas   => "/products/NG"
-}
-
-fn Leg.by(self, machine: Int) -> Quote {
-  sample = match self {
-    :june_bid => samples.outright(6, :bid, 100, 3)
-    :june_offer => samples.outright(6, :offer, 102, 4)
-    :spread_bid => samples.spread(3, 6, :bid, -5, 5)
-    :spread_offer => samples.spread(3, 6, :offer, -4, 2)
-  }
-
-  Quote { ..sample, machine }
-}
-
-data LiveQuote { id: Int, product: Product, quote: Quote }
-
-fn body_of(quote: Quote) -> Text {
-  quote_body("{quote.instrument}", quote.side.name, quote.price, quote.size)
-}
-
-// `live` is oldest first, and `timers` has how many more waits each timer runs out after.
-data Model {
-  admin: TestClient,
-  machines: List<Machine>,
-  assigned: Set<(Product, Feed)> = Set(),
-  live: List<LiveQuote> = [],
-  timers: Map<(Product, Feed), Int> = Map(),
-}
-
-// Sends the action to the server, and takes it in the model too.
-fn Model.act(edit self, action: Action) {
-  match action {
-    :post(product, feed, leg) => {
-      machine = @machines[Int(feed)]
-      quote = leg.by(machine.id)
-      reply = machine.client.post("{product.path()}/quotes", body_of(quote))
-      is_assigned = @assigned.has((product, feed))
-      expect reply.status() == if is_assigned { 201 } else { 403 }
-      if is_assigned {
-        @live.push(LiveQuote { id: reply.int_at("id"), product, quote })
-      }
-    }
-    :withdraw(product, feed, which) => if not @live.is_empty() {
-      (machine, at) = (@machines[Int(feed)], Int(which) % @live.size)
-      is_own = @live[at].product == product and @live[at].quote.machine == machine.id
-      reply = machine.client.delete("{product.path()}/quotes/{@live[at].id}")
-      expect reply.status() == if is_own { 204 } else { 404 }
-      if is_own { _ = @live.remove(at) }
-    }
-    :update(product, feed, edits, legs) => @update(product, feed, edits, legs)
-    :replace(product, feed, legs) => @replace(product, feed, legs)
-    :assign(product, feed) => {
-      expect @admin.put("{product.path()}/feeds/{@machines[Int(feed)].id}", "").status() == 204
-      _ = @assigned.add((product, feed))
-    }
-    :unassign(product, feed) => {
-      id = @machines[Int(feed)].id
-      expect @admin.delete("{product.path()}/feeds/{id}").status() == 204
-      _ = @assigned.swap_remove((product, feed))
-      _ = @timers.swap_remove((product, feed))
-      @live.retain(each => each.product != product or each.quote.machine != id)
-    }
-    :restart => {
-      scenarios.kill()
-      scenarios.start([])
-    }
-  }
-}
-
-fn Model.update(edit self, product: Product, feed: Feed, edits: Edits, legs: Legs) {
-  machine = copy @machines[Int(feed)]
-  var after = copy @live, withdraw = List<Text>(), amend = List<Text>(), named = List<Int>()
-  var are_own = true
-
-  // Most edits are to the feed's own quotes, or few updates would be accepted.
-  own = @live.filter(each => each.product == product and each.quote.machine == machine.id)
-  for (which, kind) in edits {
-    pool = if which < 224 { own } else { copy @live }
-    if pool.is_empty() { continue }
-    var picked = copy pool[Int(which) % pool.size]
-    are_own = are_own and own.has(picked)
-    named.push(picked.id)
-    if kind is :reprice { picked.quote.price += 1 }
-    if kind is :grow { picked.quote.size += 1 }
-    if kind is :shrink and picked.quote.size > 1 { picked.quote.size -= 1 }
-
-    if kind is :withdraw | :reprice | :grow { after.retain(each => each.id != picked.id) }
-    if kind is :reprice | :grow { after.push(picked) }
-    for edit each in after {
-      if each.id == picked.id { each = picked }
-    }
-
-    match kind {
-      :withdraw => withdraw.push("{picked.id}")
-      :reprice | :leave => amend.push(new_price(picked.id, picked.quote.price))
-      :grow | :shrink => amend.push(new_size(picked.id, picked.quote.size))
-    }
-  }
-
-  post = legs.map(leg => body_of(leg.by(machine.id)))
-  body = lists([("post", post), ("amend", amend), ("withdraw", withdraw)])
-  reply = machine.client.post("{product.path()}/updates", body)
-  if Set.of(named).size < named.size { return expect_status(reply, 400) }
-  if not @assigned.has((product, feed)) { return expect_status(reply, 403) }
-  if not are_own { return expect_status(reply, 404) }
-
-  expect reply.int_at("ids.size") == legs.size
-  for at, leg in legs {
-    after.push(LiveQuote { id: reply.int_at("ids.{at}"), product, quote: leg.by(machine.id) })
-  }
-
-  @live = after
-}
-
-fn Model.replace(edit self, product: Product, feed: Feed, legs: Legs) {
-  machine = copy @machines[Int(feed)]
-  body = lists([("replace", legs.map(leg => body_of(leg.by(machine.id))))])
-  reply = machine.client.post("{product.path()}/updates", body)
-  if not @assigned.has((product, feed)) { return expect_status(reply, 403) }
-
-  var ids = List<Int>()
-  for at, leg in legs {
-    (id, quote) = (reply.int_at("ids.{at}"), leg.by(machine.id))
-    equal =
-      @live.filter(each => each.product == product and each.quote == quote and not ids.has(each.id))
-    if equal.first() is some(oldest) {
-      expect id == oldest.id
-    } else {
-      expect @live.all(each => each.id != id)
-      @live.push(LiveQuote { id, product, quote })
-    }
-
-    ids.push(id)
-  }
-
-  expect reply.int_at("ids.size") == legs.size
-  @live.retain(
-    each => each.product != product or each.quote.machine != machine.id or ids.has(each.id)
-  )
-}
-
-fn expect_status(reply: Reply, status: Int) { expect reply.status() == status }
-
-fn Model.expect_same_books(self) {
-  for product in Product.all {
-    placed = List.filled_by(@live.size, place => LiveQuote {
-      ..@live[place],
-      quote: Quote { ..@live[place].quote, place },
-    })
-
-    by_id = placed.filter(each => each.product == product).sorted_by(each => each.id)
-    quotes = Map.of(by_id, each => (each.id, each.quote))
-    expected = view.of_book(quotes, implied.derive(quotes), none)
-    expect @admin.get("{product.path()}/book").body == json.encode(expected)
-  }
-}
-
-// Each run starts with implied quotes that join two feeds, a feed that's in both products, and
-// equal quotes whose ages matter.
-const opening: List<Action> = [
-  :assign(:crude, :first),
-  :assign(:crude, :second),
-  :assign(:gas, :first),
-  :post(:crude, :first, :june_bid),
-  :post(:crude, :second, :spread_bid),
-  :post(:gas, :first, :spread_offer),
-  :update(:crude, :first, [], [:june_bid, :spread_bid]),
-]
-
-fn Model.new() -> Model {
-  admin = log_in()
-  for code in ["CL", "NG"] { _ = add_product(admin, code) }
-  Model { admin, machines: Feed.all.map(feed => add_machine(admin, feed.name)) }
-}
-
-test "screens see just the quotes that were accepted and not taken away" (actions: Actions) {
-  set_time_limit(2m)
-  with_server(() => {
-    var model = Model()
-    for action in opening + actions {
-      model.act(action)
-      model.expect_same_books()
-    }
-  })
-}
-
-type Waits = Int where 1 <= it <= 3
-
-type TimedAction =
-  | other(Action)
-  | set_timer(Product, Feed, Waits)
-  | stop_timer(Product, Feed)
-  | wait
-  | read
-
-type TimedActions = List<TimedAction> where it.size <= 16
-
-// A wait is 20 s and a timer runs out halfway through one, so the calls' own time doesn't matter.
-fn Model.act_in_time(edit self, action: TimedAction) {
-  match action {
-    :other(other) => @act(other)
-    :set_timer(product, feed, waits) => {
-      machine = copy @machines[Int(feed)]
-      body = json.object().put("seconds", 20 * waits - 10).finish()
-      reply = machine.client.put("{product.path()}/timer", body)
-      if not @assigned.has((product, feed)) { return expect_status(reply, 403) }
-      expect reply.int_at("quotes")
-        == @live.count(each => each.product == product and each.quote.machine == machine.id)
-      @timers[(product, feed)] = waits
-    }
-    :stop_timer(product, feed) => {
-      reply = @machines[Int(feed)].client.delete("{product.path()}/timer")
-      expect reply.status() == if @assigned.has((product, feed)) { 204 } else { 403 }
-      _ = @timers.swap_remove((product, feed))
-    }
-    :wait => {
-      wait(20s)
-      for (product, feed), edit left in @timers {
-        left -= 1
-        id = @machines[Int(feed)].id
-        if left == 0 {
-          @live.retain(each => each.product != product or each.quote.machine != id)
-        }
-      }
-
-      @timers.retain((_, left) => left > 0)
-    }
-    :read => @expect_same_books()
-  }
-}
-
-// Books are read only now and then, so that a change is often the first to find a timer run out.
-test "timers take away just the quotes that a plain list loses" (actions: TimedActions) {
-  set_time_limit(2m)
-  with_server(() => {
-    var model = Model()
-    for action in opening { model.act(action) }
-    model.act_in_time(:set_timer(:crude, :first, 1))
-    model.act_in_time(:set_timer(:crude, :second, 2))
-    for action in actions { model.act_in_time(action) }
-    model.expect_same_books()
-  })
-}
-
-// ## Readiness
-
-fn readiness() -> Int { anonymous().get("/healthz").status() }
-
-test "a copy is ready only while it has its database" {
-  with_feed((admin, _) => {
-    expect readiness() == 200
-    scenarios.set_peer("sql", :down)
-    wait(5s)
-    expect readiness() == 503
-    scenarios.set_peer("sql", :ok)
-    wait(10s)
-    expect readiness() == 200 and admin.get("/products/CL/book").status() == 200
-  })
-}
-
-// In a failover, the connections that were open stay silent even once the database is back.
-type Cut = refused | dropped | silent | failover
-
-test "however the database is cut off, that's known in 5 s, and its return in 10 s" {
-  (cut, lasts, is_watched) = (each(Cut.all), each(5s, 1m), each(true, false))
-  with_feed((admin, _) => {
-    // This fills the pool with connections, which the cut then spoils.
-    _ = tasks.map_index(32, _ => admin.get("/products/CL/book"))
-    if cut is :failover { scenarios.silence_connections("sql") }
-    answer: scenarios.PeerResponse = match cut {
-      :refused => :down
-      :dropped => :drop
-      :silent | :failover => :stall
-    }
-
-    // Behind silent connections, the server may not try a new one before the database is back.
-    scenarios.set_peer("sql", answer, optional: cut is :failover)
-
-    began = Clock.monotonic()
-    wait(1s)
-    expect readiness() == 503 and Clock.monotonic() - began <= 5s
-    pass_time(began + lasts, is_watched)
-    scenarios.set_peer("sql", :ok)
-    pass_time(Clock.monotonic() + 10s, is_watched)
-    for _ in 0..20 {
-      expect readiness() == 200
-      wait(300ms)
-    }
-  })
-}
-
-fn pass_time(until: MonotonicTime, is_watched: Bool) {
-  while is_watched and Clock.monotonic() + 5s < until {
-    _ = readiness()
-    wait(1s)
-  }
-
-  wait(until - Clock.monotonic())
-}
-
-test "a copy whose connections are all waiting for books is still ready" {
-  with_feed((admin, feed) => {
-    for n in 0..20 { _ = add_product(admin, "P{n}") }
-    _ = tasks.map_index(22, index => {
-      if index == 20 {
-        with db.Pool = db.new_pool(), Db = test_db.of_scene() {
-          db.transaction_no_retry(tx => {
-            for n in 0..20 { book_store.change(edit tx, "P{n}", :catch_up) }
-            _ = tasks.sleep(2.5s)
-          })
-        }
-
-        return
-      }
-
-      wait(if index < 20 { 1.5s } else { 2s })
-      if index == 21 {
-        expect is_prompt(() => anonymous().get("/healthz"), 200)
-        return
-      }
-
-      expect assign(admin, feed.in_product("P{index}")).status() == 204
-    })
-  })
 }
