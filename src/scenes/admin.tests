@@ -1,12 +1,17 @@
 // Logging in, adding products, and replacing the admin.
 import json
-import tasks
-import server/scenarios { Reply, TestClient, anonymous, as_user, becomes_true, wait }
+import server/scenarios { anonymous, as_user }
 import ../main { with_server }
 import ./calls { Replica, add_machine, add_product, admin_password, log_in, march, send_login }
 import ./stage { start_second_copy, with_feed }
 
 with main
+
+const second_password: Str = "the second admin's password"
+
+fn restart_as(name: Str, password: Str) {
+  scenarios.start(["ADMIN_NAME={name}", "ADMIN_PASSWORD={password}"])
+}
 
 test "only the admin adds a product, while logged in" {
   with_server(() => {
@@ -44,14 +49,6 @@ test "a new password ends the admin's sessions, and not the machines' keys" {
     expect send_login(admin_password).status() == 401
     expect send_login("a fresh password").status() == 200
   })
-}
-
-// ## Replacing the admin
-
-const second_password: Str = "the second admin's password"
-
-fn restart_as(name: Str, password: Str) {
-  scenarios.start(["ADMIN_NAME={name}", "ADMIN_PASSWORD={password}"])
 }
 
 test "a new admin shuts out the old one, and takes over the machines' keys" {

@@ -1,17 +1,7 @@
 // Changes that queue for a busy book, and the callers who mustn't wait with them.
-import json
-import sql
 import tasks
-import server/db { Db, Schema }
-import server/scenarios { Reply, TestClient, anonymous, as_user, becomes_true, wait }
-import server/test_db
-import ../book
-import ../book_store
-import ../implied
-import ../main { with_server }
-import ../quote { Quote }
-import ../samples
-import ../view
+import server/scenarios { wait }
+import ../main
 import ./calls { Call, add_feed, add_product, bids, june, march, unassign }
 import ./stage { is_prompt, saved_quote_count, while_book_is_locked, with_feed }
 

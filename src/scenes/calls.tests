@@ -135,7 +135,7 @@ pub fn Machine.set_timer(self, seconds: Int) -> Int {
   reply.int_at("quotes")
 }
 
-fn Machine.send_stop(self) -> Reply { @client.delete("{@path()}/timer") }
+pub fn Machine.send_stop(self) -> Reply { @client.delete("{@path()}/timer") }
 
 pub fn Machine.stop_timer(self) { expect @send_stop().status() == 204 }
 

@@ -1,23 +1,23 @@
 // A post that's still waiting when its machine's timer runs out.
-import json
-import sql
 import tasks
-import server/db { Db, Schema }
-import server/scenarios { Reply, TestClient, anonymous, as_user, becomes_true, wait }
-import server/test_db
-import ../book
-import ../book_store
-import ../implied
-import ../main { with_server }
-import ../quote { Quote }
-import ../samples
-import ../view
+import server/scenarios { Reply, wait }
+import ../main
 import ./calls { Call, Machine, Replica, add_feed, bids, june, lists, new_size, quote_body }
 import ./stage { start_second_copy, while_book_is_locked, with_bid_and_timer, with_feed }
 
 with main
 
 fn higher_bid() -> List<Text> { [quote_body(june, "bid", 101, 1)] }
+
+type Posting = single | listed | replacement
+
+fn Machine.send_higher_bid(self, how: Posting) -> Reply {
+  match how {
+    :single => @send(june, "bid", 101, 1)
+    :listed => @send_update(lists([("post", higher_bid())]))
+    :replacement => @send_update(lists([("replace", higher_bid())]))
+  }
+}
 
 fn is_too_late(reply: Reply) -> Bool {
   reply.status() == 409 and reply.text_at("code") == "timer_ran_out"
@@ -60,16 +60,6 @@ test "a replacement that waits while its timer keeps running is accepted" {
     while_book_is_locked(feed, () => { _ = feed.update([("replace", higher_bid())]) })
     expect bids(admin, june) == ["101 x 1"]
   })
-}
-
-type Posting = single | listed | replacement
-
-fn Machine.send_higher_bid(self, how: Posting) -> Reply {
-  match how {
-    :single => @send(june, "bid", 101, 1)
-    :listed => @send_update(lists([("post", higher_bid())]))
-    :replacement => @send_update(lists([("replace", higher_bid())]))
-  }
 }
 
 // These leave the feed with no quotes.

@@ -1,7 +1,6 @@
 // Machines and their keys.
 import json
 import tasks
-import server/scenarios { Reply, TestClient, anonymous, as_user, becomes_true, wait }
 import ../main { with_server }
 import ./calls { Machine, add_machine, add_product, log_in, machine_with_key, request_key }
 

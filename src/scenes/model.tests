@@ -1,13 +1,7 @@
 // The server against a plain list of quotes. The proofs stop at SQL, so this checks that each book
 // reads back as the accepted requests left it.
 import json
-import sql
-import tasks
-import server/db { Db, Schema }
-import server/scenarios { Reply, TestClient, anonymous, as_user, becomes_true, wait }
-import server/test_db
-import ../book
-import ../book_store
+import server/scenarios { Reply, TestClient, wait }
 import ../implied
 import ../main { with_server }
 import ../quote { Quote }
@@ -38,9 +32,9 @@ type Action =
 
 type Actions = List<Action> where it.size <= 16
 
-table Product.path(self) -> Str {
-  :crude => "/products/CL"
-  :gas   => "/products/NG"
+table Product.code(self) -> Str {
+  :crude => "CL"
+  :gas   => "NG"
 }
 
 fn Leg.by(self, machine: Int) -> Quote {
@@ -60,6 +54,8 @@ fn body_of(quote: Quote) -> Text {
   quote_body("{quote.instrument}", quote.side.name, quote.price, quote.size)
 }
 
+fn expect_status(reply: Reply, status: Int) { expect reply.status() == status }
+
 // `live` is oldest first, and `timers` has how many more waits each timer runs out after.
 data Model {
   admin: TestClient,
@@ -69,13 +65,23 @@ data Model {
   timers: Map<(Product, Feed), Int> = Map(),
 }
 
+fn Model.new() -> Model {
+  admin = log_in()
+  for product in Product.all { _ = add_product(admin, product.code()) }
+  Model { admin, machines: Feed.all.map(feed => add_machine(admin, feed.name)) }
+}
+
+fn Model.machine(self, product: Product, feed: Feed) -> Machine {
+  @machines[Int(feed)].in_product(product.code())
+}
+
 // Sends the action to the server, and takes it in the model too.
 fn Model.act(edit self, action: Action) {
   match action {
     :post(product, feed, leg) => {
-      machine = @machines[Int(feed)]
+      machine = @machine(product, feed)
       quote = leg.by(machine.id)
-      reply = machine.client.post("{product.path()}/quotes", body_of(quote))
+      reply = machine.send("{quote.instrument}", quote.side.name, quote.price, quote.size)
       is_assigned = @assigned.has((product, feed))
       expect reply.status() == if is_assigned { 201 } else { 403 }
       if is_assigned {
@@ -83,21 +89,20 @@ fn Model.act(edit self, action: Action) {
       }
     }
     :withdraw(product, feed, which) => if not @live.is_empty() {
-      (machine, at) = (@machines[Int(feed)], Int(which) % @live.size)
+      (machine, at) = (@machine(product, feed), Int(which) % @live.size)
       is_own = @live[at].product == product and @live[at].quote.machine == machine.id
-      reply = machine.client.delete("{product.path()}/quotes/{@live[at].id}")
-      expect reply.status() == if is_own { 204 } else { 404 }
+      expect machine.withdraw(@live[at].id) == if is_own { 204 } else { 404 }
       if is_own { _ = @live.remove(at) }
     }
     :update(product, feed, edits, legs) => @update(product, feed, edits, legs)
     :replace(product, feed, legs) => @replace(product, feed, legs)
     :assign(product, feed) => {
-      expect @admin.put("{product.path()}/feeds/{@machines[Int(feed)].id}", "").status() == 204
+      expect assign(@admin, @machine(product, feed)).status() == 204
       _ = @assigned.add((product, feed))
     }
     :unassign(product, feed) => {
       id = @machines[Int(feed)].id
-      expect @admin.delete("{product.path()}/feeds/{id}").status() == 204
+      expect unassign(@admin, @machine(product, feed)).status() == 204
       _ = @assigned.swap_remove((product, feed))
       _ = @timers.swap_remove((product, feed))
       @live.retain(each => each.product != product or each.quote.machine != id)
@@ -110,7 +115,7 @@ fn Model.act(edit self, action: Action) {
 }
 
 fn Model.update(edit self, product: Product, feed: Feed, edits: Edits, legs: Legs) {
-  machine = copy @machines[Int(feed)]
+  machine = @machine(product, feed)
   var after = copy @live, withdraw = List<Text>(), amend = List<Text>(), named = List<Int>()
   var are_own = true
 
@@ -141,7 +146,7 @@ fn Model.update(edit self, product: Product, feed: Feed, edits: Edits, legs: Leg
 
   post = legs.map(leg => body_of(leg.by(machine.id)))
   body = lists([("post", post), ("amend", amend), ("withdraw", withdraw)])
-  reply = machine.client.post("{product.path()}/updates", body)
+  reply = machine.send_update(body)
   if Set.of(named).size < named.size { return expect_status(reply, 400) }
   if not @assigned.has((product, feed)) { return expect_status(reply, 403) }
   if not are_own { return expect_status(reply, 404) }
@@ -155,9 +160,9 @@ fn Model.update(edit self, product: Product, feed: Feed, edits: Edits, legs: Leg
 }
 
 fn Model.replace(edit self, product: Product, feed: Feed, legs: Legs) {
-  machine = copy @machines[Int(feed)]
+  machine = @machine(product, feed)
   body = lists([("replace", legs.map(leg => body_of(leg.by(machine.id))))])
-  reply = machine.client.post("{product.path()}/updates", body)
+  reply = machine.send_update(body)
   if not @assigned.has((product, feed)) { return expect_status(reply, 403) }
 
   var ids = List<Int>()
@@ -181,8 +186,6 @@ fn Model.replace(edit self, product: Product, feed: Feed, legs: Legs) {
   )
 }
 
-fn expect_status(reply: Reply, status: Int) { expect reply.status() == status }
-
 fn Model.expect_same_books(self) {
   for product in Product.all {
     placed = List.filled_by(@live.size, place => LiveQuote {
@@ -193,7 +196,7 @@ fn Model.expect_same_books(self) {
     by_id = placed.filter(each => each.product == product).sorted_by(each => each.id)
     quotes = Map.of(by_id, each => (each.id, each.quote))
     expected = view.of_book(quotes, implied.derive(quotes), none)
-    expect @admin.get("{product.path()}/book").body == json.encode(expected)
+    expect @admin.get("/products/{product.code()}/book").body == json.encode(expected)
   }
 }
 
@@ -208,12 +211,6 @@ const opening: List<Action> = [
   :post(:gas, :first, :spread_offer),
   :update(:crude, :first, [], [:june_bid, :spread_bid]),
 ]
-
-fn Model.new() -> Model {
-  admin = log_in()
-  for code in ["CL", "NG"] { _ = add_product(admin, code) }
-  Model { admin, machines: Feed.all.map(feed => add_machine(admin, feed.name)) }
-}
 
 test "screens see just the quotes that were accepted and not taken away" (actions: Actions) {
   set_time_limit(2m)
@@ -242,16 +239,15 @@ fn Model.act_in_time(edit self, action: TimedAction) {
   match action {
     :other(other) => @act(other)
     :set_timer(product, feed, waits) => {
-      machine = copy @machines[Int(feed)]
-      body = json.object().put("seconds", 20 * waits - 10).finish()
-      reply = machine.client.put("{product.path()}/timer", body)
+      machine = @machine(product, feed)
+      reply = machine.send_timer(20 * waits - 10)
       if not @assigned.has((product, feed)) { return expect_status(reply, 403) }
       expect reply.int_at("quotes")
         == @live.count(each => each.product == product and each.quote.machine == machine.id)
       @timers[(product, feed)] = waits
     }
     :stop_timer(product, feed) => {
-      reply = @machines[Int(feed)].client.delete("{product.path()}/timer")
+      reply = @machine(product, feed).send_stop()
       expect reply.status() == if @assigned.has((product, feed)) { 204 } else { 403 }
       _ = @timers.swap_remove((product, feed))
     }

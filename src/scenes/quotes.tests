@@ -1,7 +1,7 @@
 // Assigning feeds, and posting and withdrawing one quote at a time.
 import tasks
-import server/scenarios { Reply, TestClient, anonymous, as_user, becomes_true, wait }
-import ../main { with_server }
+import server/scenarios { anonymous }
+import ../main
 import ./calls { add_feed, add_machine, add_product, assign, bids, march, quote_body, unassign }
 import ./stage { saved_quote_count, with_feed }
 

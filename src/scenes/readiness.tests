@@ -1,23 +1,25 @@
 // What /healthz says as the database comes and goes.
-import json
-import sql
 import tasks
-import server/db { Db, Schema }
-import server/scenarios { Reply, TestClient, anonymous, as_user, becomes_true, wait }
+import server/db { Db }
+import server/scenarios { anonymous, wait }
 import server/test_db
-import ../book
 import ../book_store
-import ../implied
-import ../main { with_server }
-import ../quote { Quote }
-import ../samples
-import ../view
+import ../main
 import ./calls { add_product, assign }
 import ./stage { is_prompt, with_feed }
 
 with main
 
 fn readiness() -> Int { anonymous().get("/healthz").status() }
+
+fn pass_time(until: MonotonicTime, is_watched: Bool) {
+  while is_watched and Clock.monotonic() + 5s < until {
+    _ = readiness()
+    wait(1s)
+  }
+
+  wait(until - Clock.monotonic())
+}
 
 test "a copy is ready only while it has its database" {
   with_feed((admin, _) => {
@@ -60,15 +62,6 @@ test "however the database is cut off, that's known in 5 s, and its return in 10
       wait(300ms)
     }
   })
-}
-
-fn pass_time(until: MonotonicTime, is_watched: Bool) {
-  while is_watched and Clock.monotonic() + 5s < until {
-    _ = readiness()
-    wait(1s)
-  }
-
-  wait(until - Clock.monotonic())
 }
 
 test "a copy whose connections are all waiting for books is still ready" {

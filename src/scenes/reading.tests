@@ -1,14 +1,14 @@
 // What a screen is sent when it reads a book.
 import sql
 import tasks
-import server/db { Db, Schema }
-import server/scenarios { Reply, TestClient, anonymous, as_user, becomes_true, wait }
+import server/db { Schema }
+import server/scenarios { anonymous, becomes_true }
+import ../database
 import ../main { with_server }
 import ./calls {
   add_feed, add_machine, add_product, bids, june, log_in, march, march_june, unassign,
 }
 import ./stage { saved_quote_count, with_feed }
-import ../database
 
 with main
 

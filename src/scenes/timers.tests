@@ -1,17 +1,7 @@
 // Setting and stopping a timer, and what it withdraws.
-import json
-import sql
 import tasks
-import server/db { Db, Schema }
-import server/scenarios { Reply, TestClient, anonymous, as_user, becomes_true, wait }
-import server/test_db
-import ../book
-import ../book_store
-import ../implied
-import ../main { with_server }
-import ../quote { Quote }
-import ../samples
-import ../view
+import server/scenarios { TestClient, anonymous, wait }
+import ../main
 import ./calls {
   Machine, add_feed, add_machine, add_product, assign, bids, june, lists, march, new_size,
   quote_body, request_key, unassign,

@@ -1,17 +1,8 @@
 // Reading a book as a timer runs out.
-import json
-import sql
 import tasks
-import server/db { Db, Schema }
-import server/scenarios { Reply, TestClient, anonymous, as_user, becomes_true, wait }
-import server/test_db
+import server/scenarios { becomes_true, wait }
 import ../book
-import ../book_store
-import ../implied
-import ../main { with_server }
-import ../quote { Quote }
-import ../samples
-import ../view
+import ../main
 import ./calls { add_feed, add_product, bids, june, march, march_june }
 import ./stage {
   is_prompt, saved_quote_count, while_book_is_locked, while_change_is_slow, with_bid_and_timer,

@@ -1,18 +1,8 @@
 // A timer's call goes ahead of the changes that are waiting for its book.
-import json
-import sql
 import tasks
-import server/db { Db, Schema }
-import server/scenarios { Reply, TestClient, anonymous, as_user, becomes_true, wait }
-import server/test_db
-import ../book
-import ../book_store
-import ../implied
-import ../main { with_server }
-import ../quote { Quote }
-import ../samples
-import ../view
-import ./calls { Call, Feed, Replica, add_feed, add_machine, bids, june, march, quote_body }
+import server/scenarios { wait }
+import ../main
+import ./calls { Call, Feed, Replica, add_feed, add_machine, june, march, quote_body }
 import ./stage { is_prompt, start_second_copy, while_book_is_locked, with_feed }
 
 with main

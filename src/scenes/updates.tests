@@ -1,20 +1,10 @@
 // Updates, which change many of a feed's quotes at once.
-import json
-import sql
 import tasks
-import server/db { Db, Schema }
-import server/scenarios { Reply, TestClient, anonymous, as_user, becomes_true, wait }
-import server/test_db
-import ../book
-import ../book_store
-import ../implied
-import ../main { with_server }
-import ../quote { Quote }
-import ../samples
-import ../view
+import server/scenarios { anonymous }
+import ../main
 import ./calls {
-  Machine, add_feed, add_machine, add_product, assign, bids, june, lists, march, march_june,
-  new_price, new_size, quote_body,
+  Machine, add_feed, add_machine, add_product, assign, june, lists, march, march_june, new_price,
+  new_size, quote_body,
 }
 import ./stage { saved_quote_count, with_feed }
 
