@@ -8,6 +8,17 @@ fn book_with_feeds() -> Book { Book { feeds: Map.of([1, 2], id => (id, Assignmen
 
 fn bid_by(machine: Int) -> Quote { Quote { ..outright(3, :bid, 100, 5), machine } }
 
+// Returns "accepted", or the status and the code that the change is refused with.
+fn Book.answer_to(self, change: Change, now: Moment = start, waited: Duration = 0s) -> Text {
+  var book = copy self
+  book.apply(change, now, waited) catch e {
+    expect book == self
+    return "{e.status} {e.code}"
+  }
+
+  "accepted"
+}
+
 test "a machine posts only while it's assigned" {
   var book = Book {}
   expect book.apply(:post(1, bid_by(1)), start) fails error.Error { status: 403, .. }
@@ -78,21 +89,12 @@ test "a spread that's refused for its months leaves the book as it was" {
 
 // ## Updates
 
+fn update_by(machine: Int, changes: Changes) -> Change { :update(machine, :changes(changes)) }
+
 fn bids_in(months: [Int]) -> List<Entry> {
   List.filled_by(months.size, at => {
     Entry { id: 2_000 + at, new: terms_of(outright(months[at], :bid, 100, 5)) }
   })
-}
-
-// Returns the status and the code that the update is refused with.
-fn Book.refusal(self, machine: Int, changes: Changes) -> Text {
-  var book = copy self
-  book.apply(:update(machine, :changes(changes)), start) catch e {
-    expect book == self
-    return "{e.status} {e.code}"
-  }
-
-  "accepted"
 }
 
 // Quote 1 is the only one in month 1, and quote 2 is the only one of machine 2's.
@@ -106,23 +108,25 @@ fn full_book() -> Book {
 
 test "an update is refused for the first of its faults, and changes nothing" {
   (book, post) = (full_book(), bids_in([37, 38]))
-  expect book.refusal(3, Changes {}) == "403 not_assigned"
-  expect book.refusal(3, Changes { withdraw: [2], post }) == "403 not_assigned"
+  expect book.answer_to(update_by(3, Changes {})) == "403 not_assigned"
+  expect book.answer_to(update_by(3, Changes { withdraw: [2], post })) == "403 not_assigned"
   for id in [2, 1_001] {
-    expect book.refusal(1, Changes { withdraw: [3, id], post: post + post }).starts_with("404")
+    expect book.answer_to(update_by(1, Changes { withdraw: [3, id], post: post + post }))
+      .starts_with("404")
     amend = [Amendment { id: 3, size: 1 }, Amendment { id, size: 1 }]
-    expect book.refusal(1, Changes { amend, post }).starts_with("404")
+    expect book.answer_to(update_by(1, Changes { amend, post })).starts_with("404")
   }
 
-  expect book.refusal(1, Changes { withdraw: [3], post }) == "409 too_many_quotes"
-  expect book.refusal(1, Changes { withdraw: [3, 4], post }) == "409 too_many_months"
+  expect book.answer_to(update_by(1, Changes { withdraw: [3], post })) == "409 too_many_quotes"
+  expect book.answer_to(update_by(1, Changes { withdraw: [3, 4], post })) == "409 too_many_months"
 }
 
 test "a full book can swap a quote or roll a month" {
   book = full_book()
-  expect book.refusal(1, Changes { withdraw: [3], post: bids_in([3]) }) == "accepted"
-  expect book.refusal(1, Changes { withdraw: [1], post: bids_in([37]) }) == "accepted"
-  expect book.refusal(1, Changes { withdraw: [3], post: bids_in([37]) }) == "409 too_many_months"
+  expect book.answer_to(update_by(1, Changes { withdraw: [3], post: bids_in([3]) })) == "accepted"
+  expect book.answer_to(update_by(1, Changes { withdraw: [1], post: bids_in([37]) })) == "accepted"
+  expect book.answer_to(update_by(1, Changes { withdraw: [3], post: bids_in([37]) }))
+    == "409 too_many_months"
 }
 
 test "a replacement shares the limits with the other machines' quotes" {
@@ -144,7 +148,7 @@ test "a replacement shares the limits with the other machines' quotes" {
 
 test "an update can't post over a live quote's id" {
   entry = Entry { id: 2, new: terms_of(bid_by(1)) }
-  expect full_book().refusal(1, Changes { post: [entry] }).starts_with("409")
+  expect full_book().answer_to(update_by(1, Changes { post: [entry] })).starts_with("409")
 }
 
 // ## Timers
@@ -233,22 +237,15 @@ test "a timer's quotes leave room under both limits" {
   expect book.quotes.keys() == [2, 1_001]
 }
 
-// Returns the status and the code that the change is refused with.
-fn Book.refusal_at(self, change: Change, now: Moment, waited: Duration) -> Text {
-  var book = copy self
-  book.apply(change, now, waited) catch e { return "{e.status} {e.code}" }
-  "accepted"
-}
-
 test "a post is too late just if it arrived before its own timer ran out" {
   var book = timed_book()
   book.apply(each(Change.catch_up, :set_timer(1, 60), :withdraw(2, 2)), start + 3s)
-  expect book.refusal_at(:post(4, bid_by(1)), start + 5s, 3s + 1us) == "409 timer_ran_out"
-  expect book.refusal_at(:post(4, bid_by(1)), start + 5s, 3s) == "accepted"
-  expect book.refusal_at(:post(4, bid_by(2)), start + 5s, 5s) == "accepted"
+  expect book.answer_to(:post(4, bid_by(1)), start + 5s, 3s + 1us) == "409 timer_ran_out"
+  expect book.answer_to(:post(4, bid_by(1)), start + 5s, 3s) == "accepted"
+  expect book.answer_to(:post(4, bid_by(2)), start + 5s, 5s) == "accepted"
 
   // The clock has been set back.
-  expect book.refusal_at(:post(4, bid_by(1)), start - 1m, 1ms) == "accepted"
+  expect book.answer_to(:post(4, bid_by(1)), start - 1m, 1ms) == "accepted"
 }
 
 test "being too late comes after a 403, and before the limits" {
@@ -256,8 +253,8 @@ test "being too late comes after a 403, and before the limits" {
   book.apply(:set_timer(2, 2), start)
   book.apply(:post(1_001, bid_by(1)), start + 2s)
   change = each(Change.post(1_002, bid_by(2)), :update(2, :replacement(bids_in([37]))))
-  expect book.refusal_at(change, start + 3s, 0s) == "409 too_many_quotes"
-  expect book.refusal_at(change, start + 3s, 2s) == "409 timer_ran_out"
+  expect book.answer_to(change, start + 3s, 0s) == "409 too_many_quotes"
+  expect book.answer_to(change, start + 3s, 2s) == "409 timer_ran_out"
   book.apply(:unassign(2), start + 3s)
-  expect book.refusal_at(change, start + 3s, 2s) == "403 not_assigned"
+  expect book.answer_to(change, start + 3s, 2s) == "403 not_assigned"
 }
