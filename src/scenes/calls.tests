@@ -109,7 +109,9 @@ pub fn Machine.send(self, instrument: Str, side: Str, price: Int, size: Int) -> 
 }
 
 pub fn Machine.post(self, instrument: Str, side: Str, price: Int, size: Int) -> Int {
-  @send(instrument, side, price, size).int_at("id")
+  reply = @send(instrument, side, price, size)
+  expect reply.status() == 201
+  reply.int_at("id")
 }
 
 fn Machine.send_withdrawal(self, id: Int) -> Reply { @client.delete("{@path()}/quotes/{id}") }

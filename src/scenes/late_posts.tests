@@ -2,7 +2,10 @@
 import tasks
 import server/scenarios { Reply, wait }
 import ../main
-import ./calls { Call, Machine, Replica, add_feed, bids, june, lists, new_size, quote_body }
+import ./calls {
+  Call, Machine, Replica, add_feed, add_product, assign, bids, june, lists, march, new_size,
+  quote_body,
+}
 import ./stage { start_second_copy, while_book_is_locked, with_bid_and_timer, with_feed }
 
 with main
@@ -117,5 +120,42 @@ test "a post has reached the server even while its key is being looked up" {
   with_bid_and_timer(1, (_, feed, _) => {
     scenarios.set_peer("sql", :slow(1.1s))
     expect is_too_late(feed.send_higher_bid(each(Posting.all)))
+  })
+}
+
+test "a post that was too late can be sent again under the same idempotency key" {
+  with_feed((_, feed) => {
+    _ = feed.set_timer(2)
+    retrying = feed.with_idempotency_key("k")
+    while_book_is_locked(feed, 3s, () => {
+      wait(400ms)
+      expect is_too_late(retrying.send(march, "bid", 101, 1))
+    })
+
+    id = retrying.post(march, "bid", 101, 1)
+    expect feed.live_ids() == [id]
+  })
+}
+
+test "a timer that runs out in another product doesn't refuse a waiting post" {
+  with_feed((admin, feed) => {
+    _ = add_product(admin, "NG")
+    gas = feed.in_product("NG")
+    _ = assign(admin, gas)
+    _ = gas.post(march, "bid", 50, 1)
+    expect gas.set_timer(2) == 1
+    while_book_is_locked(feed, 4s, () => {
+      _ = tasks.map_index(2, index => {
+        if index == 0 {
+          wait(2.9s)
+          expect gas.live_ids().is_empty()
+          return
+        }
+
+        wait(400ms)
+        id = feed.post(march, "bid", 100, 1)
+        expect feed.live_ids() == [id]
+      })
+    })
   })
 }

@@ -1,12 +1,18 @@
-// Machines and their keys.
+// Machines and their keys, and the lists of machines and of products.
 import json
 import tasks
+import server/scenarios { Reply }
 import ../main { with_server }
 import ./calls { Machine, add_machine, add_product, log_in, machine_with_key, request_key }
 
 with main
 
 fn has_working_key(machine: Machine) -> Bool { machine.client.get("/products").status() == 200 }
+
+// Returns a field of each item in the page.
+fn column(page: Reply, field: Str) -> List<Text> {
+  List.filled_by(page.int_at("items.size"), at => page.text_at("items.{at}.{field}"))
+}
 
 test "a machine's key works until it's replaced or revoked" {
   with_server(() => {
@@ -94,5 +100,24 @@ test "of two first keys that are made at once, only one works" {
     id = admin.post("/machines", `{"name":"feed"}`).int_at("id")
     keyed = tasks.map_index(2, index => machine_with_key(id, "key {index}", request_key(admin, id)))
     expect keyed.count(has_working_key) == 1
+  })
+}
+
+test "products come 100 to a page by their codes, and machines in the order that they were added" {
+  with_server(() => {
+    admin = log_in()
+    codes = List.filled_by(101, n => "P{n.zero_pad(3)}")
+    names = codes.reversed()
+    for code in names { expect add_product(admin, code).status() == 201 }
+    for name in names {
+      expect admin.post("/machines", json.object().put("name", name).finish()).status() == 201
+    }
+
+    for (path, field, all) in [("/products", "code", codes), ("/machines", "name", names)] {
+      first = admin.get(path)
+      expect column(first, field) == all[..100]
+      last = admin.get("{path}?after={first.text_at("next")}")
+      expect column(last, field) == all[100..] and not last.body.contains(`"next"`)
+    }
   })
 }

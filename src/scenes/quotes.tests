@@ -139,3 +139,25 @@ test "a retry doesn't post twice, even with the machine's next key" {
     expect saved_quote_count() == 1
   })
 }
+
+test "an idempotency key is for one machine's one request, and outlasts its quote" {
+  with_feed((admin, feed) => {
+    (a, b) = (feed.with_idempotency_key("k"), add_feed(admin, "other").with_idempotency_key("k"))
+    x = a.post(march, "bid", 100, 1)
+    reused = a.send(march, "bid", 101, 1)
+    expect reused.status() == 409 and reused.text_at("code") == "key_reused"
+    y = b.post(march, "bid", 100, 1)
+    expect feed.withdraw(x) == 204
+    expect a.post(march, "bid", 100, 1) == x and feed.live_ids() == [y]
+  })
+}
+
+test "revoking a machine's key forgets its idempotency keys, so a retry posts again" {
+  with_feed((admin, feed) => {
+    x = feed.with_idempotency_key("k").post(march, "bid", 100, 10)
+    expect admin.delete("/machines/{feed.id}/key").status() == 204
+    renewed = feed.with_new_key(admin)
+    y = renewed.with_idempotency_key("k").post(march, "bid", 100, 10)
+    expect y != x and renewed.levels(march, "bids") == ["100 x 20 from {[x, y]}"]
+  })
+}

@@ -129,3 +129,16 @@ test "quotes that were saved before they had places keep their order" {
     expect admin.get("/products/CL/book").json_at("months.0.bids.0.real") == "[1,2,3,4]"
   })
 }
+
+test "real quotes that cross aren't matched, and the implied quotes on them may cross too" {
+  with_feed((admin, feed) => {
+    (p, q) = (feed.post(june, "bid", 100, 10), feed.post(june, "offer", 97, 4))
+    (r, s) = (feed.post(march_june, "bid", 4, 5), feed.post(march_june, "offer", 6, 5))
+    expect feed.levels(june, "bids") == ["100 x 10 from {[p]}"]
+    expect feed.levels(june, "offers") == ["97 x 4 from {[q]}"]
+    expect feed.levels(march, "bids") == ["104 x 5 from [], 5 on {[p, r]}"]
+    expect feed.levels(march, "offers") == ["103 x 4 from [], 4 on {[q, s]}"]
+    reply = admin.get("/products/CL/book")
+    for at in 0..2 { expect reply.json_at("months.{at}.is_complete") == "true" }
+  })
+}

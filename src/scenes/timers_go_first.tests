@@ -2,7 +2,7 @@
 import tasks
 import server/scenarios { wait }
 import ../main
-import ./calls { Call, Feed, Replica, add_feed, add_machine, june, march, quote_body }
+import ./calls { Call, Feed, Replica, add_feed, add_machine, june, march, quote_body, unassign }
 import ./stage { is_prompt, start_second_copy, while_book_is_locked, with_feed }
 
 with main
@@ -88,5 +88,25 @@ test "a timer's call that's refused, or whose copy has died, holds up no change"
     })
 
     expect is_prompt(() => feed.send(june, "bid", 100, 1), 201)
+  })
+}
+
+test "a timer's call goes ahead of the admin's waiting unassignment" {
+  with_feed((admin, feed) => {
+    other = add_feed(admin, "other")
+    _ = other.post(march, "bid", 99, 1)
+    while_book_is_locked(feed, 3s, () => {
+      replies = tasks.map_index(3, at => {
+        wait(400ms + 500ms * at)
+        match at {
+          0 => feed.send(march, "bid", 100, 1)
+          1 => unassign(admin, other)
+          else => other.send_timer(60)
+        }
+      })
+
+      expect replies.map(reply => reply.status()) == [201, 204, 200]
+      expect replies[2].body == `{"quotes":1}` and feed.live_ids() == [replies[0].int_at("id")]
+    })
   })
 }
