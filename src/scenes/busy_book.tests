@@ -47,7 +47,7 @@ test "whatever is queued for a book, callers who don't change it are answered at
   })
 }
 
-test "a change that can't get its turn in 20 s is refused, and isn't made later" {
+test "a change that has queued in its copy for 20 s is refused, and isn't made later" {
   with_feed((_, feed) => {
     while_book_is_locked(feed, 21s, () => {
       statuses = tasks.map_index(2, index => feed.send(march, "bid", index, 5).status())
@@ -55,6 +55,19 @@ test "a change that can't get its turn in 20 s is refused, and isn't made later"
     })
 
     expect saved_quote_count() == 1
+  })
+}
+
+test "a change that's waiting for another copy's lock has 30 s in all" {
+  (held, status, took) = each((25s, 201, 25s), (40s, 503, 30s))
+  with_feed((_, feed) => {
+    while_book_is_locked(feed, held, () => {
+      began = Clock.monotonic()
+      expect feed.send(march, "bid", 100, 5).status() == status
+      expect took - 500ms < Clock.monotonic() - began < took + 500ms
+    })
+
+    expect feed.live_ids().size == Int(status == 201)
   })
 }
 

@@ -51,13 +51,25 @@ test "screens that read a busy book wait only once a timer is due, and hold up n
   })
 }
 
-test "a read that can't get its turn in 20 s is refused, and isn't sent the timer's quotes" {
+test "a read that has queued in its copy for 20 s is refused, and isn't sent the timer's quotes" {
   with_bid_and_timer(2, (_, feed, _) => {
     while_book_is_locked(feed, 24s, () => {
       wait(2s)
       replies = tasks.map_index(2, _ => feed.client.get("/products/CL/book"))
       expect replies.map(reply => reply.status()).sorted() == [200, 503]
       expect not replies.any(reply => reply.contains(june))
+    })
+  })
+}
+
+test "a read that's still waiting for another copy's lock after 30 s gets 504 by 35 s" {
+  (held, took) = each((34s, 32s), (45s, 35s))
+  with_bid_and_timer(2, (_, feed, _) => {
+    while_book_is_locked(feed, held, () => {
+      wait(2s)
+      began = Clock.monotonic()
+      expect feed.client.get("/products/CL/book").status() == 504
+      expect took - 500ms < Clock.monotonic() - began < took + 500ms
     })
   })
 }
