@@ -108,14 +108,30 @@ pub fn change(
 // The implied quotes are saved as one value, since a change to one quote can move most of them.
 // Starting afresh means that nothing built on a withdrawn quote can be left behind.
 fn save_implied(edit tx: Tx, product: Code, quotes: Quotes) {
+  // The months are those of the quotes, and every implied quote keeps the rules against those
+  // quotes. However hard the book is to search, no chain of one spread is missed.
   claim if succeeds {
-    any implied_json(_, from) returned text {
-      from == quotes and replace_implied(_, product, text) returned _
+    any replace_implied(_, of, text) returned _ {
+      of == product and any derived: List<ImpliedMonth> {
+        json.spells(text, derived)
+          and rules.is_sound_book(quotes, derived)
+          and rules.shows_every_pair(quotes, derived)
+      }
     }
   }
 
-  text = implied_json(edit tx, quotes)
+  var resumed = Clock.monotonic()
+  text = json.encode(implied.derive(quotes, () => pause_if_due(edit tx, edit resumed)))
   replace_implied(edit tx, product, text)
+}
+
+// A core that's computing doesn't notice new calls, and a post is judged by when it arrived. The
+// only wait that a transaction may make is for the database, so a slow book asks it for nothing.
+fn pause_if_due(edit tx: Tx, edit resumed: MonotonicTime) {
+  if Clock.monotonic() - resumed >= 10ms {
+    _ = tx.one<Int>("select 1")
+    resumed = Clock.monotonic()
+  }
 }
 
 // The old value is only replaced, so it isn't parsed.
@@ -139,28 +155,6 @@ fn replace_implied(edit tx: Tx, product: Code, text: Text) {
       stored.implied = text
     },
   )
-}
-
-fn implied_json(edit tx: Tx, quotes: Quotes) -> Text {
-  // The months are those of the quotes, and every implied quote keeps the rules against those
-  // quotes. However hard the book is to search, no chain of one spread is missed.
-  claim if succeeds {
-    any derived: List<ImpliedMonth> {
-      json.spells(result, derived)
-        and rules.is_sound_book(quotes, derived)
-        and rules.shows_every_pair(quotes, derived)
-    }
-  }
-
-  // A core that's computing doesn't notice new calls, and a post is judged by when it arrived. The
-  // only wait that a transaction may make is for the database, so a slow book asks it for nothing.
-  var resumed = Clock.monotonic()
-  json.encode(implied.derive(quotes, () => {
-    if Clock.monotonic() - resumed >= 10ms {
-      _ = tx.one<Int>("select 1")
-      resumed = Clock.monotonic()
-    }
-  }))
 }
 
 // Waits for the product's other changes, and keeps later ones waiting until `tx` ends. The lock's
