@@ -32,12 +32,12 @@ pub fn add_routes(edit router: http.Router<Text>) {
 
 fn assign_in_turn(admin: Staff<Text>, request: Request, product: Code, machine: Int) -> Response {
   caller = http.caller_of_staff(admin)
-  turns.take_turn(request, caller, product, tx => assign(admin, edit tx, product, machine))
+  turns.queue_change(request, caller, product, tx => assign(admin, edit tx, product, machine))
 }
 
 fn unassign_in_turn(admin: Staff<Text>, request: Request, product: Code, machine: Int) -> Response {
   caller = http.caller_of_staff(admin)
-  turns.take_turn(request, caller, product, tx => unassign(admin, edit tx, product, machine))
+  turns.queue_change(request, caller, product, tx => unassign(admin, edit tx, product, machine))
 }
 
 fn post_in_turn(
@@ -47,11 +47,11 @@ fn post_in_turn(
   new: NewQuote,
 ) -> Response {
   arrived = turns.arrival_of(request)
-  turns.take_turn(request, caller, product, tx => post(caller, edit tx, product, new, arrived))
+  turns.queue_change(request, caller, product, tx => post(caller, edit tx, product, new, arrived))
 }
 
 fn withdraw_in_turn(caller: SignedIn<Text>, request: Request, product: Code, id: Int) -> Response {
-  turns.take_turn(request, caller, product, tx => withdraw(caller, edit tx, product, id))
+  turns.queue_change(request, caller, product, tx => withdraw(caller, edit tx, product, id))
 }
 
 fn update_in_turn(
@@ -61,7 +61,12 @@ fn update_in_turn(
   sent: SentUpdate,
 ) -> Response {
   arrived = turns.arrival_of(request)
-  turns.take_turn(request, caller, product, tx => update(caller, edit tx, product, sent, arrived))
+  turns.queue_change(
+    request,
+    caller,
+    product,
+    tx => update(caller, edit tx, product, sent, arrived),
+  )
 }
 
 fn set_timer_in_turn(
@@ -70,11 +75,11 @@ fn set_timer_in_turn(
   product: Code,
   new: NewTimer,
 ) -> Response {
-  turns.take_early_turn(request, caller, product, tx => set_timer(caller, edit tx, product, new))
+  turns.queue_timer_call(request, caller, product, tx => set_timer(caller, edit tx, product, new))
 }
 
 fn stop_timer_in_turn(caller: SignedIn<Text>, request: Request, product: Code) -> Response {
-  turns.take_early_turn(request, caller, product, tx => stop_timer(caller, edit tx, product))
+  turns.queue_timer_call(request, caller, product, tx => stop_timer(caller, edit tx, product))
 }
 
 // Whether the call has made this change to this product's book, and no other change to any.

@@ -27,8 +27,8 @@ claim never uses Db.write except [
   book_store.next_quote_ids,
   products.add_routes,
   machines.add_routes,
-  timer_calls.list,
-  timer_calls.unlist,
+  timer_calls.add,
+  timer_calls.remove,
 ]
 
 // On any route, a quote is posted, amended or withdrawn, and a timer is set or stopped, only in the

@@ -1,17 +1,20 @@
-// The calls to set or stop a timer that are under way, in every copy of the server. They're listed
-// in the database so that another copy's changes can let them go first. The list only decides who's
-// next, so a book stays right whatever happens to it.
+// The list of the calls to set or stop a timer that are under way, in every copy of the server.
+// It's kept in the database so that another copy's changes can let them go first, as src/turns.stet
+// describes. The list only decides who's next, so a book stays right whatever happens to it.
 import tasks
 import server/db
 import server/row
 import ./products { Code }
+import ./turns
 
-// A row that a failure has left behind stops counting after this long.
-const max_age = 20s
+// A call has been refused by this age, or has left its queue for the lock, so nobody needs to let
+// it go first. That also ends the wait for a row that a failure has left behind.
+const max_age = turns.max_wait
 
-pub unique type Listing { id: Int } cleanup unlist(id)
+pub unique type Listing { id: Int } cleanup remove(id)
 
-pub fn list(product: Code) -> Listing {
+// The call stays in the list until the result is dropped.
+pub fn add(product: Code) -> Listing {
   id = db.beside_the_request(() => {
     db.execute_one<Int>("insert into timer_call (product) values ({product}) returning id")
   })
@@ -19,7 +22,7 @@ pub fn list(product: Code) -> Listing {
   Listing { id: row.required(id) }
 }
 
-pub fn unlist(id: Int) {
+pub fn remove(id: Int) {
   _ = db.beside_the_request(() => {
     db.execute("delete from timer_call where id = {id} or listed_at < now() - {max_age}")
   }) catch e {
@@ -27,13 +30,12 @@ pub fn unlist(id: Int) {
   }
 }
 
-// Waits for the calls that are listed now, and not for later ones, which might never stop coming.
-// Returns false if that would take until `deadline`.
-pub fn wait_for_listed(product: Code, deadline: MonotonicTime) -> Bool {
-  var ahead = listed(product), pause = 1ms
+// Waits for the calls that are under way now. Returns false if that would take until `deadline`.
+pub fn wait_for_earlier(product: Code, deadline: MonotonicTime) -> Bool {
+  var ahead = under_way(product), pause = 1ms
   while not ahead.is_empty() {
     if Clock.monotonic() >= deadline or tasks.sleep(pause) is :canceled { return false }
-    ahead = ahead.intersection(listed(product))
+    ahead = ahead.intersection(under_way(product))
     pause = min(pause * 2, 20ms)
   }
 
@@ -41,7 +43,7 @@ pub fn wait_for_listed(product: Code, deadline: MonotonicTime) -> Bool {
 }
 
 // A copy that dies loses its connections, so nobody waits for the calls that it had listed.
-fn listed(product: Code) -> Set<Int> {
+fn under_way(product: Code) -> Set<Int> {
   Set.of(db.all<Int>("""
     select id from timer_call
     where product = {product} and listed_at >= now() - {max_age}

@@ -1,5 +1,16 @@
-// Changes to one product queue here, before they take a connection to the database. If they waited
-// on the book's lock instead, a burst at one product would hold every connection.
+// Decides which call on a product's book goes next. There are four places to wait, in this order. A
+// change, or a read that has found a timer due, passes all four. A timer's call starts at the
+// third.
+//
+// 1. The `changes` queue, which each copy of the server has for each product. Callers alternate, so
+//    one feed's burst doesn't keep the rest waiting. The change at its head stays there until it's
+//    done, so each copy has at most one change further on.
+// 2. The list in src/timer_calls.stet, which all copies share. The change waits for the timers'
+//    calls that it finds there. It doesn't wait for later ones, which might never stop coming.
+// 3. The `lock` queue, also one for each product in each copy. Only the call at its head starts a
+//    transaction, or a burst at one product would hold every connection to the database.
+// 4. The product's lock in the database, which src/book_store.stet takes. That keeps the copies'
+//    changes apart, and a call that has it has its turn. The first three only decide the order.
 import error
 import tasks
 import server/db { Tx }
@@ -11,8 +22,11 @@ import ./book_store
 import ./products { Code }
 import ./timer_calls
 
-// A request has 30 s in all, and this leaves the rest for its change.
-const max_wait = 20s
+// How long a call may wait at the first three places together. A request has 30 s in all, and this
+// leaves the rest for the lock and the change.
+pub const max_wait = 20s
+
+type Queue = changes | lock
 
 // Returns when the request reached the server, which is when its time limit began. Its handler can
 // start well after that, since the caller has to be looked up first.
@@ -20,43 +34,32 @@ pub fn arrival_of(request: Request) -> MonotonicTime {
   Clock.monotonic() + tasks.deadline_left() - Duration.from_ms(request.time_limit_ms())
 }
 
-// Runs `change` as one transaction, once this server has no other under way for the product.
-// Callers alternate, so one feed's burst doesn't keep the rest waiting. A repeat of the request
-// gets the first reply, even if its quote has since been withdrawn.
-pub fn take_turn<R: Reply>(
+// Runs `change` as one transaction, behind the product's other changes and its timers' calls.
+pub fn queue_change<R: Reply>(
   request: Request,
   caller: SignedIn<Text>,
   product: Code,
   change: marks.Change<Tx, R>,
 ) -> Response {
-  in_turn(product, () => write(request, caller, change))
+  behind_timer_calls(product, () => write(request, caller, change))
 }
 
-// Like `take_turn`, for setting or stopping a timer. It goes ahead of all the changes that are
-// waiting, apart from the one that's already at the front in each copy of the server.
-pub fn take_early_turn<R: Reply>(
+// Runs a call that sets or stops a timer as one transaction, ahead of the `changes` queue.
+pub fn queue_timer_call<R: Reply>(
   request: Request,
   caller: SignedIn<Text>,
   product: Code,
   change: marks.Change<Tx, R>,
 ) -> Response {
   deadline = Clock.monotonic() + max_wait
-  _listed_until_this_returns = timer_calls.list(product)
-  in_queue(product, deadline, () => write(request, caller, change))
-}
-
-fn write<R: Reply>(
-  request: Request,
-  caller: SignedIn<Text>,
-  change: marks.Change<Tx, R>,
-) -> Response {
-  idempotency_sql.write(request, caller, tx => change(edit tx).respond().any_repeat())
+  _listed_until_this_returns = timer_calls.add(product)
+  at_head_of(:lock, product, deadline, () => write(request, caller, change))
 }
 
 // Saves the book without the quotes of the timers that are due, for a read that has found one.
 pub fn catch_up(product: Code) {
   // This goes on if the screen hangs up, or impatient screens would never get past a slow book.
-  in_turn(product, () => as_cleanup(() => db.beside_the_request(() => db.change(tx => {
+  behind_timer_calls(product, () => as_cleanup(() => db.beside_the_request(() => db.change(tx => {
     // Many screens find the same timer at once, and only the first has to load the book.
     if book_store.is_timer_due(edit tx, product) {
       book_store.change(edit tx, product, :catch_up)
@@ -65,18 +68,32 @@ pub fn catch_up(product: Code) {
   }))))
 }
 
-// Changes come to the front one at a time. There each lets the timers' calls that it finds go
-// first, and then joins any later ones in the queue for the book itself.
-fn in_turn<R>(product: Code, work: fn() -> R fails error.Error) -> R {
+// A repeat of the request gets the first reply, even if its quote has since been withdrawn.
+fn write<R: Reply>(
+  request: Request,
+  caller: SignedIn<Text>,
+  change: marks.Change<Tx, R>,
+) -> Response {
+  idempotency_sql.write(request, caller, tx => change(edit tx).respond().any_repeat())
+}
+
+fn behind_timer_calls<R>(product: Code, work: fn() -> R fails error.Error) -> R {
   deadline = Clock.monotonic() + max_wait
-  in_queue("front of {product}", deadline, () => {
-    if not timer_calls.wait_for_listed(product, deadline) { fail busy() }
-    in_queue(product, deadline, work)
+  at_head_of(:changes, product, deadline, () => {
+    if not timer_calls.wait_for_earlier(product, deadline) { fail busy() }
+    at_head_of(:lock, product, deadline, work)
   })
 }
 
-fn in_queue<R>(name: Str, deadline: MonotonicTime, work: fn() -> R fails error.Error) -> R {
-  slots.run_when_free(name, () => 1, deadline - Clock.monotonic(), work) else fail busy()
+// Waits to reach the head of the queue, and stays there while `work` runs.
+fn at_head_of<R>(
+  queue: Queue,
+  product: Code,
+  deadline: MonotonicTime,
+  work: fn() -> R fails error.Error,
+) -> R {
+  slots.run_when_free("{queue.name} of {product}", () => 1, deadline - Clock.monotonic(), work)
+    else fail busy()
 }
 
 fn busy() -> error.Error {
