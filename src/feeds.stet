@@ -15,71 +15,19 @@ import ./updates { Amendment, Changes, Entry, Update }
 
 pub fn add_routes(edit router: http.Router<Text>) {
   router.with(book_store.route_options, group => {
-    group.write("PUT /products/:product/feeds/:machine", assign_in_turn)
-    group.write("DELETE /products/:product/feeds/:machine", unassign_in_turn)
+    group.write("PUT /products/:product/feeds/:machine", assign)
+    group.write("DELETE /products/:product/feeds/:machine", unassign)
   })
 
   router.with(http.Options { ..book_store.route_options, caller_kinds: ["device"] }, group => {
-    group.write("POST /products/:product/quotes", post_in_turn)
-    group.write("DELETE /products/:product/quotes/:id", withdraw_in_turn)
-    group.write("PUT /products/:product/timer", set_timer_in_turn)
-    group.write("DELETE /products/:product/timer", stop_timer_in_turn)
+    group.write("POST /products/:product/quotes", post)
+    group.write("DELETE /products/:product/quotes/:id", withdraw)
+    group.write("PUT /products/:product/timer", set_timer)
+    group.write("DELETE /products/:product/timer", stop_timer)
     group.with(http.Options { max_body: 256 << 10 }, large => {
-      large.write("POST /products/:product/updates", update_in_turn)
+      large.write("POST /products/:product/updates", update)
     })
   })
-}
-
-fn assign_in_turn(admin: Staff<Text>, request: Request, product: Code, machine: Int) -> Response {
-  caller = http.caller_of_staff(admin)
-  turns.queue_change(request, caller, product, tx => assign(admin, edit tx, product, machine))
-}
-
-fn unassign_in_turn(admin: Staff<Text>, request: Request, product: Code, machine: Int) -> Response {
-  caller = http.caller_of_staff(admin)
-  turns.queue_change(request, caller, product, tx => unassign(admin, edit tx, product, machine))
-}
-
-fn post_in_turn(
-  caller: SignedIn<Text>,
-  request: Request,
-  product: Code,
-  new: NewQuote,
-) -> Response {
-  arrived = turns.arrival_of(request)
-  turns.queue_change(request, caller, product, tx => post(caller, edit tx, product, new, arrived))
-}
-
-fn withdraw_in_turn(caller: SignedIn<Text>, request: Request, product: Code, id: Int) -> Response {
-  turns.queue_change(request, caller, product, tx => withdraw(caller, edit tx, product, id))
-}
-
-fn update_in_turn(
-  caller: SignedIn<Text>,
-  request: Request,
-  product: Code,
-  sent: SentUpdate,
-) -> Response {
-  arrived = turns.arrival_of(request)
-  turns.queue_change(
-    request,
-    caller,
-    product,
-    tx => update(caller, edit tx, product, sent, arrived),
-  )
-}
-
-fn set_timer_in_turn(
-  caller: SignedIn<Text>,
-  request: Request,
-  product: Code,
-  new: NewTimer,
-) -> Response {
-  turns.queue_timer_call(request, caller, product, tx => set_timer(caller, edit tx, product, new))
-}
-
-fn stop_timer_in_turn(caller: SignedIn<Text>, request: Request, product: Code) -> Response {
-  turns.queue_timer_call(request, caller, product, tx => stop_timer(caller, edit tx, product))
 }
 
 // Whether the call has made this change to this product's book, and no other change to any.
@@ -87,20 +35,6 @@ spec fn has_made_only(product: Code, wanted: Change) -> Bool {
   book_store.change returned _ and every book_store.change(_, changed, made, _) returned _ {
     changed == product and made == wanted
   }
-}
-
-fn assign(_: Staff<Text>, edit tx: Tx, product: Code, machine: Int) {
-  claim if succeeds { has_made_only(product, :assign(machine)) }
-
-  _ = error.found(tx.one<Int>("select id from machine where id = {machine}"))
-  book_store.change(edit tx, product, :assign(machine))
-}
-
-fn unassign(_: Staff<Text>, edit tx: Tx, product: Code, machine: Int) {
-  claim if succeeds { has_made_only(product, :unassign(machine)) }
-
-  _ = error.found(tx.one<Int>("select id from machine where id = {machine}"))
-  book_store.change(edit tx, product, :unassign(machine))
 }
 
 // Revoking the machine's key waits for this transaction, so nothing is saved after that.
@@ -114,47 +48,64 @@ fn machine_of(edit tx: Tx, caller: SignedIn<Text>) -> Int {
   api_keys_sql.lock_device(edit tx, caller).to_int() else panic("a key is made for a machine's id")
 }
 
-data Posted is Json { id: Int }
+fn assign(admin: Staff<Text>, request: Request, product: Code, machine: Int) -> Response {
+  turns.queue_change(request, http.caller_of_staff(admin), product, tx => {
+    claim if succeeds { has_made_only(product, :assign(machine)) }
 
-fn post(
-  caller: SignedIn<Text>,
-  edit tx: Tx,
-  product: Code,
-  new: NewQuote,
-  arrived: MonotonicTime,
-) -> Created<Posted> {
-  // The quote is saved as it was sent, in the caller's name, under the id that's in the reply.
-  claim if succeeds {
-    any machine_of(_, _) returned machine {
-      has_made_only(product, :post(result.value.id, Quote {
-        machine,
-        instrument: new.instrument,
-        side: new.side,
-        price: new.price,
-        size: new.size,
-      }))
-    }
-  }
-
-  machine = machine_of(edit tx, caller)
-  id = book_store.next_quote_ids(edit tx, product, 1)[0]
-  NewQuote { instrument, side, price, size } = new
-  book_store.change(
-    edit tx,
-    product,
-    :post(id, Quote { machine, instrument, side, price, size }),
-    arrived,
-  )
-  Created(Posted { id })
+    _ = error.found(tx.one<Int>("select id from machine where id = {machine}"))
+    _ = book_store.change(edit tx, product, :assign(machine))
+  })
 }
 
-fn withdraw(caller: SignedIn<Text>, edit tx: Tx, product: Code, id: Int) {
-  claim if succeeds {
-    any machine_of(_, _) returned machine { has_made_only(product, :withdraw(id, machine)) }
-  }
+fn unassign(admin: Staff<Text>, request: Request, product: Code, machine: Int) -> Response {
+  turns.queue_change(request, http.caller_of_staff(admin), product, tx => {
+    claim if succeeds { has_made_only(product, :unassign(machine)) }
 
-  machine = machine_of(edit tx, caller)
-  book_store.change(edit tx, product, :withdraw(id, machine))
+    _ = error.found(tx.one<Int>("select id from machine where id = {machine}"))
+    _ = book_store.change(edit tx, product, :unassign(machine))
+  })
+}
+
+data Posted is Json { id: Int }
+
+fn post(caller: SignedIn<Text>, request: Request, product: Code, new: NewQuote) -> Response {
+  arrived = turns.arrival_of(request)
+  turns.queue_change(request, caller, product, tx => {
+    // The quote is saved as it was sent, in the caller's name, under the id that's in the reply.
+    claim if succeeds {
+      any machine_of(_, _) returned machine {
+        has_made_only(product, :post(result.value.id, Quote {
+          machine,
+          instrument: new.instrument,
+          side: new.side,
+          price: new.price,
+          size: new.size,
+        }))
+      }
+    }
+
+    machine = machine_of(edit tx, caller)
+    id = book_store.next_quote_ids(edit tx, product, 1)[0]
+    NewQuote { instrument, side, price, size } = new
+    book_store.change(
+      edit tx,
+      product,
+      :post(id, Quote { machine, instrument, side, price, size }),
+      arrived,
+    )
+    Created(Posted { id })
+  })
+}
+
+fn withdraw(caller: SignedIn<Text>, request: Request, product: Code, id: Int) -> Response {
+  turns.queue_change(request, caller, product, tx => {
+    claim if succeeds {
+      any machine_of(_, _) returned machine { has_made_only(product, :withdraw(id, machine)) }
+    }
+
+    machine = machine_of(edit tx, caller)
+    _ = book_store.change(edit tx, product, :withdraw(id, machine))
+  })
 }
 
 data SentUpdate {
@@ -182,35 +133,32 @@ spec fn is_as_sent(wanted: Update, sent: SentUpdate) -> Bool {
   }
 }
 
-fn update(
-  caller: SignedIn<Text>,
-  edit tx: Tx,
-  product: Code,
-  sent: SentUpdate,
-  arrived: MonotonicTime,
-) -> Updated {
-  // The update is made as it was sent, in the caller's name, and the reply has its ids.
-  claim if succeeds {
-    any machine_of(_, _) returned machine {
-      any book_store.change(_, _, made, _) returned ids {
-        made is :update(by, wanted)
-          and by == machine
-          and is_as_sent(wanted, sent)
-          and has_made_only(product, made)
-          and result.ids == ids
+fn update(caller: SignedIn<Text>, request: Request, product: Code, sent: SentUpdate) -> Response {
+  arrived = turns.arrival_of(request)
+  turns.queue_change(request, caller, product, tx => {
+    // The update is made as it was sent, in the caller's name, and the reply has its ids.
+    claim if succeeds {
+      any machine_of(_, _) returned machine {
+        any book_store.change(_, _, made, _) returned ids {
+          made is :update(by, wanted)
+            and by == machine
+            and is_as_sent(wanted, sent)
+            and has_made_only(product, made)
+            and result.ids == ids
+        }
       }
     }
-  }
 
-  machine = machine_of(edit tx, caller)
-  wanted: Update = if sent.replace is some(quotes) {
-    :replacement(with_new_ids(edit tx, product, quotes))
-  } else {
-    post = with_new_ids(edit tx, product, sent.post else [])
-    :changes(Changes { withdraw: sent.withdraw else [], amend: sent.amend else [], post })
-  }
+    machine = machine_of(edit tx, caller)
+    wanted = update_from(edit tx, product, sent)
+    Updated { ids: book_store.change(edit tx, product, :update(machine, wanted), arrived) }
+  })
+}
 
-  Updated { ids: book_store.change(edit tx, product, :update(machine, wanted), arrived) }
+fn update_from(edit tx: Tx, product: Code, sent: SentUpdate) -> Update {
+  if sent.replace is some(quotes) { return :replacement(with_new_ids(edit tx, product, quotes)) }
+  post = with_new_ids(edit tx, product, sent.post else [])
+  :changes(Changes { withdraw: sent.withdraw else [], amend: sent.amend else [], post })
 }
 
 fn with_new_ids(edit tx: Tx, product: Code, sent: [NewQuote]) -> List<Entry> {
@@ -221,27 +169,33 @@ fn with_new_ids(edit tx: Tx, product: Code, sent: [NewQuote]) -> List<Entry> {
 data NewTimer is Json { seconds: TimerSeconds }
 data QuoteCount is Json { quotes: Int }
 
-fn set_timer(caller: SignedIn<Text>, edit tx: Tx, product: Code, new: NewTimer) -> QuoteCount {
-  // The caller's own timer is set as it was sent, and the reply counts the quotes that it's over.
-  claim if succeeds {
-    any machine_of(_, _) returned machine {
-      has_made_only(product, :set_timer(machine, new.seconds))
+fn set_timer(caller: SignedIn<Text>, request: Request, product: Code, new: NewTimer) -> Response {
+  turns.queue_timer_call(request, caller, product, tx => {
+    // The caller's own timer is set as it was sent, and the reply counts the quotes that it's over.
+    claim if succeeds {
+      any machine_of(_, _) returned machine {
+        has_made_only(product, :set_timer(machine, new.seconds))
+      }
     }
-  }
 
-  claim if succeeds {
-    any book_store.change(_, _, _, _) returned ids { result.quotes == ids.size }
-  }
+    claim if succeeds {
+      any book_store.change(_, _, _, _) returned ids { result.quotes == ids.size }
+    }
 
-  machine = machine_of(edit tx, caller)
-  QuoteCount { quotes: book_store.change(edit tx, product, :set_timer(machine, new.seconds)).size }
+    machine = machine_of(edit tx, caller)
+    QuoteCount {
+      quotes: book_store.change(edit tx, product, :set_timer(machine, new.seconds)).size,
+    }
+  })
 }
 
-fn stop_timer(caller: SignedIn<Text>, edit tx: Tx, product: Code) {
-  claim if succeeds {
-    any machine_of(_, _) returned machine { has_made_only(product, :stop_timer(machine)) }
-  }
+fn stop_timer(caller: SignedIn<Text>, request: Request, product: Code) -> Response {
+  turns.queue_timer_call(request, caller, product, tx => {
+    claim if succeeds {
+      any machine_of(_, _) returned machine { has_made_only(product, :stop_timer(machine)) }
+    }
 
-  machine = machine_of(edit tx, caller)
-  book_store.change(edit tx, product, :stop_timer(machine))
+    machine = machine_of(edit tx, caller)
+    _ = book_store.change(edit tx, product, :stop_timer(machine))
+  })
 }
