@@ -8,6 +8,7 @@ import server/db_group
 import server/http
 import server/tables as sql_tables
 import ./book { Book, Change }
+import ./book_rules
 import ./implied { ImpliedMonth }
 import ./products { Code }
 import ./quote { Quote, Quotes }
@@ -89,7 +90,7 @@ pub fn change(
     stored => {
       // What this leaves is what's saved.
       claim if succeeds and result.only_moves_timers {
-        book.only_moves_timers(old stored, wanted, stored)
+        book_rules.only_moves_timers(old stored, wanted, stored)
       }
 
       before = copy stored.quotes
