@@ -6,10 +6,10 @@ import ./book_rules {
   is_about_timers, is_allowed, is_due, is_feed_after, is_none_or_by, is_outcome, is_too_late,
   lapse_after, lapse_of, timer_after, timer_of,
 }
-import ./quote { Quote, Quotes }
+import ./quote { Quotes }
 import ./rules
 import ./update_rules
-import ./updates { Outcome, Update }
+import ./updates { Entry, Outcome, Update }
 
 // Every change works through the whole book, so its size is limited.
 pub const max_quotes = 1_000
@@ -38,7 +38,7 @@ pub data Book {
 pub type Change =
   | assign(machine: Int)
   | unassign(machine: Int)
-  | post(id: Int, new: Quote)
+  | post(machine: Int, entry: Entry)
   | withdraw(id: Int, machine: Int)
   | update(machine: Int, update: Update)
   | set_timer(machine: Int, seconds: TimerSeconds)
@@ -102,14 +102,14 @@ pub fn Book.apply(
   }
 
   // A machine whose timer ran out while its call waited is left with no quote that it didn't have.
-  claim if change is :post(_, Quote { machine, .. }) | :update(machine, _)
+  claim if change is :post(machine, _) | :update(machine, _)
       and lapse_of(self, machine) is some(end)
       and now - waited < end <= now {
     every id, _ in @quotes { live.quotes.has(id) }
   }
 
   // Whatever a feed sends, the other machines' quotes stay, and none is made in their names.
-  claim if change is :post(_, Quote { machine, .. }) | :withdraw(_, machine) | :update(machine, _) {
+  claim if change is :post(machine, _) | :withdraw(_, machine) | :update(machine, _) {
     every id: Int {
       @quotes.get(id) == live.quotes.get(id)
         or (is_none_or_by(@quotes.get(id), machine) and is_none_or_by(live.quotes.get(id), machine))
@@ -134,7 +134,7 @@ pub fn Book.apply(
   match change {
     :assign(machine) => if not @feeds.has(machine) { @feeds[machine] = Assignment {} }
     :unassign(machine) => @unassign(machine)
-    :post(id, new) => @post(id, new, now, waited)
+    :post(machine, entry) => @post(machine, entry, now, waited)
     :withdraw(id, machine) => @withdraw(id, machine)
     :update(machine, update) => ids = @update(machine, update, now, waited)
     :set_timer(machine, seconds) => {
@@ -241,14 +241,14 @@ fn check_month_count(count: Int) {
   }
 }
 
-fn Book.post(edit self, id: Int, new: Quote, now: Moment, waited: Duration) {
-  @check_assigned(new.machine)
-  @check_no_lapse(new.machine, now, waited)
+fn Book.post(edit self, machine: Int, entry: Entry, now: Moment, waited: Duration) {
+  @check_assigned(machine)
+  @check_no_lapse(machine, now, waited)
   check_quote_count(@quotes.size + 1)
   var months = quote.months_of(@quotes)
-  new.instrument.add_months_to(edit months)
+  entry.new.instrument.add_months_to(edit months)
   check_month_count(months.size)
-  maps.insert(edit @quotes, id, Quote { ..new, place: quote.next_place(@quotes) })
+  maps.insert(edit @quotes, entry.id, entry.new.by(machine, quote.next_place(@quotes)))
 }
 
 fn Book.withdraw(edit self, id: Int, machine: Int) {

@@ -1,12 +1,17 @@
 import ./implied
+import ./quote { Quote }
 import ./samples { outright, spread, terms_of }
-import ./updates { Amendment, Changes, Entry }
+import ./updates { Amendment, Changes }
 
 const start = Moment.epoch()
 
 fn book_with_feeds() -> Book { Book { feeds: Map.of([1, 2], id => (id, Assignment {})) } }
 
 fn bid_by(machine: Int) -> Quote { Quote { ..outright(3, :bid, 100, 5), machine } }
+
+fn post_of(id: Int, sample: Quote) -> Change {
+  :post(sample.machine, Entry { id, new: terms_of(sample) })
+}
 
 // Returns "accepted", or the status and the code that the change is refused with.
 fn Book.answer_to(self, change: Change, now: Moment = start, waited: Duration = 0s) -> Text {
@@ -21,16 +26,16 @@ fn Book.answer_to(self, change: Change, now: Moment = start, waited: Duration = 
 
 test "a machine posts only while it's assigned" {
   var book = Book {}
-  expect book.apply(:post(1, bid_by(1)), start) fails error.Error { status: 403, .. }
+  expect book.apply(post_of(1, bid_by(1)), start) fails error.Error { status: 403, .. }
   book.apply(:assign(1), start)
-  book.apply(:post(1, bid_by(1)), start)
+  book.apply(post_of(1, bid_by(1)), start)
   book.apply(:unassign(1), start)
-  expect book.apply(:post(2, bid_by(1)), start) fails error.Error { status: 403, .. }
+  expect book.apply(post_of(2, bid_by(1)), start) fails error.Error { status: 403, .. }
 }
 
 test "a machine withdraws only its own quote, once" {
   var book = book_with_feeds()
-  book.apply(:post(7, bid_by(1)), start)
+  book.apply(post_of(7, bid_by(1)), start)
   expect book.apply(:withdraw(7, 2), start) fails error.Error { status: 404, .. }
   book.apply(:withdraw(7, 1), start)
   expect book.apply(:withdraw(7, 1), start) fails error.Error { status: 404, .. }
@@ -38,13 +43,13 @@ test "a machine withdraws only its own quote, once" {
 
 test "a posted quote is the youngest, whatever its id" {
   var book = book_with_feeds()
-  for id in [7, 9, 8] { book.apply(:post(id, bid_by(1)), start) }
+  for id in [7, 9, 8] { book.apply(post_of(id, bid_by(1)), start) }
   expect quote.oldest_first(book.quotes, [7, 8, 9]) == [7, 9, 8]
 }
 
 test "unassigning a machine withdraws its quotes and no others" {
   var book = book_with_feeds()
-  for id, machine in [1, 2, 1] { book.apply(:post(id, bid_by(machine)), start) }
+  for id, machine in [1, 2, 1] { book.apply(post_of(id, bid_by(machine)), start) }
   book.apply(:unassign(1), start)
   expect book.quotes.keys() == [1]
 }
@@ -52,20 +57,20 @@ test "unassigning a machine withdraws its quotes and no others" {
 test "a full book takes a quote only once another is withdrawn" {
   var book = book_with_feeds()
   for id in 1..1_000 { book.quotes[id] = bid_by(1) }
-  book.apply(:post(1_000, bid_by(1)), start)
-  expect book.apply(:post(1_001, bid_by(1)), start) fails error.Error { status: 409, .. }
+  book.apply(post_of(1_000, bid_by(1)), start)
+  expect book.apply(post_of(1_001, bid_by(1)), start) fails error.Error { status: 409, .. }
   book.apply(:withdraw(1, 1), start)
-  book.apply(:post(1_001, bid_by(1)), start)
+  book.apply(post_of(1_001, bid_by(1)), start)
 }
 
 test "both of a spread's months count toward the limit" {
   var book = book_with_feeds()
   for number in 1..=18 {
-    book.apply(:post(number, spread(number, number + 18, :bid, 1, 1)), start)
+    book.apply(post_of(number, spread(number, number + 18, :bid, 1, 1)), start)
   }
 
-  book.apply(:post(19, outright(36, :bid, 100, 1)), start)
-  expect book.apply(:post(20, spread(1, 37, :bid, 1, 1)), start) fails error.Error {
+  book.apply(post_of(19, outright(36, :bid, 100, 1)), start)
+  expect book.apply(post_of(20, spread(1, 37, :bid, 1, 1)), start) fails error.Error {
     status: 409,
     ..,
   }
@@ -74,17 +79,17 @@ test "both of a spread's months count toward the limit" {
 test "a spread that's refused for its months leaves the book as it was" {
   var book = book_with_feeds()
   for number in 1..=35 {
-    book.apply(:post(number, outright(number, :bid, 100, 1)), start)
+    book.apply(post_of(number, outright(number, :bid, 100, 1)), start)
   }
 
   before = copy book
-  expect book.apply(:post(36, spread(36, 37, :bid, 1, 1)), start) fails error.Error {
+  expect book.apply(post_of(36, spread(36, 37, :bid, 1, 1)), start) fails error.Error {
     status: 409,
     ..,
   }
 
   expect book == before
-  book.apply(:post(36, spread(35, 36, :bid, 1, 1)), start)
+  book.apply(post_of(36, spread(35, 36, :bid, 1, 1)), start)
 }
 
 // ## Updates
@@ -156,10 +161,10 @@ test "an update can't post over a live quote's id" {
 // Machine 1 has the quotes 1 and 3, and a timer of 2 s. Quote 1 is a leg of an implied bid.
 fn timed_book() -> Book {
   var book = book_with_feeds()
-  book.apply(:post(1, outright(6, :bid, 100, 5)), start)
-  book.apply(:post(2, Quote { ..spread(3, 6, :bid, 4, 5), machine: 2 }), start)
+  book.apply(post_of(1, outright(6, :bid, 100, 5)), start)
+  book.apply(post_of(2, Quote { ..spread(3, 6, :bid, 4, 5), machine: 2 }), start)
   expect book.apply(:set_timer(1, 2), start) == [1]
-  book.apply(:post(3, bid_by(1)), start + 1s)
+  book.apply(post_of(3, bid_by(1)), start + 1s)
   book
 }
 
@@ -173,7 +178,7 @@ test "a timer runs out at its moment, and takes just its machine's quotes" {
 
 test "a timer that has run out is spent, and its machine stays assigned" {
   var book = timed_book()
-  book.apply(:post(4, bid_by(1)), start + 2s)
+  book.apply(post_of(4, bid_by(1)), start + 2s)
   book.apply(:catch_up, start + 24h)
   expect book.quotes.keys() == [2, 4]
 }
@@ -219,7 +224,7 @@ test "unassigning a machine stops its timer" {
   }
 
   book.apply(:assign(1), start + 1s)
-  book.apply(:post(4, bid_by(1)), start + 1s)
+  book.apply(post_of(4, bid_by(1)), start + 1s)
   expect book.apply(:set_timer(1, 1), start + 1m) == [4]
 }
 
@@ -233,26 +238,26 @@ test "timers that run out together all withdraw their quotes" {
 test "a timer's quotes leave room under both limits" {
   var book = full_book()
   book.apply(:set_timer(1, 2), start)
-  book.apply(:post(1_001, Quote { ..outright(37, :bid, 100, 5), machine: 2 }), start + 2s)
+  book.apply(post_of(1_001, Quote { ..outright(37, :bid, 100, 5), machine: 2 }), start + 2s)
   expect book.quotes.keys() == [2, 1_001]
 }
 
 test "a post is too late just if it arrived before its own timer ran out" {
   var book = timed_book()
   book.apply(each(Change.catch_up, :set_timer(1, 60), :withdraw(2, 2)), start + 3s)
-  expect book.answer_to(:post(4, bid_by(1)), start + 5s, 3s + 1us) == "409 timer_ran_out"
-  expect book.answer_to(:post(4, bid_by(1)), start + 5s, 3s) == "accepted"
-  expect book.answer_to(:post(4, bid_by(2)), start + 5s, 5s) == "accepted"
+  expect book.answer_to(post_of(4, bid_by(1)), start + 5s, 3s + 1us) == "409 timer_ran_out"
+  expect book.answer_to(post_of(4, bid_by(1)), start + 5s, 3s) == "accepted"
+  expect book.answer_to(post_of(4, bid_by(2)), start + 5s, 5s) == "accepted"
 
   // The clock has been set back.
-  expect book.answer_to(:post(4, bid_by(1)), start - 1m, 1ms) == "accepted"
+  expect book.answer_to(post_of(4, bid_by(1)), start - 1m, 1ms) == "accepted"
 }
 
 test "being too late comes after a 403, and before the limits" {
   var book = full_book()
   book.apply(:set_timer(2, 2), start)
-  book.apply(:post(1_001, bid_by(1)), start + 2s)
-  change = each(Change.post(1_002, bid_by(2)), :update(2, :replacement(bids_in([37]))))
+  book.apply(post_of(1_001, bid_by(1)), start + 2s)
+  change = each(post_of(1_002, bid_by(2)), :update(2, :replacement(bids_in([37]))))
   expect book.answer_to(change, start + 3s, 0s) == "409 too_many_quotes"
   expect book.answer_to(change, start + 3s, 2s) == "409 timer_ran_out"
   book.apply(:unassign(2), start + 3s)

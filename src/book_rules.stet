@@ -11,10 +11,10 @@ import ./update_rules
 pub spec fn is_allowed(before: Book, change: Change, months: [YearMonth]) -> Bool {
   match change {
     :assign(_) | :unassign(_) | :catch_up => true
-    :post(id, new) => before.feeds.has(new.machine)
-      and not before.quotes.has(id)
+    :post(machine, entry) => before.feeds.has(machine)
+      and not before.quotes.has(entry.id)
       and before.quotes.size < 1_000
-      and months.size + added_months(new.instrument, months) <= 36
+      and months.size + added_months(entry.new.instrument, months) <= 36
     :withdraw(id, machine) => before.quotes.get(id)?.machine == machine
     :update(machine, update) =>
       before.feeds.has(machine) and update_rules.is_possible(before.quotes, machine, update)
@@ -39,10 +39,8 @@ pub spec fn is_outcome(
     :unassign(machine) => every id: Int {
       after.get(id) == if before.get(id)?.machine == machine { none } else { before.get(id) }
     }
-    :post(posted, new) => after.get(posted) is some(now)
-      and now == Quote { ..new, place: now.place }
-      and now.place == back
-      and differs_only_in(before, after, posted)
+    :post(machine, entry) => update_rules.is_posted(entry, machine, back, after)
+      and differs_only_in(before, after, entry.id)
     :withdraw(withdrawn, _) =>
       not after.has(withdrawn) and differs_only_in(before, after, withdrawn)
     :update(machine, update) => update_rules.is_outcome(before, machine, update, back, after, ids)
@@ -86,7 +84,7 @@ pub spec fn lapse_after(before: Book, machine: Int, now: Moment) -> Moment? {
 // The change has a quote to post, and its machine's timer ran out while the call was waiting.
 pub spec fn is_too_late(book: Book, change: Change, now: Moment, waited: Duration) -> Bool {
   machine = match change {
-    :post(_, new) => new.machine
+    :post(by, _) => by
     :update(by, :changes(changes)) if changes.post.size > 0 => by
     :update(by, :replacement(entries)) if entries.size > 0 => by
     else => return false

@@ -9,7 +9,7 @@ import server/verbs { Verbs }
 import ./book { Change, TimerSeconds }
 import ./book_store
 import ./products { Code }
-import ./quote { NewQuote, Quote }
+import ./quote { NewQuote }
 import ./turns
 import ./updates { Amendment, Changes, Entry, Update }
 
@@ -74,25 +74,13 @@ fn post(caller: SignedIn<Text>, request: Request, product: Code, new: NewQuote) 
     // The quote is saved as it was sent, in the caller's name, under the id that's in the reply.
     claim if succeeds {
       any machine_of(_, _) returned machine {
-        has_made_only(product, :post(result.value.id, Quote {
-          machine,
-          instrument: new.instrument,
-          side: new.side,
-          price: new.price,
-          size: new.size,
-        }))
+        has_made_only(product, :post(machine, Entry { id: result.value.id, new }))
       }
     }
 
     machine = machine_of(edit tx, caller)
     id = book_store.next_quote_ids(edit tx, product, 1)[0]
-    NewQuote { instrument, side, price, size } = new
-    book_store.change(
-      edit tx,
-      product,
-      :post(id, Quote { machine, instrument, side, price, size }),
-      arrived,
-    )
+    book_store.change(edit tx, product, :post(machine, Entry { id, new }), arrived)
     Created(Posted { id })
   })
 }
@@ -122,7 +110,7 @@ SentUpdate is Json { null_is_none = false }
 
 data Updated is Json { ids: List<Int> }
 
-spec fn is_as_sent(wanted: Update, sent: SentUpdate) -> Bool {
+spec fn asks_for(sent: SentUpdate, wanted: Update) -> Bool {
   match wanted {
     :replacement(entries) =>
       sent.replace is some(quotes) and entries.map(entry => entry.new) == quotes
@@ -142,7 +130,7 @@ fn update(caller: SignedIn<Text>, request: Request, product: Code, sent: SentUpd
         any book_store.change(_, _, made, _) returned ids {
           made is :update(by, wanted)
             and by == machine
-            and is_as_sent(wanted, sent)
+            and asks_for(sent, wanted)
             and has_made_only(product, made)
             and result.ids == ids
         }

@@ -17,7 +17,6 @@ import ./database
 import ./feeds
 import ./machines
 import ./products
-import ./quote { Quote }
 import ./screens
 import ./timer_calls
 
@@ -34,7 +33,7 @@ claim never uses Db.write except [
 // On any route, a quote is posted, amended or withdrawn, and a timer is set or stopped, only in the
 // name of the machine whose key is locked in that transaction.
 claim before book_store.change(_, _, change, _) inside db.change {
-  if change is :post(_, Quote { machine, .. })
+  if change is :post(machine, _)
       | :withdraw(_, machine)
       | :update(machine, _)
       | :set_timer(machine, _)

@@ -1,5 +1,5 @@
-// What an update has to do, in the ticket's terms. Only claims use these, and they call none of the
-// code that they judge. In each, `back` is a place that's behind all of the quotes in `before`.
+// What an update has to do, as README.md describes it. Only claims use these, and they call none of
+// the code that they judge. In each, `back` is a place that's behind all of the quotes in `before`.
 import ./quote { NewQuote, Quote, Quotes }
 import ./rules
 import ./updates { Amendment, Changes, Entry, Update }
