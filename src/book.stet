@@ -21,8 +21,6 @@ pub type TimerSeconds = Int where 1 <= it <= 3_600
 pub data Assignment { runs_out_at: Moment? = none }
 pub Assignment is Row
 
-fn Assignment.has_run_out(self, now: Moment) -> Bool { @runs_out_at is some(end) and end <= now }
-
 // When a machine's timer in this product last ran out.
 pub data Lapse { ran_out_at: Moment }
 pub Lapse is Row
@@ -169,25 +167,47 @@ fn Book.as_of(take self, now: Moment) -> Book {
   claim if every machine: Int { not is_due(self, machine, now) } { result == self }
   claim if @has_only_assigned_feeds() { result.has_only_assigned_feeds() }
 
-  @quotes.retain((_, each) => not (@feeds.get(each.machine)?.has_run_out(now) else false))
-  for machine, feed in @feeds {
+  due = @due_timers(now)
+  @quotes.retain((_, each) => not due.has(each.machine))
+  for machine, ran_out_at in due {
     invariant every other: Int {
-      lapse_of(self, other)
-        == if _rest.has(other) {
-          lapse_of(old self, other)
+      @feeds.has(other) == (old @feeds).has(other)
+        and if due.has(other) and not _rest.has(other) {
+          timer_of(self, other) is none and lapse_of(self, other) == due.get(other)
         } else {
-          lapse_after(old self, other, now)
+          timer_of(self, other) == timer_of(old self, other)
+            and lapse_of(self, other) == lapse_of(old self, other)
         }
     }
 
-    if feed.runs_out_at is some(end) and end <= now { @lapses[machine] = Lapse { ran_out_at: end } }
-  }
-
-  for _, edit feed in @feeds {
-    if feed.has_run_out(now) { feed.runs_out_at = none }
+    @feeds[machine] = Assignment {}
+    @lapses[machine] = Lapse { ran_out_at }
   }
 
   self
+}
+
+// Returns the machines whose timers have run out, and when each did.
+fn Book.due_timers(self, now: Moment) -> Map<Int, Moment> {
+  claim every machine: Int {
+    result.get(machine) == if is_due(self, machine, now) { timer_of(self, machine) } else { none }
+  }
+
+  var due = Map<Int, Moment>()
+  for machine, feed in @feeds {
+    invariant every other: Int {
+      due.get(other)
+        == if is_due(self, other, now) and not _rest.has(other) {
+          timer_of(self, other)
+        } else {
+          none
+        }
+    }
+
+    if feed.runs_out_at is some(end) and end <= now { due[machine] = end }
+  }
+
+  due
 }
 
 pub fn Book.has_only_assigned_feeds(self) -> Bool {
