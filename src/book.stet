@@ -43,18 +43,16 @@ pub type Change =
   | stop_timer(machine: Int)
   | catch_up  // Only lets the timers that are due run out, as every change does first.
 
+// When a call reached the server, and when it got its turn at the book, by the timers' clock.
+pub data Timing { arrived: Moment, now: Moment }
+
 // Lets the timers that are due run out, and then makes the change. Returns the ids of the quotes
-// that an update lists, or that a timer is set over. `waited` is how long before `now` the call
-// reached the server.
-pub fn Book.apply(
-  edit self,
-  change: Change,
-  now: Moment,
-  waited: Duration = 0s,
-) -> ignorable List<Int> {
+// that an update lists, or that a timer is set over.
+pub fn Book.apply(edit self, change: Change, timing: Timing) -> ignorable List<Int> {
+  spec now = timing.now
   spec live = (old self).as_of(now)
-  spec allowed = is_allowed(live, change, quote.months_of(live.quotes))
-    and not is_too_late(live, change, now, waited)
+  spec allowed =
+    is_allowed(live, change, quote.months_of(live.quotes)) and not is_too_late(live, change, timing)
   claim if allowed and change is :update(machine, update) {
     finished = updates.carry_out(live.quotes, machine, update).quotes
     succeeds == (finished.size <= 1_000 and quote.months_of(finished).size <= 36)
@@ -102,7 +100,7 @@ pub fn Book.apply(
   // A machine whose timer ran out while its call waited is left with no quote that it didn't have.
   claim if change is :post(machine, _) | :update(machine, _)
       and lapse_of(self, machine) is some(end)
-      and now - waited < end <= now {
+      and timing.arrived < end <= now {
     every id, _ in @quotes { live.quotes.has(id) }
   }
 
@@ -127,16 +125,16 @@ pub fn Book.apply(
 
   claim if succeeds and (old self).has_only_assigned_feeds() { @has_only_assigned_feeds() }
 
-  self = @as_of(now)
+  self = @as_of(timing.now)
   var ids = List<Int>()
   match change {
     :assign(machine) => if not @feeds.has(machine) { @feeds[machine] = Assignment {} }
     :unassign(machine) => @unassign(machine)
-    :post(machine, entry) => @post(machine, entry, now, waited)
+    :post(machine, entry) => @post(machine, entry, timing)
     :withdraw(id, machine) => @withdraw(id, machine)
-    :update(machine, update) => ids = @update(machine, update, now, waited)
+    :update(machine, update) => ids = @update(machine, update, timing)
     :set_timer(machine, seconds) => {
-      @set_timer(machine, now + Duration.from_seconds(seconds))
+      @set_timer(machine, timing.now + Duration.from_seconds(seconds))
       ids = @ids_of(machine)
     }
     :stop_timer(machine) => @set_timer(machine, none)
@@ -228,8 +226,8 @@ fn Book.check_assigned(self, machine: Int) {
 
 // The machine may have died since it sent these quotes, and no timer would be over them. A lapse
 // that's later than `now` is from before the clock was set back, and mustn't refuse every post.
-fn Book.check_no_lapse(self, machine: Int, now: Moment, waited: Duration) {
-  if @lapses.get(machine) is some(lapse) and now - waited < lapse.ran_out_at <= now {
+fn Book.check_no_lapse(self, machine: Int, timing: Timing) {
+  if @lapses.get(machine) is some(lapse) and timing.arrived < lapse.ran_out_at <= timing.now {
     fail error.conflict(
       "This machine's timer ran out while the call waited.",
       code: "timer_ran_out",
@@ -261,9 +259,9 @@ fn check_month_count(count: Int) {
   }
 }
 
-fn Book.post(edit self, machine: Int, entry: Entry, now: Moment, waited: Duration) {
+fn Book.post(edit self, machine: Int, entry: Entry, timing: Timing) {
   @check_assigned(machine)
-  @check_no_lapse(machine, now, waited)
+  @check_no_lapse(machine, timing)
   check_quote_count(@quotes.size + 1)
   var months = quote.months_of(@quotes)
   entry.new.instrument.add_months_to(edit months)
@@ -277,17 +275,11 @@ fn Book.withdraw(edit self, id: Int, machine: Int) {
 }
 
 // The limits are judged on the finished book alone, so a full one can swap quotes or roll a month.
-fn Book.update(
-  edit self,
-  machine: Int,
-  update: Update,
-  now: Moment,
-  waited: Duration,
-) -> List<Int> {
+fn Book.update(edit self, machine: Int, update: Update, timing: Timing) -> List<Int> {
   claim if fails { identical(self, old self) }
   claim if (old @feeds).has(machine)
       and update_rules.is_possible(old @quotes, machine, update)
-      and not is_too_late(old self, :update(machine, update), now, waited) {
+      and not is_too_late(old self, :update(machine, update), timing) {
     finished = updates.carry_out(old @quotes, machine, update).quotes
     succeeds == (finished.size <= 1_000 and quote.months_of(finished).size <= 36)
   } else {
@@ -314,7 +306,7 @@ fn Book.update(
     }
   }
 
-  if not update.entries().is_empty() { @check_no_lapse(machine, now, waited) }
+  if not update.entries().is_empty() { @check_no_lapse(machine, timing) }
   if not updates.has_new_ids(@quotes, update.entries()) {
     fail error.conflict("A new quote's id is already in use.")
   }

@@ -3,7 +3,12 @@ import ./quote { Quote }
 import ./samples { outright, spread, terms_of }
 import ./updates { Amendment, Changes }
 
-const start = Moment.epoch()
+// The timing of a call that gets its turn this long after the start.
+fn after(time: Duration, waited: Duration = 0s) -> Timing {
+  Timing { arrived: Moment.epoch() + time - waited, now: Moment.epoch() + time }
+}
+
+const start = after(0s)
 
 fn book_with_feeds() -> Book { Book { feeds: Map.of([1, 2], id => (id, Assignment {})) } }
 
@@ -14,9 +19,9 @@ fn post_of(id: Int, sample: Quote) -> Change {
 }
 
 // Returns "accepted", or the status and the code that the change is refused with.
-fn Book.answer_to(self, change: Change, now: Moment = start, waited: Duration = 0s) -> Text {
+fn Book.answer_to(self, change: Change, timing: Timing = start) -> Text {
   var book = copy self
-  book.apply(change, now, waited) catch e {
+  book.apply(change, timing) catch e {
     expect book == self
     return "{e.status} {e.code}"
   }
@@ -164,22 +169,22 @@ fn timed_book() -> Book {
   book.apply(post_of(1, outright(6, :bid, 100, 5)), start)
   book.apply(post_of(2, Quote { ..spread(3, 6, :bid, 4, 5), machine: 2 }), start)
   expect book.apply(:set_timer(1, 2), start) == [1]
-  book.apply(post_of(3, bid_by(1)), start + 1s)
+  book.apply(post_of(3, bid_by(1)), after(1s))
   book
 }
 
 test "a timer runs out at its moment, and takes just its machine's quotes" {
   var book = timed_book()
-  book.apply(:catch_up, start + 2s - 1us)
+  book.apply(:catch_up, after(2s - 1us))
   expect book == timed_book() and implied.derive(book.quotes)[0].bids.quotes.size == 1
-  book.apply(:catch_up, start + 2s)
+  book.apply(:catch_up, after(2s))
   expect book.quotes.keys() == [2] and implied.derive(book.quotes)[0].bids.quotes.is_empty()
 }
 
 test "a timer that has run out is spent, and its machine stays assigned" {
   var book = timed_book()
-  book.apply(post_of(4, bid_by(1)), start + 2s)
-  book.apply(:catch_up, start + 24h)
+  book.apply(post_of(4, bid_by(1)), after(2s))
+  book.apply(:catch_up, after(24h))
   expect book.quotes.keys() == [2, 4]
 }
 
@@ -187,16 +192,16 @@ test "setting or stopping a timer saves the quotes only if it's in time" {
   change = each(Change.set_timer(1, 60), Change.stop_timer(1))
   (at, left) = each((2s - 1us, [1, 2, 3][..]), (2s, [2][..]))
   var book = timed_book()
-  book.apply(change, start + at)
-  book.apply(:catch_up, start + 1m)
+  book.apply(change, after(at))
+  book.apply(:catch_up, after(1m))
   expect book.quotes.keys() == left
 }
 
 test "a timer replaces the one that's running, even with a shorter one" {
   var book = timed_book()
-  expect book.apply(:set_timer(1, 3_600), start + 1s) == [1, 3]
-  expect book.apply(:set_timer(1, 1), start + 1h) == [1, 3]
-  expect book.apply(:set_timer(1, 1), start + 1h + 1s).is_empty()
+  expect book.apply(:set_timer(1, 3_600), after(1s)) == [1, 3]
+  expect book.apply(:set_timer(1, 1), after(1h)) == [1, 3]
+  expect book.apply(:set_timer(1, 1), after(1h + 1s)).is_empty()
 }
 
 test "no other change restarts a timer or stops it" {
@@ -209,57 +214,57 @@ test "no other change restarts a timer or stops it" {
       :set_timer(2, 60),
       :unassign(2),
     ),
-    start + 1s,
+    after(1s),
   )
 
-  expect book.apply(:set_timer(1, 1), start + 2s).is_empty()
+  expect book.apply(:set_timer(1, 1), after(2s)).is_empty()
 }
 
 test "unassigning a machine stops its timer" {
   var book = timed_book()
-  book.apply(:unassign(1), start + 1s)
-  expect book.apply(each(Change.set_timer(1, 1), :stop_timer(1)), start + 1s) fails error.Error {
+  book.apply(:unassign(1), after(1s))
+  expect book.apply(each(Change.set_timer(1, 1), :stop_timer(1)), after(1s)) fails error.Error {
     status: 403,
     ..,
   }
 
-  book.apply(:assign(1), start + 1s)
-  book.apply(post_of(4, bid_by(1)), start + 1s)
-  expect book.apply(:set_timer(1, 1), start + 1m) == [4]
+  book.apply(:assign(1), after(1s))
+  book.apply(post_of(4, bid_by(1)), after(1s))
+  expect book.apply(:set_timer(1, 1), after(1m)) == [4]
 }
 
 test "timers that run out together all withdraw their quotes" {
   var book = timed_book()
-  book.apply(:set_timer(2, 1), start + 1s)
-  book.apply(:assign(3), start + 2s)
+  book.apply(:set_timer(2, 1), after(1s))
+  book.apply(:assign(3), after(2s))
   expect book.quotes.is_empty() and implied.derive(book.quotes).is_empty()
 }
 
 test "a timer's quotes leave room under both limits" {
   var book = full_book()
   book.apply(:set_timer(1, 2), start)
-  book.apply(post_of(1_001, Quote { ..outright(37, :bid, 100, 5), machine: 2 }), start + 2s)
+  book.apply(post_of(1_001, Quote { ..outright(37, :bid, 100, 5), machine: 2 }), after(2s))
   expect book.quotes.keys() == [2, 1_001]
 }
 
 test "a post is too late just if it arrived before its own timer ran out" {
   var book = timed_book()
-  book.apply(each(Change.catch_up, :set_timer(1, 60), :withdraw(2, 2)), start + 3s)
-  expect book.answer_to(post_of(4, bid_by(1)), start + 5s, 3s + 1us) == "409 timer_ran_out"
-  expect book.answer_to(post_of(4, bid_by(1)), start + 5s, 3s) == "accepted"
-  expect book.answer_to(post_of(4, bid_by(2)), start + 5s, 5s) == "accepted"
+  book.apply(each(Change.catch_up, :set_timer(1, 60), :withdraw(2, 2)), after(3s))
+  expect book.answer_to(post_of(4, bid_by(1)), after(5s, waited: 3s + 1us)) == "409 timer_ran_out"
+  expect book.answer_to(post_of(4, bid_by(1)), after(5s, waited: 3s)) == "accepted"
+  expect book.answer_to(post_of(4, bid_by(2)), after(5s, waited: 5s)) == "accepted"
 
   // The clock has been set back.
-  expect book.answer_to(post_of(4, bid_by(1)), start - 1m, 1ms) == "accepted"
+  expect book.answer_to(post_of(4, bid_by(1)), after(-1m, waited: 1ms)) == "accepted"
 }
 
 test "being too late comes after a 403, and before the limits" {
   var book = full_book()
   book.apply(:set_timer(2, 2), start)
-  book.apply(post_of(1_001, bid_by(1)), start + 2s)
+  book.apply(post_of(1_001, bid_by(1)), after(2s))
   change = each(post_of(1_002, bid_by(2)), :update(2, :replacement(bids_in([37]))))
-  expect book.answer_to(change, start + 3s, 0s) == "409 too_many_quotes"
-  expect book.answer_to(change, start + 3s, 2s) == "409 timer_ran_out"
-  book.apply(:unassign(2), start + 3s)
-  expect book.answer_to(change, start + 3s, 2s) == "403 not_assigned"
+  expect book.answer_to(change, after(3s, waited: 0s)) == "409 too_many_quotes"
+  expect book.answer_to(change, after(3s, waited: 2s)) == "409 timer_ran_out"
+  book.apply(:unassign(2), after(3s))
+  expect book.answer_to(change, after(3s, waited: 2s)) == "403 not_assigned"
 }

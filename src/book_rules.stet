@@ -1,7 +1,7 @@
 // What each change to a book has to do. Only claims use these, and they call none of the code that
 // they judge.
 import time { YearMonth }
-import ./book { Book, Change }
+import ./book { Book, Change, Timing }
 import ./quote { Instrument, Quote, Quotes }
 import ./update_rules
 
@@ -82,7 +82,7 @@ pub spec fn lapse_after(before: Book, machine: Int, now: Moment) -> Moment? {
 }
 
 // The change has a quote to post, and its machine's timer ran out while the call was waiting.
-pub spec fn is_too_late(book: Book, change: Change, now: Moment, waited: Duration) -> Bool {
+pub spec fn is_too_late(book: Book, change: Change, timing: Timing) -> Bool {
   machine = match change {
     :post(by, _) => by
     :update(by, :changes(changes)) if changes.post.size > 0 => by
@@ -90,7 +90,7 @@ pub spec fn is_too_late(book: Book, change: Change, now: Moment, waited: Duratio
     else => return false
   }
 
-  lapse_of(book, machine) is some(end) and end <= now and end > now - waited
+  lapse_of(book, machine) is some(end) and end <= timing.now and end > timing.arrived
 }
 
 pub spec fn timer_after(before: Book, change: Change, machine: Int, now: Moment) -> Moment? {

@@ -7,7 +7,7 @@ import server/db { Tx }
 import server/db_group
 import server/http
 import server/tables as sql_tables
-import ./book { Book, Change }
+import ./book { Book, Change, Timing }
 import ./book_rules
 import ./implied { ImpliedMonth }
 import ./products { Code }
@@ -39,26 +39,26 @@ fn book_tables(edit stored: Book, edit tables: db_group.Tables) {
 
 data Applied { ids: List<Int>, only_moves_timers: Bool }
 
-// Changes to one product take turns, so each starts from the book that the last one left. One
-// that may post quotes has to say when its call reached the server.
+// Changes to one product take turns, so each starts from the book that the last one left.
+// `arrived` is when the call reached the server.
 pub fn change(
   edit tx: Tx,
   product: Code,
   wanted: Change,
-  arrived: MonotonicTime? = none,
+  arrived: MonotonicTime,
 ) -> ignorable List<Int> {
   // Just the wanted change is made, and to this product's book.
   claim before db_group.key(values) { values == [product] }
-  claim before Book.apply(_, applied, _, _) { applied == wanted }
+  claim before Book.apply(_, applied, _) { applied == wanted }
 
   // Its time is read under the lock, so a change that has waited can't act as of an earlier one.
   claim before Tx.one<Moment>(_, _) { lock(_, product) returned _ }
-  claim before Book.apply(_, _, at, _) {
-    any Tx.one<Moment>(_, _) returned some(time) { time == at }
+  claim before Book.apply(_, _, timing) {
+    any Tx.one<Moment>(_, _) returned some(time) { time == timing.now }
   }
 
   claim if succeeds {
-    any Book.apply(_, _, _, _) returned ids { ids == result }
+    any Book.apply(_, _, _) returned ids { ids == result }
   }
 
   // The implied quotes are derived from the real ones that were saved, unless those are as before.
@@ -79,7 +79,7 @@ pub fn change(
   )
 
   // This comes after the database's answer, so that the wait is never understated.
-  waited = arrived.map(at => Clock.monotonic() - at) else 0s
+  timing = Timing { arrived: now - (Clock.monotonic() - arrived), now }
   key = db_group.key([product])
   (applied, saved) = db_group.update(
     edit tx,
@@ -94,7 +94,7 @@ pub fn change(
       }
 
       before = copy stored.quotes
-      ids = stored.apply(wanted, now, waited)
+      ids = stored.apply(wanted, timing)
       is_about_timers = wanted is :set_timer(_, _) | :stop_timer(_) | :catch_up
       Applied { ids, only_moves_timers: is_about_timers and stored.quotes == before }
     },

@@ -49,28 +49,27 @@ fn machine_of(edit tx: Tx, caller: SignedIn<Text>) -> Int {
 }
 
 fn assign(admin: Staff<Text>, request: Request, product: Code, machine: Int) -> Response {
-  turns.queue_change(request, http.caller_of_staff(admin), product, tx => {
+  turns.queue_change(request, http.caller_of_staff(admin), product, (tx, arrived) => {
     claim if succeeds { has_made_only(product, :assign(machine)) }
 
     _ = error.found(tx.one<Int>("select id from machine where id = {machine}"))
-    _ = book_store.change(edit tx, product, :assign(machine))
+    _ = book_store.change(edit tx, product, :assign(machine), arrived)
   })
 }
 
 fn unassign(admin: Staff<Text>, request: Request, product: Code, machine: Int) -> Response {
-  turns.queue_change(request, http.caller_of_staff(admin), product, tx => {
+  turns.queue_change(request, http.caller_of_staff(admin), product, (tx, arrived) => {
     claim if succeeds { has_made_only(product, :unassign(machine)) }
 
     _ = error.found(tx.one<Int>("select id from machine where id = {machine}"))
-    _ = book_store.change(edit tx, product, :unassign(machine))
+    _ = book_store.change(edit tx, product, :unassign(machine), arrived)
   })
 }
 
 data Posted is Json { id: Int }
 
 fn post(caller: SignedIn<Text>, request: Request, product: Code, new: NewQuote) -> Response {
-  arrived = turns.arrival_of(request)
-  turns.queue_change(request, caller, product, tx => {
+  turns.queue_change(request, caller, product, (tx, arrived) => {
     // The quote is saved as it was sent, in the caller's name, under the id that's in the reply.
     claim if succeeds {
       any machine_of(_, _) returned machine {
@@ -86,13 +85,13 @@ fn post(caller: SignedIn<Text>, request: Request, product: Code, new: NewQuote) 
 }
 
 fn withdraw(caller: SignedIn<Text>, request: Request, product: Code, id: Int) -> Response {
-  turns.queue_change(request, caller, product, tx => {
+  turns.queue_change(request, caller, product, (tx, arrived) => {
     claim if succeeds {
       any machine_of(_, _) returned machine { has_made_only(product, :withdraw(id, machine)) }
     }
 
     machine = machine_of(edit tx, caller)
-    _ = book_store.change(edit tx, product, :withdraw(id, machine))
+    _ = book_store.change(edit tx, product, :withdraw(id, machine), arrived)
   })
 }
 
@@ -122,8 +121,7 @@ spec fn asks_for(sent: SentUpdate, wanted: Update) -> Bool {
 }
 
 fn update(caller: SignedIn<Text>, request: Request, product: Code, sent: SentUpdate) -> Response {
-  arrived = turns.arrival_of(request)
-  turns.queue_change(request, caller, product, tx => {
+  turns.queue_change(request, caller, product, (tx, arrived) => {
     // The update is made as it was sent, in the caller's name, and the reply has its ids.
     claim if succeeds {
       any machine_of(_, _) returned machine {
@@ -158,7 +156,7 @@ data NewTimer is Json { seconds: TimerSeconds }
 data QuoteCount is Json { quotes: Int }
 
 fn set_timer(caller: SignedIn<Text>, request: Request, product: Code, new: NewTimer) -> Response {
-  turns.queue_timer_call(request, caller, product, tx => {
+  turns.queue_timer_call(request, caller, product, (tx, arrived) => {
     // The caller's own timer is set as it was sent, and the reply counts the quotes that it's over.
     claim if succeeds {
       any machine_of(_, _) returned machine {
@@ -172,18 +170,18 @@ fn set_timer(caller: SignedIn<Text>, request: Request, product: Code, new: NewTi
 
     machine = machine_of(edit tx, caller)
     QuoteCount {
-      quotes: book_store.change(edit tx, product, :set_timer(machine, new.seconds)).size,
+      quotes: book_store.change(edit tx, product, :set_timer(machine, new.seconds), arrived).size,
     }
   })
 }
 
 fn stop_timer(caller: SignedIn<Text>, request: Request, product: Code) -> Response {
-  turns.queue_timer_call(request, caller, product, tx => {
+  turns.queue_timer_call(request, caller, product, (tx, arrived) => {
     claim if succeeds {
       any machine_of(_, _) returned machine { has_made_only(product, :stop_timer(machine)) }
     }
 
     machine = machine_of(edit tx, caller)
-    _ = book_store.change(edit tx, product, :stop_timer(machine))
+    _ = book_store.change(edit tx, product, :stop_timer(machine), arrived)
   })
 }

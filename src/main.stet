@@ -19,6 +19,7 @@ import ./machines
 import ./products
 import ./screens
 import ./timer_calls
+import ./turns
 
 // A book is saved only by `book_store.change`, which derives its implied quotes.
 claim never uses Db.write except [
@@ -42,9 +43,9 @@ claim before book_store.change(_, _, change, _) inside db.change {
   }
 }
 
-// On any route, a change that may post quotes says when its call arrived.
-claim before book_store.change(_, _, change, arrived) inside db.change {
-  if change is :post(_, _) | :update(_, _) { arrived is not none }
+// On any route, a change that may post quotes is given the arrival that was read from a request.
+claim before book_store.change(_, _, change, arrived) {
+  if change is :post(_, _) | :update(_, _) { turns.arrival_of returned arrived }
 }
 
 // On any route, a book is read only in a snapshot that has found none of its timers due.

@@ -1,7 +1,7 @@
 // The route that screens read.
 import time { YearMonth }
 import server/db
-import server/http { SignedIn }
+import server/http { Request, SignedIn }
 import server/verbs { Verbs }
 import ./access
 import ./book_store
@@ -22,7 +22,7 @@ data Wanted is http.Query { month: YearMonth? = none }
 
 // A read that finds a timer due takes a turn at the book, and doesn't just leave those quotes out.
 // A renewal that was accepted in time may not have committed yet, and would bring them back.
-fn show_book(_: SignedIn<Text>, product: Code, wanted: Wanted) -> BookView {
+fn show_book(_: SignedIn<Text>, request: Request, product: Code, wanted: Wanted) -> BookView {
   // The reply shows this product's saved book, and keeps every rule if that book is as a change
   // left it.
   claim if succeeds {
@@ -40,6 +40,6 @@ fn show_book(_: SignedIn<Text>, product: Code, wanted: Wanted) -> BookView {
     })
 
     if saved is some((quotes, derived)) { return view.of_book(quotes, derived, wanted.month) }
-    turns.catch_up(product)
+    turns.catch_up(request, product)
   }
 }

@@ -28,20 +28,18 @@ pub const max_wait = 20s
 
 type Queue = changes | lock
 
-// Returns when the request reached the server, which is when its time limit began. Its handler can
-// start well after that, since the caller has to be looked up first.
-pub fn arrival_of(request: Request) -> MonotonicTime {
-  Clock.monotonic() + tasks.deadline_left() - Duration.from_ms(request.time_limit_ms())
-}
+// What a call does in its transaction. It's given the time at which the call reached the server.
+pub type Work<R> = pure fn(edit Tx, MonotonicTime) -> R fails error.Error allowing marks.InTx
 
 // Runs `change` as one transaction, behind the product's other changes and its timers' calls.
 pub fn queue_change<R: Reply>(
   request: Request,
   caller: SignedIn<Text>,
   product: Code,
-  change: marks.Change<Tx, R>,
+  change: Work<R>,
 ) -> Response {
-  behind_timer_calls(product, () => write(request, caller, change))
+  arrived = arrival_of(request)
+  behind_timer_calls(product, () => write(request, caller, arrived, change))
 }
 
 // Runs a call that sets or stops a timer as one transaction, ahead of the `changes` queue.
@@ -49,20 +47,23 @@ pub fn queue_timer_call<R: Reply>(
   request: Request,
   caller: SignedIn<Text>,
   product: Code,
-  change: marks.Change<Tx, R>,
+  change: Work<R>,
 ) -> Response {
+  arrived = arrival_of(request)
   deadline = Clock.monotonic() + max_wait
   _listed_until_this_returns = timer_calls.add(product)
-  at_head_of(:lock, product, deadline, () => write(request, caller, change))
+  at_head_of(:lock, product, deadline, () => write(request, caller, arrived, change))
 }
 
 // Saves the book without the quotes of the timers that are due, for a read that has found one.
-pub fn catch_up(product: Code) {
+pub fn catch_up(request: Request, product: Code) {
+  arrived = arrival_of(request)
+
   // This goes on if the screen hangs up, or impatient screens would never get past a slow book.
   behind_timer_calls(product, () => as_cleanup(() => db.beside_the_request(() => db.change(tx => {
     // Many screens find the same timer at once, and only the first has to load the book.
     if book_store.is_timer_due(edit tx, product) {
-      book_store.change(edit tx, product, :catch_up)
+      book_store.change(edit tx, product, :catch_up, arrived)
       tx.record(())  // `db.change` needs a note, and this server keeps none.
     }
   }))))
@@ -72,9 +73,16 @@ pub fn catch_up(product: Code) {
 fn write<R: Reply>(
   request: Request,
   caller: SignedIn<Text>,
-  change: marks.Change<Tx, R>,
+  arrived: MonotonicTime,
+  change: Work<R>,
 ) -> Response {
-  idempotency_sql.write(request, caller, tx => change(edit tx).respond().any_repeat())
+  idempotency_sql.write(request, caller, tx => change(edit tx, arrived).respond().any_repeat())
+}
+
+// Returns when the request reached the server, which is when its time limit began. Its handler can
+// start well after that, since the caller has to be looked up first.
+fn arrival_of(request: Request) -> MonotonicTime {
+  Clock.monotonic() + tasks.deadline_left() - Duration.from_ms(request.time_limit_ms())
 }
 
 fn behind_timer_calls<R>(product: Code, work: fn() -> R fails error.Error) -> R {

@@ -71,7 +71,10 @@ test "a copy whose connections are all waiting for books is still ready" {
       if index == 20 {
         with db.Pool = db.new_pool(), Db = test_db.of_scene() {
           db.transaction_no_retry(tx => {
-            for n in 0..20 { book_store.change(edit tx, "P{n}", :catch_up) }
+            for n in 0..20 {
+              book_store.change(edit tx, "P{n}", :catch_up, Clock.monotonic())
+            }
+
             _ = tasks.sleep(2.5s)
           })
         }

@@ -55,7 +55,7 @@ pub fn while_change_is_slow(change: book.Change, time: Duration, scene: fn()) {
     replica.idle_transaction_timeout = none
     with db.Pool = db.new_pool(), Db = replica {
       db.transaction_no_retry(tx => {
-        book_store.change(edit tx, "CL", change)
+        book_store.change(edit tx, "CL", change, Clock.monotonic())
         _ = tasks.sleep(time)
       })
     }
