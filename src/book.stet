@@ -46,9 +46,14 @@ pub type Change =
 // When a call reached the server, and when it got its turn at the book, by the timers' clock.
 pub data Timing { arrived: Moment, now: Moment }
 
-// Lets the timers that are due run out, and then makes the change. Returns the ids of the quotes
-// that an update lists, or that a timer is set over.
-pub fn Book.apply(edit self, change: Change, timing: Timing) -> ignorable List<Int> {
+// What a change has to tell its caller.
+pub data Receipt {
+  entry_ids: List<Int> = [],        // The id of the quote for each entry of an update.
+  ids_under_timer: List<Int> = [],  // The live quotes of a machine that has just set its timer.
+}
+
+// Lets the timers that are due run out, and then makes the change.
+pub fn Book.apply(edit self, change: Change, timing: Timing) -> ignorable Receipt {
   spec now = timing.now
   spec live = (old self).as_of(now)
   spec allowed =
@@ -64,7 +69,7 @@ pub fn Book.apply(edit self, change: Change, timing: Timing) -> ignorable List<I
 
   // A change does what it says, and touches no other quote and no other machine's right to post.
   claim if succeeds {
-    is_outcome(live.quotes, change, quote.next_place(live.quotes), @quotes, result)
+    is_outcome(live.quotes, change, quote.next_place(live.quotes), @quotes, result.entry_ids)
   }
 
   claim if succeeds {
@@ -78,8 +83,9 @@ pub fn Book.apply(edit self, change: Change, timing: Timing) -> ignorable List<I
   }
 
   claim if succeeds and change is :set_timer(machine, _) {
-    result.all_distinct(id => id)
-      and every id: Int { result.has(id) == (@quotes.get(id)?.machine == machine) }
+    result.ids_under_timer.all_distinct(id => id) and every id: Int {
+      result.ids_under_timer.has(id) == (@quotes.get(id)?.machine == machine)
+    }
   }
 
   // A late call about a timer saves no quote, and an early one costs nobody a quote.
@@ -126,22 +132,22 @@ pub fn Book.apply(edit self, change: Change, timing: Timing) -> ignorable List<I
   claim if succeeds and (old self).has_only_assigned_feeds() { @has_only_assigned_feeds() }
 
   self = @as_of(timing.now)
-  var ids = List<Int>()
+  var receipt = Receipt {}
   match change {
     :assign(machine) => if not @feeds.has(machine) { @feeds[machine] = Assignment {} }
     :unassign(machine) => @unassign(machine)
     :post(machine, entry) => @post(machine, entry, timing)
     :withdraw(id, machine) => @withdraw(id, machine)
-    :update(machine, update) => ids = @update(machine, update, timing)
+    :update(machine, update) => receipt.entry_ids = @update(machine, update, timing)
     :set_timer(machine, seconds) => {
       @set_timer(machine, timing.now + Duration.from_seconds(seconds))
-      ids = @ids_of(machine)
+      receipt.ids_under_timer = @ids_of(machine)
     }
     :stop_timer(machine) => @set_timer(machine, none)
     :catch_up => {}
   }
 
-  ids
+  receipt
 }
 
 // Returns the book without the timers that have run out, or their machines' quotes.

@@ -153,7 +153,7 @@ test "a replacement shares the limits with the other machines' quotes" {
 
   expect book.apply(:update(3, :replacement([])), start) fails error.Error { status: 403, .. }
   expect book == full_book()
-  expect book.apply(:update(1, :replacement(bids_in([37, 1]))), start) == [2_000, 1]
+  expect book.apply(:update(1, :replacement(bids_in([37, 1]))), start).entry_ids == [2_000, 1]
 }
 
 test "an update can't post over a live quote's id" {
@@ -168,7 +168,7 @@ fn timed_book() -> Book {
   var book = book_with_feeds()
   book.apply(post_of(1, outright(6, :bid, 100, 5)), start)
   book.apply(post_of(2, Quote { ..spread(3, 6, :bid, 4, 5), machine: 2 }), start)
-  expect book.apply(:set_timer(1, 2), start) == [1]
+  expect book.apply(:set_timer(1, 2), start).ids_under_timer == [1]
   book.apply(post_of(3, bid_by(1)), after(1s))
   book
 }
@@ -199,9 +199,9 @@ test "setting or stopping a timer saves the quotes only if it's in time" {
 
 test "a timer replaces the one that's running, even with a shorter one" {
   var book = timed_book()
-  expect book.apply(:set_timer(1, 3_600), after(1s)) == [1, 3]
-  expect book.apply(:set_timer(1, 1), after(1h)) == [1, 3]
-  expect book.apply(:set_timer(1, 1), after(1h + 1s)).is_empty()
+  expect book.apply(:set_timer(1, 3_600), after(1s)).ids_under_timer == [1, 3]
+  expect book.apply(:set_timer(1, 1), after(1h)).ids_under_timer == [1, 3]
+  expect book.apply(:set_timer(1, 1), after(1h + 1s)).ids_under_timer.is_empty()
 }
 
 test "no other change restarts a timer or stops it" {
@@ -217,7 +217,7 @@ test "no other change restarts a timer or stops it" {
     after(1s),
   )
 
-  expect book.apply(:set_timer(1, 1), after(2s)).is_empty()
+  expect book.apply(:set_timer(1, 1), after(2s)).ids_under_timer.is_empty()
 }
 
 test "unassigning a machine stops its timer" {
@@ -230,7 +230,7 @@ test "unassigning a machine stops its timer" {
 
   book.apply(:assign(1), after(1s))
   book.apply(post_of(4, bid_by(1)), after(1s))
-  expect book.apply(:set_timer(1, 1), after(1m)) == [4]
+  expect book.apply(:set_timer(1, 1), after(1m)).ids_under_timer == [4]
 }
 
 test "timers that run out together all withdraw their quotes" {

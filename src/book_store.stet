@@ -7,7 +7,7 @@ import server/db { Tx }
 import server/db_group
 import server/http
 import server/tables as sql_tables
-import ./book { Book, Change, Timing }
+import ./book { Book, Change, Receipt, Timing }
 import ./book_rules
 import ./implied { ImpliedMonth }
 import ./products { Code }
@@ -37,7 +37,7 @@ fn book_tables(edit stored: Book, edit tables: db_group.Tables) {
   tables.rows("lapse (product, machine)", edit stored.lapses)
 }
 
-data Applied { ids: List<Int>, only_moves_timers: Bool }
+data Applied { receipt: Receipt, only_moves_timers: Bool }
 
 // Changes to one product take turns, so each starts from the book that the last one left.
 // `arrived` is when the call reached the server.
@@ -46,7 +46,7 @@ pub fn change(
   product: Code,
   wanted: Change,
   arrived: MonotonicTime,
-) -> ignorable List<Int> {
+) -> ignorable Receipt {
   // Just the wanted change is made, and to this product's book.
   claim before db_group.key(values) { values == [product] }
   claim before Book.apply(_, applied, _) { applied == wanted }
@@ -58,7 +58,7 @@ pub fn change(
   }
 
   claim if succeeds {
-    any Book.apply(_, _, _) returned ids { ids == result }
+    any Book.apply(_, _, _) returned receipt { receipt == result }
   }
 
   // The implied quotes are derived from the real ones that were saved, unless those are as before.
@@ -94,16 +94,16 @@ pub fn change(
       }
 
       before = copy stored.quotes
-      ids = stored.apply(wanted, timing)
+      receipt = stored.apply(wanted, timing)
       is_about_timers = wanted is :set_timer(_, _) | :stop_timer(_) | :catch_up
-      Applied { ids, only_moves_timers: is_about_timers and stored.quotes == before }
+      Applied { receipt, only_moves_timers: is_about_timers and stored.quotes == before }
     },
   )
 
   // Feeds renew their timers all the time, and other changes wait for that. So it neither derives
   // nor loads the implied quotes, which can take longer than a short timer lasts.
   if not applied.only_moves_timers { save_implied(edit tx, product, saved.quotes) }
-  applied.ids
+  applied.receipt
 }
 
 // The implied quotes are saved as one value, since a change to one quote can move most of them.

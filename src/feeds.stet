@@ -125,19 +125,20 @@ fn update(caller: SignedIn<Text>, request: Request, product: Code, sent: SentUpd
     // The update is made as it was sent, in the caller's name, and the reply has its ids.
     claim if succeeds {
       any machine_of(_, _) returned machine {
-        any book_store.change(_, _, made, _) returned ids {
+        any book_store.change(_, _, made, _) returned receipt {
           made is :update(by, wanted)
             and by == machine
             and asks_for(sent, wanted)
             and has_made_only(product, made)
-            and result.ids == ids
+            and result.ids == receipt.entry_ids
         }
       }
     }
 
     machine = machine_of(edit tx, caller)
     wanted = update_from(edit tx, product, sent)
-    Updated { ids: book_store.change(edit tx, product, :update(machine, wanted), arrived) }
+    receipt = book_store.change(edit tx, product, :update(machine, wanted), arrived)
+    Updated { ids: receipt.entry_ids }
   })
 }
 
@@ -165,13 +166,14 @@ fn set_timer(caller: SignedIn<Text>, request: Request, product: Code, new: NewTi
     }
 
     claim if succeeds {
-      any book_store.change(_, _, _, _) returned ids { result.quotes == ids.size }
+      any book_store.change(_, _, _, _) returned receipt {
+        result.quotes == receipt.ids_under_timer.size
+      }
     }
 
     machine = machine_of(edit tx, caller)
-    QuoteCount {
-      quotes: book_store.change(edit tx, product, :set_timer(machine, new.seconds), arrived).size,
-    }
+    receipt = book_store.change(edit tx, product, :set_timer(machine, new.seconds), arrived)
+    QuoteCount { quotes: receipt.ids_under_timer.size }
   })
 }
 
