@@ -37,8 +37,6 @@ fn book_tables(edit stored: Book, edit tables: db_group.Tables) {
   tables.rows("lapse (product, machine)", edit stored.lapses)
 }
 
-data Applied { receipt: Receipt, only_moves_timers: Bool }
-
 // Changes to one product take turns, so each starts from the book that the last one left.
 // `arrived` is when the call reached the server.
 pub fn change(
@@ -72,38 +70,43 @@ pub fn change(
   claim replace_implied.calls.size <= 1
 
   lock(edit tx, product)
-
-  // All copies of the server share the database's clock.
-  now = error.found(
-    tx.one<Moment>("select clock_timestamp() from {products.rows()} where code = {product}")
-  )
-
-  // This comes after the database's answer, so that the wait is never understated.
-  timing = Timing { arrived: now - (Clock.monotonic() - arrived), now }
-  key = db_group.key([product])
-  (applied, saved) = db_group.update(
-    edit tx,
-    key,
-    Book {},
-    book_tables,
-    Book.has_only_assigned_feeds,
-    stored => {
-      // What this leaves is what's saved.
-      claim if succeeds and result.only_moves_timers {
-        book_rules.only_moves_timers(old stored, wanted, stored)
-      }
-
-      before = copy stored.quotes
-      receipt = stored.apply(wanted, timing)
-      is_about_timers = wanted is :set_timer(_, _) | :stop_timer(_) | :catch_up
-      Applied { receipt, only_moves_timers: is_about_timers and stored.quotes == before }
-    },
-  )
+  timing = read_timing(edit tx, product, arrived)
+  (applied, saved) = apply_and_save(edit tx, product, wanted, timing)
 
   // Feeds renew their timers all the time, and other changes wait for that. So it neither derives
   // nor loads the implied quotes, which can take longer than a short timer lasts.
   if not applied.only_moves_timers { save_implied(edit tx, product, saved.quotes) }
   applied.receipt
+}
+
+// All copies of the server share the database's clock, so `arrived` is put in its terms. This fails
+// with 404 if there's no such product.
+fn read_timing(edit tx: Tx, product: Code, arrived: MonotonicTime) -> Timing {
+  now = error.found(
+    tx.one<Moment>("select clock_timestamp() from {products.rows()} where code = {product}")
+  )
+
+  // This comes after the database's answer, so that the wait is never understated.
+  waited = Clock.monotonic() - arrived
+  Timing { arrived: now - waited, now }
+}
+
+data Applied { receipt: Receipt, only_moves_timers: Bool }
+
+// Changes all of the book but its implied quotes, and returns it as it was saved.
+fn apply_and_save(edit tx: Tx, product: Code, wanted: Change, timing: Timing) -> (Applied, Book) {
+  key = db_group.key([product])
+  db_group.update(edit tx, key, Book {}, book_tables, Book.has_only_assigned_feeds, stored => {
+    // What this leaves is what's saved.
+    claim if succeeds and result.only_moves_timers {
+      book_rules.only_moves_timers(old stored, wanted, stored)
+    }
+
+    before = copy stored.quotes
+    receipt = stored.apply(wanted, timing)
+    is_about_timers = wanted is :set_timer(_, _) | :stop_timer(_) | :catch_up
+    Applied { receipt, only_moves_timers: is_about_timers and stored.quotes == before }
+  })
 }
 
 // The implied quotes are saved as one value, since a change to one quote can move most of them.
