@@ -7,8 +7,8 @@ import server/row
 import ./products { Code }
 import ./turns
 
-// A call has been refused by this age, or has left its queue for the lock, so nobody needs to let
-// it go first. That also ends the wait for a row that a failure has left behind.
+// By this age a call has been refused or has reached the lock, so nobody needs to let it go first.
+// A row that's older still may have been left behind by a failure.
 const max_age = turns.max_wait
 
 pub unique type Listing { id: Int } cleanup remove(id)

@@ -1,6 +1,6 @@
 // Decides which call on a product's book goes next. There are four places to wait, in this order. A
-// change, or a read that has found a timer due, passes all four. A timer's call starts at the
-// third.
+// change, or a read that has found a timer due, passes all four. A timer's call adds itself to
+// the second, and starts waiting at the third.
 //
 // 1. The `changes` queue, which each copy of the server has for each product. Callers alternate, so
 //    one feed's burst doesn't keep the rest waiting. The change at its head stays there until it's
