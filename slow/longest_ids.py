@@ -6,7 +6,7 @@ import sys
 import time
 
 sys.path.insert(0, "test")
-from harness import PASSWORD, PORTS, call, levels_of, live_ids, set_timer, start, stop_all, stop_timer
+from harness import call, levels_of, live_ids, serving
 from ring import RING, read_ids, two_feeds
 
 
@@ -18,16 +18,16 @@ def every_call_works_with_the_longest_ids(admin):
     bid = b.post([5], "bid", 1, 1)
     a.update(amend=[{"id": each, "size": quote["size"] - 1} for each, quote in zip(ids, RING)])
     call(admin, "PUT", f"{b.path}/feeds/{b.id}", 204)
-    assert set_timer(a, 3600) == 999
-    stop_timer(a)
+    assert a.set_timer(3600) == 999
+    a.stop_timer()
 
-    book = call(b.key, "GET", f"{b.path}/book", 200)
+    book = b.read_unchecked()
     assert live_ids(book) == ids + [bid]
     assert sum(len(implied["legs"]) for level in levels_of(book) for implied in level["implied"]) > 2_200_000
 
     # Any call may be the first to find that a timer has run out, and then it derives the book.
-    for finds_it, answer in [(lambda: set_timer(b, 3600), 0), (lambda: read_ids(b), ids)]:
-        set_timer(b, 1)
+    for finds_it, answer in [(lambda: b.set_timer(3600), 0), (lambda: read_ids(b), ids)]:
+        b.set_timer(1)
         time.sleep(1)
         assert finds_it() == answer
         bid = b.post([5], "bid", 1, 1)
@@ -37,9 +37,5 @@ def every_call_works_with_the_longest_ids(admin):
     assert a.update(replace=[]) == [] and read_ids(a) == []
 
 
-try:
-    start(PORTS[0])
-    token = call(None, "POST", "/login", 200, {"name": "admin", "password": PASSWORD})["token"]
-    every_call_works_with_the_longest_ids(token)
-finally:
-    stop_all()
+with serving() as admin:
+    every_call_works_with_the_longest_ids(admin)

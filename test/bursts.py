@@ -4,7 +4,7 @@
 import time
 from concurrent.futures import ThreadPoolExecutor
 
-from harness import PASSWORD, PORTS, Feed, call, new_quote, run_sql, set_timer, start, stop_all
+from harness import Feed, add_product, new_quote, run_sql, serving
 
 
 def hold_book(product, seconds):
@@ -14,7 +14,7 @@ def hold_book(product, seconds):
 
 
 def renewal_passes_its_own_burst(admin):
-    call(admin, "POST", "/products", 201, {"code": "BURST"})
+    add_product(admin, "BURST")
     feed = Feed(admin, "burst", "BURST")
     with ThreadPoolExecutor(703) as pool:
         calls = [pool.submit(hold_book, "BURST", 6)]
@@ -23,15 +23,15 @@ def renewal_passes_its_own_burst(admin):
         time.sleep(0.5)
         calls += [pool.submit(feed.update, replace=[new_quote([0], "bid", 100, 1)]) for _ in range(700)]
         time.sleep(1)
-        assert set_timer(feed, 60) == 0
+        assert feed.set_timer(60) == 0
         for each in calls:
             each.result()
 
 
 def dead_feeds_burst_never_appears(admin):
-    call(admin, "POST", "/products", 201, {"code": "LAST"})
+    add_product(admin, "LAST")
     feed = Feed(admin, "last burst", "LAST")
-    set_timer(feed, 6)
+    feed.set_timer(6)
     with ThreadPoolExecutor(701) as pool:
         holding = pool.submit(hold_book, "LAST", 7)
         time.sleep(1)
@@ -40,10 +40,6 @@ def dead_feeds_burst_never_appears(admin):
         holding.result()
 
 
-try:
-    start(PORTS[0])
-    token = call(None, "POST", "/login", 200, {"name": "admin", "password": PASSWORD})["token"]
-    renewal_passes_its_own_burst(token)
-    dead_feeds_burst_never_appears(token)
-finally:
-    stop_all()
+with serving() as admin:
+    renewal_passes_its_own_burst(admin)
+    dead_feeds_burst_never_appears(admin)

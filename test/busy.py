@@ -4,7 +4,7 @@ import math
 import time
 from concurrent.futures import ThreadPoolExecutor
 
-from harness import PASSWORD, PORTS, Feed, call, live_ids, new_quote, set_timer, start, stop_all
+from harness import PORTS, Feed, add_product, call, live_ids, new_quote, serving, start
 
 
 def stale_strip():
@@ -27,7 +27,7 @@ def slowdown(feed):
 
 
 def healthy_feeds_keep_their_quotes(admin):
-    call(admin, "POST", "/products", 201, {"code": "SHARED"})
+    add_product(admin, "SHARED")
     feeds = [Feed(admin, f"healthy {n}", "SHARED") for n in range(8)]
     ids = {feed: feed.update(replace=stale_strip()[n::8]) for n, feed in enumerate(feeds)}
     second = slowdown(feeds[0])
@@ -37,7 +37,7 @@ def healthy_feeds_keep_their_quotes(admin):
         counts = []
         for n in range(16):
             time.sleep(max(0, began + n / 2 * second - time.monotonic()))
-            counts.append(set_timer(feed, 2 * second))
+            counts.append(feed.set_timer(2 * second))
         return counts
 
     def amend(feed):
@@ -54,7 +54,7 @@ def healthy_feeds_keep_their_quotes(admin):
 
 def dead_feeds_price_never_appears(admin):
     """The feed's call reaches a copy with one core, which derives the strip until the timer is out."""
-    call(admin, "POST", "/products", 201, {"code": "DEAD"})
+    add_product(admin, "DEAD")
     feed, dead, *others = (Feed(admin, f"dead or not {n}", "DEAD", PORTS[1]) for n in range(5))
     ids = feed.update(replace=stale_strip())
     dead.post([0], "bid", 100, 1)
@@ -64,7 +64,7 @@ def dead_feeds_price_never_appears(admin):
 
     seconds = math.ceil(change)
     runs_out = time.monotonic() + seconds
-    set_timer(dead, seconds)
+    dead.set_timer(seconds)
     time.sleep(max(0, runs_out - change * 0.6 - time.monotonic()))
     with ThreadPoolExecutor(len(others)) as pool:
         changes = pool.map(Feed.update, others)
@@ -75,11 +75,7 @@ def dead_feeds_price_never_appears(admin):
     assert live_ids(call(admin, "GET", f"{feed.path}/book", 200)) == ids
 
 
-try:
-    start(PORTS[0])
+with serving() as admin:
     start(PORTS[1], STET_CORES="1")
-    token = call(None, "POST", "/login", 200, {"name": "admin", "password": PASSWORD})["token"]
-    healthy_feeds_keep_their_quotes(token)
-    dead_feeds_price_never_appears(token)
-finally:
-    stop_all()
+    healthy_feeds_keep_their_quotes(admin)
+    dead_feeds_price_never_appears(admin)

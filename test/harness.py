@@ -1,5 +1,6 @@
 # Starts copies of the built server and calls them, for the scripts in this folder.
 import collections
+import contextlib
 import http.client
 import json
 import os
@@ -32,6 +33,16 @@ def stop_all():
         servers.pop().wait()
 
 
+@contextlib.contextmanager
+def serving():
+    """Starts the first copy, and gives the admin's token. Every copy is stopped at the end."""
+    try:
+        start(PORTS[0])
+        yield call(None, "POST", "/login", 200, {"name": "admin", "password": PASSWORD})["token"]
+    finally:
+        stop_all()
+
+
 def call(token, method, path, status, body=None, port=PORTS[0]):
     headers = {"Content-Type": "application/json"}
     if token:
@@ -53,6 +64,10 @@ def new_quote(months, side, price, size):
     return {"instrument": "/".join(MONTHS[n] for n in months), "side": side, "price": price, "size": size}
 
 
+def add_product(admin, code):
+    call(admin, "POST", "/products", 201, {"code": code})
+
+
 class Feed:
     def __init__(self, admin, name, product, port=PORTS[0]):
         self.id = call(admin, "POST", "/machines", 201, {"name": name})["id"]
@@ -71,8 +86,19 @@ class Feed:
         reply = call(self.key, "POST", f"{self.path}/updates", status, lists, self.port)
         return reply["ids"] if status == 200 else reply.get("code")
 
+    def set_timer(self, seconds):
+        return call(self.key, "PUT", f"{self.path}/timer", 200, {"seconds": seconds}, self.port)["quotes"]
+
+    def stop_timer(self):
+        call(self.key, "DELETE", f"{self.path}/timer", 204, port=self.port)
+
+    def read_unchecked(self, month=None):
+        query = f"?month={month}" if month else ""
+        return call(self.key, "GET", f"{self.path}/book{query}", 200, port=self.port)
+
     def read(self):
-        book = call(self.key, "GET", f"{self.path}/book", 200, port=self.port)
+        """Returns the whole book, once it has checked every level."""
+        book = self.read_unchecked()
         quotes = {quote["id"]: quote for quote in book["quotes"]}
         quoted = {name for quote in quotes.values() for name in quote["instrument"].split("/")}
         assert [month["month"] for month in book["months"]] == sorted(quoted)
@@ -82,20 +108,12 @@ class Feed:
         return book
 
 
-def set_timer(feed, seconds):
-    return call(feed.key, "PUT", f"{feed.path}/timer", 200, {"seconds": seconds}, feed.port)["quotes"]
-
-
-def stop_timer(feed):
-    call(feed.key, "DELETE", f"{feed.path}/timer", 204, port=feed.port)
-
-
 def live_ids(book):
     return [quote["id"] for quote in book["quotes"]]
 
 
 def check_side(quotes, month, side, levels):
-    """Checks the first five rules in NOTES.md, from what a screen is sent."""
+    """Checks the rules for implied quotes and for depth, from what a screen is sent."""
     sign = 1 if side == "bid" else -1
     outrights = [quote for quote in quotes.values() if quote["instrument"] == month]
     opposite = [sign * quote["price"] for quote in outrights if quote["side"] != side]

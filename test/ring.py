@@ -1,5 +1,5 @@
 # The book that takes the most memory, for the scripts that give it long ids.
-from harness import Feed, call, live_ids, new_quote, run_sql
+from harness import Feed, add_product, live_ids, new_quote, run_sql
 
 # Its implied quotes have 2.2 million legs.
 RING = (
@@ -13,9 +13,9 @@ RING = (
 def two_feeds(admin, product, last_id):
     """Adds a product whose quotes' ids come after `last_id`."""
     run_sql(f"select setval('quote_id_seq', {last_id})")
-    call(admin, "POST", "/products", 201, {"code": product})
+    add_product(admin, product)
     return Feed(admin, f"A {product}", product), Feed(admin, f"B {product}", product)
 
 
-def read_ids(feed, query=""):
-    return live_ids(call(feed.key, "GET", f"{feed.path}/book{query}", 200))
+def read_ids(feed, month=None):
+    return live_ids(feed.read_unchecked(month))

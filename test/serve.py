@@ -5,7 +5,7 @@ import random
 import time
 from concurrent.futures import ThreadPoolExecutor
 
-from harness import PASSWORD, PORTS, SIDES, Feed, call, implied_count, levels_of, new_quote, start, stop_all
+from harness import PORTS, SIDES, Feed, add_product, call, implied_count, levels_of, new_quote, serving, start, stop_all
 
 
 def trade(feed):
@@ -22,7 +22,7 @@ def trade(feed):
 
 
 def race(admin):
-    call(admin, "POST", "/products", 201, {"code": "CL"})
+    add_product(admin, "CL")
     feeds = [Feed(admin, f"feed {n}", "CL", PORTS[n % 2]) for n in range(4)]
     with ThreadPoolExecutor(len(feeds)) as pool:
         trading = [pool.submit(trade, feed) for feed in feeds]
@@ -40,7 +40,7 @@ def race(admin):
 
 def race_updates(admin):
     """Feeds keep adding to one level through both copies. Each update's posts join it at the back."""
-    call(admin, "POST", "/products", 201, {"code": "QUEUE"})
+    add_product(admin, "QUEUE")
     feeds = [Feed(admin, f"queue {n}", "QUEUE", PORTS[n % 2]) for n in range(4)]
     bids = [new_quote([0], "bid", 100, 1)] * 3
     with ThreadPoolExecutor(len(feeds)) as pool:
@@ -53,7 +53,7 @@ def race_updates(admin):
 
 def watch_moves(admin):
     """A screen on one copy never sees half of a move that's made through the other."""
-    call(admin, "POST", "/products", 201, {"code": "MOVE"})
+    add_product(admin, "MOVE")
     feed, screen = Feed(admin, "mover", "MOVE"), Feed(admin, "watcher", "MOVE", PORTS[1])
     quotes = [new_quote([5], "bid", 100, 10), new_quote([2, 5], "bid", 4, 5), new_quote([2], "offer", 106, 3)]
     bid, _, offer = feed.update(post=quotes)
@@ -73,7 +73,7 @@ def watch_moves(admin):
 
 def move_strip(admin):
     """Moves the 240 outrights of a strip that has 330 spreads."""
-    call(admin, "POST", "/products", 201, {"code": "SHIFT"})
+    add_product(admin, "SHIFT")
     feed = Feed(admin, "shift", "SHIFT")
     edges = [(side, n * (-1 if side == "bid" else 1)) for n in range(1, 16) for side in SIDES]
     outrights = [new_quote([n], side, 7000 + edge, 10) for n in range(12) for side, edge in edges[:20]]
@@ -90,7 +90,7 @@ def move_strip(admin):
 
 
 def update_at_limits(admin):
-    call(admin, "POST", "/products", 201, {"code": "FULL"})
+    add_product(admin, "FULL")
     feed = Feed(admin, "full", "FULL")
     bid = lambda month: new_quote([month], "bid", -(10**12), 10**9)
     ids = feed.update(replace=[bid(n % 36) for n in range(1000)])
@@ -122,7 +122,7 @@ def replace_whole(feed, book):
 
 def full_book(admin, product, spreads):
     """Fills a book. Each month's chains all start from month 0, which is joined to the rest last."""
-    call(admin, "POST", "/products", 201, {"code": product})
+    add_product(admin, product)
     feed = Feed(admin, product, product)
     feed.update(post=[new_quote(months, side, price, 10**9) for months, side, price in spreads])
     outrights = 998 - len(spreads)
@@ -144,7 +144,7 @@ def full_book(admin, product, spreads):
 
 def ring_book(admin):
     """Joins the months in a ring, so that each of the thin spreads is in 35 bids and 35 offers."""
-    call(admin, "POST", "/products", 201, {"code": "RING"})
+    add_product(admin, "RING")
     feed, thin = Feed(admin, "ring", "RING"), 963
     feed.update(post=[new_quote([1, 0], "bid", -(10**11) - n, 10**6) for n in range(thin)])
     for n in range(1, 36):
@@ -157,21 +157,17 @@ def ring_book(admin):
     assert implied_count(feed.read()) == 35 * thin
 
 
-try:
-    for each_port in PORTS:
-        start(each_port)
-    token = call(None, "POST", "/login", 200, {"name": "admin", "password": PASSWORD})["token"]
-    race_updates(token)
-    watch_moves(token)
-    race(token)
-    move_strip(token)
-    update_at_limits(token)
+with serving() as admin:
+    start(PORTS[1])
+    race_updates(admin)
+    watch_moves(admin)
+    race(admin)
+    move_strip(admin)
+    update_at_limits(admin)
 
     # A strip makes long chains, spreads that all cross make the slowest search, and a ring makes
     # the most implied quotes.
-    full_book(token, "STRIP", [([n + 1, n], side, SIDES.index(side)) for n in range(1, 35) for side in SIDES])
+    full_book(admin, "STRIP", [([n + 1, n], side, SIDES.index(side)) for n in range(1, 35) for side in SIDES])
     draw = random.Random(1)
-    full_book(token, "LOOPS", [(draw.sample(range(1, 36), 2), "bid", draw.randint(1, 50)) for _ in range(500)])
-    ring_book(token)
-finally:
-    stop_all()
+    full_book(admin, "LOOPS", [(draw.sample(range(1, 36), 2), "bid", draw.randint(1, 50)) for _ in range(500)])
+    ring_book(admin)

@@ -5,8 +5,7 @@ import random
 import time
 from concurrent.futures import ThreadPoolExecutor
 
-from harness import MONTHS, PASSWORD, PORTS, SIDES, Feed, call, implied_count, new_quote, start, stop_all
-from harness import live_ids, set_timer, stop_timer
+from harness import MONTHS, PORTS, SIDES, Feed, add_product, implied_count, live_ids, new_quote, serving, start, stop_all
 
 
 def timed(action):
@@ -21,9 +20,9 @@ def renew_at_the_last_moment(feed):
     rng, rounds = random.Random(feed.id), []
     for _ in range(5):
         quote_id = feed.post([0], "bid", 100, 1)
-        set_began, set_ended, count = timed(lambda: set_timer(feed, 1))
+        set_began, set_ended, count = timed(lambda: feed.set_timer(1))
         time.sleep(max(0, set_began + 1 + rng.uniform(-0.02, 0.02) - time.time()))
-        began, ended, left = timed(lambda: set_timer(feed, 60))
+        began, ended, left = timed(lambda: feed.set_timer(60))
         is_pulled = left == 0
         assert is_pulled or left == count
         assert ended >= set_began + 1 if is_pulled else began <= set_ended + 1
@@ -36,7 +35,7 @@ def renew_at_the_last_moment(feed):
 
 def race(admin):
     """Whatever a screen on one copy sees agrees with what the feed is told through the other."""
-    call(admin, "POST", "/products", 201, {"code": "RACE"})
+    add_product(admin, "RACE")
     feeds = [Feed(admin, f"late {n}", "RACE", PORTS[n % 2]) for n in range(6)]
     screens = [Feed(admin, f"screen {port}", "RACE", port) for port in PORTS]
     bystander = screens[0].post([0], "bid", 99, 1)
@@ -64,27 +63,27 @@ def race(admin):
 
 def run_out_in(admin, product, quotes):
     """Lets timers run out in a full book, and returns how long it takes to set one there."""
-    call(admin, "POST", "/products", 201, {"code": product})
+    add_product(admin, product)
     feed, dying = Feed(admin, product, product), Feed(admin, f"dying {product}", product, PORTS[1])
-    read_month = lambda screen: call(screen.key, "GET", f"{feed.path}/book?month={MONTHS[5]}", 200, port=screen.port)
+    read_month = lambda screen: screen.read_unchecked(MONTHS[5])
     feed.update(replace=quotes)
     before = read_month(feed)
     assert implied_count(before) > 0
     dying.post([5], "bid", -(10**12), 1)
 
-    began, ended, count = timed(lambda: set_timer(feed, 3600))
+    began, ended, count = timed(lambda: feed.set_timer(3600))
     took = ended - began
     assert count == 999
-    stop_timer(feed)
+    feed.stop_timer()
 
-    assert set_timer(dying, 1) == 1
+    assert dying.set_timer(1) == 1
     time.sleep(1)
     with ThreadPoolExecutor(4) as pool:
         began, ended, books = timed(lambda: list(pool.map(read_month, [feed, dying] * 2)))
     print(f"{product}: setting a timer took {took:.2f} s, and four reads after one ran out {ended - began:.1f} s")
     assert books == [before] * 4
 
-    assert set_timer(feed, 1) == 999
+    assert feed.set_timer(1) == 999
     time.sleep(1)
     assert dying.read() == {"months": [], "quotes": []}
     return took
@@ -109,23 +108,19 @@ def largest_book(admin):
 
 
 def restart(admin):
-    call(admin, "POST", "/products", 201, {"code": "DOWN"})
+    add_product(admin, "DOWN")
     dead, healthy = Feed(admin, "dead", "DOWN"), Feed(admin, "healthy", "DOWN")
     _, kept = (feed.post([0], "bid", 100, 1) for feed in [dead, healthy])
-    assert set_timer(healthy, 3600) == 1 and set_timer(dead, 1) == 1
+    assert healthy.set_timer(3600) == 1 and dead.set_timer(1) == 1
     stop_all()
     time.sleep(1)
     start(PORTS[0])
     assert live_ids(healthy.read()) == [kept]
 
 
-try:
-    for each_port in PORTS:
-        start(each_port)
-    token = call(None, "POST", "/login", 200, {"name": "admin", "password": PASSWORD})["token"]
-    race(token)
-    slowest_book(token)
-    largest_book(token)
-    restart(token)
-finally:
-    stop_all()
+with serving() as admin:
+    start(PORTS[1])
+    race(admin)
+    slowest_book(admin)
+    largest_book(admin)
+    restart(admin)
