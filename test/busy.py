@@ -4,19 +4,8 @@ import math
 import time
 from concurrent.futures import ThreadPoolExecutor
 
+import books
 from harness import PORTS, Feed, add_product, call, live_ids, new_quote, serving, start
-
-
-def stale_strip():
-    """Its last spread crosses the rest, so a release takes about 0.3 s to derive it."""
-    quotes = []
-    for n in range(36):
-        for k in (1, 2, 3):
-            quotes += [new_quote([n], "bid", 6998 + 15 * n - k, 10), new_quote([n], "offer", 7002 + 15 * n + k, 10)]
-        for g in range(1, min(3, 35 - n) + 1):
-            for k in (1, 2, 3):
-                quotes += [new_quote([n, n + g], "bid", -15 * g - k, 20), new_quote([n, n + g], "offer", -15 * g + k, 20)]
-    return quotes + [new_quote([10, 11], "bid", -11, 500)]
 
 
 def slowdown(feed):
@@ -29,7 +18,7 @@ def slowdown(feed):
 def healthy_feeds_keep_their_quotes(admin):
     add_product(admin, "SHARED")
     feeds = [Feed(admin, f"healthy {n}", "SHARED") for n in range(8)]
-    ids = {feed: feed.update(replace=stale_strip()[n::8]) for n, feed in enumerate(feeds)}
+    ids = {feed: feed.update(replace=books.slow_to_change()[n::8]) for n, feed in enumerate(feeds)}
     second = slowdown(feeds[0])
     began = time.monotonic()
 
@@ -56,7 +45,7 @@ def dead_feeds_price_never_appears(admin):
     """The feed's call reaches a copy with one core, which derives the strip until the timer is out."""
     add_product(admin, "DEAD")
     feed, dead, *others = (Feed(admin, f"dead or not {n}", "DEAD", PORTS[1]) for n in range(5))
-    ids = feed.update(replace=stale_strip())
+    ids = feed.update(replace=books.slow_to_change())
     dead.post([0], "bid", 100, 1)
     began = time.monotonic()
     feed.update()

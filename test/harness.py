@@ -76,7 +76,9 @@ class Feed:
         call(admin, "PUT", f"{self.path}/feeds/{self.id}", 204)
 
     def post(self, months, side, price, size, status=201):
-        quote = new_quote(months, side, price, size)
+        return self.post_quote(new_quote(months, side, price, size), status)
+
+    def post_quote(self, quote, status=201):
         return call(self.key, "POST", f"{self.path}/quotes", status, quote, self.port).get("id")
 
     def withdraw(self, quote_id):
@@ -96,6 +98,9 @@ class Feed:
         query = f"?month={month}" if month else ""
         return call(self.key, "GET", f"{self.path}/book{query}", 200, port=self.port)
 
+    def read_ids(self, month=None):
+        return live_ids(self.read_unchecked(month))
+
     def read(self):
         """Returns the whole book, once it has checked every level."""
         book = self.read_unchecked()
@@ -106,6 +111,13 @@ class Feed:
             check_side(quotes, month["month"], "bid", month["bids"])
             check_side(quotes, month["month"], "offer", month["offers"])
         return book
+
+
+def two_feeds_after_id(admin, product, last_id):
+    """Adds a product whose quotes' ids come after `last_id`, and two feeds for it."""
+    run_sql(f"select setval('quote_id_seq', {last_id})")
+    add_product(admin, product)
+    return Feed(admin, f"A {product}", product), Feed(admin, f"B {product}", product)
 
 
 def live_ids(book):

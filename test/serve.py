@@ -1,11 +1,12 @@
 #!/usr/bin/env python3
 # Runs two copies of the built server on one database. Feeds race through both while a screen checks
-# every book that it reads, and then the largest and slowest books go through each route.
+# every book that it reads, and then full books go through each route.
 import random
 import time
 from concurrent.futures import ThreadPoolExecutor
 
-from harness import PORTS, SIDES, Feed, add_product, call, implied_count, levels_of, new_quote, serving, start, stop_all
+import books
+from harness import MONTHS, PORTS, SIDES, Feed, add_product, call, implied_count, levels_of, new_quote, serving, start, stop_all
 
 
 def trade(feed):
@@ -120,18 +121,16 @@ def replace_whole(feed, book):
     return ids
 
 
-def full_book(admin, product, spreads):
-    """Fills a book. Each month's chains all start from month 0, which is joined to the rest last."""
+def fill_from_first_month(admin, product, quotes):
+    """Fills a book whose chains all start from the first month, which is joined to the rest last."""
     add_product(admin, product)
     feed = Feed(admin, product, product)
-    feed.update(post=[new_quote(months, side, price, 10**9) for months, side, price in spreads])
-    outrights = 998 - len(spreads)
-    prices = [(10**12 - 100 * n) * (1 if n % 2 else -1) for n in range(outrights)]
-    feed.update(post=[new_quote([0], SIDES[n % 2], price, 1) for n, price in enumerate(prices)])
-    feed.post([1, 0], "bid", 0, 10**9)
+    outrights = sum(quote["instrument"] == MONTHS[0] for quote in quotes)
+    feed.update(post=quotes[:-2])
+    feed.post_quote(quotes[-2])
 
     began = time.monotonic()
-    feed.post([1, 0], "offer", 1, 10**9)
+    feed.post_quote(quotes[-1])
     print(f"{product}: the last quote took {time.monotonic() - began:.1f} s")
     book = feed.read()
     assert implied_count(book) == 35 * outrights
@@ -142,15 +141,12 @@ def full_book(admin, product, spreads):
     assert feed.read() == {"months": [], "quotes": []}
 
 
-def ring_book(admin):
-    """Joins the months in a ring, so that each of the thin spreads is in 35 bids and 35 offers."""
-    add_product(admin, "RING")
-    feed, thin = Feed(admin, "ring", "RING"), 963
-    feed.update(post=[new_quote([1, 0], "bid", -(10**11) - n, 10**6) for n in range(thin)])
-    for n in range(1, 36):
-        feed.post([(n + 1) % 36, n], "bid", -1, 10**9)
-    feed.post([0], "bid", -(10**12), 10**9)
-    feed.post([1], "offer", 10**12, 10**9)
+def fill_with_implied_quotes(admin):
+    add_product(admin, "IMPLIED")
+    feed, quotes, thin = Feed(admin, "implied", "IMPLIED"), books.most_implied_quotes(), 963
+    feed.update(post=quotes[:thin])
+    for quote in quotes[thin:]:
+        feed.post_quote(quote)
     book = feed.read()
     assert implied_count(book) == 70 * thin
     feed.withdraw(replace_whole(feed, book)[-1])
@@ -164,10 +160,6 @@ with serving() as admin:
     race(admin)
     move_strip(admin)
     update_at_limits(admin)
-
-    # A strip makes long chains, spreads that all cross make the slowest search, and a ring makes
-    # the most implied quotes.
-    full_book(admin, "STRIP", [([n + 1, n], side, SIDES.index(side)) for n in range(1, 35) for side in SIDES])
-    draw = random.Random(1)
-    full_book(admin, "LOOPS", [(draw.sample(range(1, 36), 2), "bid", draw.randint(1, 50)) for _ in range(500)])
-    ring_book(admin)
+    fill_from_first_month(admin, "CHAINS", books.longest_chains())
+    fill_from_first_month(admin, "SEARCH", books.slowest_search())
+    fill_with_implied_quotes(admin)

@@ -1,11 +1,12 @@
 #!/usr/bin/env python3
 # Runs timers on the real clock, through two copies of the built server: racing with screens, across
-# a restart, and in the slowest and the largest books.
+# a restart, and in full books.
 import random
 import time
 from concurrent.futures import ThreadPoolExecutor
 
-from harness import MONTHS, PORTS, SIDES, Feed, add_product, implied_count, live_ids, new_quote, serving, start, stop_all
+import books
+from harness import MONTHS, PORTS, Feed, add_product, implied_count, live_ids, serving, start, stop_all
 
 
 def timed(action):
@@ -62,7 +63,7 @@ def race(admin):
 
 
 def run_out_in(admin, product, quotes):
-    """Lets timers run out in a full book, and returns how long it takes to set one there."""
+    """Lets timers run out in a book of 999 quotes, and returns how long it takes to set one there."""
     add_product(admin, product)
     feed, dying = Feed(admin, product, product), Feed(admin, f"dying {product}", product, PORTS[1])
     read_month = lambda screen: screen.read_unchecked(MONTHS[5])
@@ -79,9 +80,9 @@ def run_out_in(admin, product, quotes):
     assert dying.set_timer(1) == 1
     time.sleep(1)
     with ThreadPoolExecutor(4) as pool:
-        began, ended, books = timed(lambda: list(pool.map(read_month, [feed, dying] * 2)))
+        began, ended, seen = timed(lambda: list(pool.map(read_month, [feed, dying] * 2)))
     print(f"{product}: setting a timer took {took:.2f} s, and four reads after one ran out {ended - began:.1f} s")
-    assert books == [before] * 4
+    assert seen == [before] * 4
 
     assert feed.set_timer(1) == 999
     time.sleep(1)
@@ -89,22 +90,10 @@ def run_out_in(admin, product, quotes):
     return took
 
 
-def slowest_book(admin):
-    """As in serve.py, spreads that all cross take seconds to derive. Setting a timer doesn't wait for that."""
-    draw = random.Random(1)
-    spreads = [new_quote(draw.sample(range(1, 36), 2), "bid", draw.randint(1, 50), 10**9) for _ in range(500)]
-    prices = [(10**12 - 100 * n) * (1 if n % 2 else -1) for n in range(497)]
-    outrights = [new_quote([0], SIDES[n % 2], price, 1) for n, price in enumerate(prices)]
-    joins = [new_quote([1, 0], side, SIDES.index(side), 10**9) for side in SIDES]
-    assert run_out_in(admin, "LOOPS", spreads + outrights + joins) < 1
-
-
-def largest_book(admin):
-    """As in serve.py, a ring has the most implied quotes. Setting a timer doesn't load them."""
-    thin = [new_quote([1, 0], "bid", -(10**11) - n, 10**6) for n in range(962)]
-    ring = [new_quote([(n + 1) % 36, n], "bid", -1, 10**9) for n in range(1, 36)]
-    outrights = [new_quote([0], "bid", -(10**12), 10**9), new_quote([1], "offer", 10**12, 10**9)]
-    assert run_out_in(admin, "RING", thin + ring + outrights) < 0.5
+def setting_a_timer_is_quick_in_any_book(admin):
+    """It neither derives the implied quotes nor loads them."""
+    assert run_out_in(admin, "SEARCH", books.slowest_search(999)) < 1
+    assert run_out_in(admin, "IMPLIED", books.most_implied_quotes(999)) < 0.5
 
 
 def restart(admin):
@@ -121,6 +110,5 @@ def restart(admin):
 with serving() as admin:
     start(PORTS[1])
     race(admin)
-    slowest_book(admin)
-    largest_book(admin)
+    setting_a_timer_is_quick_in_any_book(admin)
     restart(admin)
