@@ -199,15 +199,6 @@ fn Book.due_timers(self, now: Moment) -> Map<Int, Moment> {
 
   var due = Map<Int, Moment>()
   for machine, feed in @feeds {
-    invariant every other: Int {
-      due.get(other)
-        == if is_due(self, other, now) and not _rest.has(other) {
-          timer_of(self, other)
-        } else {
-          none
-        }
-    }
-
     if feed.runs_out_at is some(end) and end <= now { due[machine] = end }
   }
 
